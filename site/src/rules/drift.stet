@@ -1,0 +1,81 @@
+// The drift is every insect that the current is carrying. Other modules can move an insect, but
+// only this one can add or remove it, so the rules here hold whatever they do.
+import shading { Vec2 }
+
+pub type Worth = Int where 1 <= it <= 1000
+
+// `worth` is the energy that a trout gets by eating one. The angler's flies are bluebottles.
+pub table Species | worth: Worth {
+  midge           | 60
+  olive           | 120
+  sedge           | 200
+  bluebottle      | 260
+  mayfly          | 340
+}
+
+pub data Insect { species: Species, at: Vec2 }
+
+// Each insect has its own serial number. `gone` lists those that were eaten or washed away, and
+// exists only in proofs. The three totals are amounts of energy.
+pub type Drift {
+  pub readonly insects: Map<Int, Insect> = Map(),
+  pub readonly arrived: Int = 0,
+  pub readonly eaten: Int = 0,
+  pub readonly washed_away: Int = 0,
+  pub readonly next_serial: Int = 0,
+  pub readonly gone: ProofOnly<List<Int>> = proof_only([]),
+}
+  // An insect that has been eaten is never in the water again.
+  claim every serial in @gone { not @insects.has(serial) }
+  claim every serial in @gone { serial < @next_serial }
+  claim every serial, _ in @insects { serial < @next_serial }
+  // All the energy that has arrived is still adrift, or was eaten, or was washed away.
+  claim @arrived == @insects.values().sum(worth_of) + @eaten + @washed_away
+
+pub fn worth_of(insect: Insect) -> Int { insect.species.worth }
+
+pub fn Drift.new() -> Drift { Drift {} }
+
+pub fn Drift.adrift(self) -> Int { @insects.values().sum(worth_of) }
+
+pub fn Drift.add(edit self, insect: Insect) {
+  claim @insects.size == old @insects.size + 1
+  claim @arrived == old @arrived + insect.species.worth
+  claim @eaten == old @eaten and @gone == old @gone
+
+  @insects[@next_serial] = insect
+  @next_serial += 1
+  @arrived += insect.species.worth
+}
+
+pub fn Drift.move(edit self, serial: Int, to: Vec2) {
+  claim @eaten == old @eaten and @gone == old @gone
+
+  insect = @insects.get(serial) else return
+  @insects[serial] = Insect { species: insect.species, at: to }
+}
+
+// Returns the insect's energy, or none if it has already gone.
+pub fn Drift.eat(edit self, serial: Int) -> Worth? {
+  claim result == (old @insects).get(serial)?.species.worth
+  claim @eaten == old @eaten + (result else 0)
+  claim @gone == if result is none { old @gone } else { old @gone + [serial] }
+  claim every other: Int {
+    other == serial or @insects.has(other) == (old @insects).has(other)
+  }
+
+  insect = try @insects.swap_remove(serial)
+  @gone = proof_only(@gone + [serial])
+  @eaten += insect.species.worth
+  insect.species.worth
+}
+
+pub fn Drift.wash_away(edit self, serial: Int) {
+  claim not @insects.has(serial)
+  claim @eaten == old @eaten
+  claim every earlier in old @gone { @gone.has(earlier) }
+
+  insect = @insects.swap_remove(serial) else return
+  @gone = proof_only(@gone + [serial])
+  @washed_away += insect.species.worth
+}
