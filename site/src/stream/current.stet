@@ -1,0 +1,112 @@
+// How the water moves. It's worked out from a stream function, which gives each place the amount
+// of water that passes between it and the middle of the stream. An obstacle flattens that function
+// over itself and its wake. The water that's kept out of the wake then has to crowd past on either
+// side, which is why slack water always has a fast current beside it.
+import shading { Vec2, mix, saturate, smoothstep, vec2 }
+import ./channel
+import ./obstacles { Obstacle }
+
+pub const columns = 192
+pub const rows = 88
+pub const cell_size: F32 = 5
+
+// The top left corner of the grid.
+pub const origin = vec2(-channel.margin, -220)
+
+// The speed of open water in midstream, in centimeters a second.
+pub const open_speed: F32 = 52
+
+// `churn` runs from 0 to 1, and is highest along the edges of a wake.
+pub data Water { velocity: Vec2, churn: F32 }
+
+pub type Current { pub readonly cells: List<Water> }
+
+pub fn Current.new(obstacles: [Obstacle]) -> Current {
+  var flux = List.filled_by(columns * rows, cell => open_flux(center_of(cell)))
+  var churn = List.filled(columns * rows, F32(0))
+  for obstacle in obstacles.sorted_by(obstacle => obstacle.at.x) {
+    add_wake(edit flux, edit churn, obstacle)
+  }
+
+  cells = List.filled_by(columns * rows, cell => Water {
+    velocity: velocity_in(flux, cell % columns, cell / columns),
+    churn: churn[cell],
+  })
+
+  Current { cells }
+}
+
+pub fn Current.velocity(self, at: Vec2) -> Vec2 {
+  place = (at - origin) / cell_size - vec2(0.5, 0.5)
+  (column, row) = (place.x.to_int_clamped(0, columns - 2), place.y.to_int_clamped(0, rows - 2))
+  (right, down) = (saturate(place.x - F32(column)), saturate(place.y - F32(row)))
+  cell = row * columns + column
+  upper = @cells[cell].velocity.mix(@cells[cell + 1].velocity, right)
+  lower = @cells[cell + columns].velocity.mix(@cells[cell + columns + 1].velocity, right)
+  upper.mix(lower, down)
+}
+
+pub fn Current.speed(self, at: Vec2) -> F32 { @velocity(at).length() }
+
+fn center_of(cell: Int) -> Vec2 {
+  origin + vec2(F32(cell % columns) + 0.5, F32(cell / columns) + 0.5) * cell_size
+}
+
+fn column_at(x: F32) -> Int { ((x - origin.x) / cell_size).to_int_clamped(0, columns - 1) }
+
+fn row_at(y: F32) -> Int { ((y - origin.y) / cell_size).to_int_clamped(0, rows - 1) }
+
+// With no obstacles, the water is fastest in the middle and still at the banks.
+fn open_flux(at: Vec2) -> F32 {
+  across = channel.across(at).clamp(-1, 1)
+  (across - across.powi(7) / 7) * open_speed * 176
+}
+
+// How far behind its obstacle a wake reaches, and how wide the quickened water beside it is.
+fn wake_length(obstacle: Obstacle) -> F32 { 70 + obstacle.radius * 5.5 }
+fn seam_width(obstacle: Obstacle) -> F32 { 22 + obstacle.radius * 1.9 }
+
+fn add_wake(edit flux: [F32], edit churn: [F32], obstacle: Obstacle) {
+  (center, span) = (obstacle.at, obstacle.radius + seam_width(obstacle))
+  level = flux[row_at(center.y) * columns + column_at(center.x)]
+  for row in row_at(center.y - span)..=row_at(center.y + span) {
+    for column in column_at(center.x - span)..=column_at(center.x + wake_length(obstacle)) {
+      cell = row * columns + column
+      flux[cell] = mix(flux[cell], level, shelter(obstacle, center_of(cell)))
+      churn[cell] = max(churn[cell], churn_from(obstacle, center_of(cell)))
+    }
+  }
+}
+
+// The distance from the obstacle, or from the strip of water that lies straight behind it.
+fn beside_wake(obstacle: Obstacle, at: Vec2) -> F32 {
+  offset = at - obstacle.at
+  vec2(min(offset.x, 0), offset.y).length() - obstacle.radius
+}
+
+// The share of the current that an obstacle keeps from a place. Just behind it that's a little over
+// 1, so the water there turns back in an eddy.
+fn shelter(obstacle: Obstacle, at: Vec2) -> F32 {
+  along = (at.x - obstacle.at.x) / wake_length(obstacle)
+  strength = smoothstep(1, 0.25, along) * (1 + 0.14 * smoothstep(0.1, 0.3, along))
+  nearness = 1 - saturate(beside_wake(obstacle, at) / seam_width(obstacle))
+  strength * nearness * nearness * smoothstep(0, 30, channel.to_bank(at))
+}
+
+fn churn_from(obstacle: Obstacle, at: Vec2) -> F32 {
+  along = saturate((at.x - obstacle.at.x) / wake_length(obstacle))
+  off_edge = beside_wake(obstacle, at) + along * obstacle.radius * 0.5 - 3
+  smoothstep(9 + along * 26, 0, off_edge.abs()) * (1 - along)
+}
+
+fn velocity_in(flux: [F32], column: Int, row: Int) -> Vec2 {
+  (left, right) = (max(column - 1, 0), min(column + 1, columns - 1))
+  (up, down) = (max(row - 1, 0), min(row + 1, rows - 1))
+  velocity = vec2(
+    flux[down * columns + column] - flux[up * columns + column],
+    flux[row * columns + left] - flux[row * columns + right],
+  ) / (2 * cell_size)
+
+  // A narrow gap between stones would otherwise make a jet of any speed.
+  velocity / max(velocity.length() / (open_speed * 2.4), 1)
+}

@@ -1,0 +1,35 @@
+// The stones and boots that stand in the stream. To the water and the trout, each is a circle.
+import shading { Vec2, clamp, vec2 }
+import ./channel
+
+pub type Kind = stone | boot
+
+// `id` also seeds the details of how it looks.
+pub data Obstacle { id: Int, kind: Kind, at: Vec2, radius: F32 }
+
+pub const boot_radius: F32 = 33
+
+pub fn opening() -> List<Obstacle> {
+  [
+    Obstacle { id: 0, kind: :boot, at: vec2(235, 8), radius: boot_radius },
+    Obstacle { id: 1, kind: :stone, at: vec2(85, -85), radius: 17 },
+    Obstacle { id: 2, kind: :stone, at: vec2(455, -90), radius: 23 },
+    Obstacle { id: 3, kind: :stone, at: vec2(520, 72), radius: 20 },
+    Obstacle { id: 4, kind: :stone, at: vec2(665, -20), radius: 16 },
+  ]
+}
+
+// Puts it as near to a place as it can be while it's in the water and in view.
+pub fn Obstacle.move_to(edit self, to: Vec2) {
+  @at = channel.off_the_bank(vec2(clamp(to.x, 20, channel.length - 20), to.y), @radius + 8)
+}
+
+// The distance from its edge, which is negative inside it.
+pub fn Obstacle.distance_to(self, at: Vec2) -> F32 { (at - @at).length() - @radius }
+
+// The distance to the nearest obstacle or bank.
+pub fn clearance(obstacles: [Obstacle], at: Vec2) -> F32 {
+  var nearest = channel.to_bank(at)
+  for obstacle in obstacles { nearest = min(nearest, obstacle.distance_to(at)) }
+  nearest
+}
