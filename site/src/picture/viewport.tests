@@ -1,0 +1,11 @@
+test "a wide window shows the stream from left to right" {
+  viewport = Viewport(1600, 1000)
+  expect viewport.place_at(vec2(0, 0)) == vec2(0, -250)
+  expect viewport.place_at(vec2(1, 0.5)) == vec2(800, 0)
+}
+
+test "a tall window shows it from top to bottom, turned and not mirrored" {
+  viewport = Viewport(500, 800)
+  expect viewport.place_at(vec2(1, 0)) == vec2(0, -250)
+  expect viewport.place_at(vec2(0.5, 1)) == vec2(800, 0)
+}
