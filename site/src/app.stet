@@ -1,43 +1,18 @@
-// The page, which draws the stream on each frame.
+// The page: the stream fills the window.
 import browser
-import gpu
-import graphics
-import ./picture/painter { Painter }
-
-var screen: HTMLCanvasElement? = none
-var has_gpu: Bool? = none
-
-// A browser may take its GPU away, as after a long sleep, and then have none for a while.
-task find_gpu {
-  loop {
-    @has_gpu = await gpu.start()
-    if @has_gpu == true {
-      await gpu.lost()
-      @has_gpu = none
-    }
-
-    await sleep(2s)
-  }
-}
-
-task play {
-  run while @has_gpu == true and @screen is some(canvas)
-
-  var painter = Painter(canvas)
-  loop {
-    _ = await Window.next_frame()
-    graphics.resize_to_display(canvas, most_pixels: 2_600_000)
-    painter.draw(canvas)
-  }
-}
+import ./page/session
 
 view Page() {
   <main>
     <canvas
       role="img"
-      aria-label="A clear stream, seen from above."
-      on.mount={@screen = element}
+      aria-label="A clear stream, seen from above, with stones and an old boot in it."
+      on.mount={session.show_on(element)}
+      on.pointerdown={session.press(event)}
+      on.pointermove={session.move(event)}
+      on.pointerup={session.release()}
+      on.pointercancel={session.release()}
     ></canvas>
-    if @has_gpu == false { <p>"This page needs WebGPU."</p> }
+    if session.has_gpu == false { <p>"This page needs WebGPU."</p> }
   </main>
 }

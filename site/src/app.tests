@@ -42,3 +42,42 @@ test "a browser with no GPU is told what's missing" {
   tab = open_tab("/")
   expect tab.is_visible("This page needs WebGPU.")
 }
+
+fn point_at(tab: BrowserTab, at: Vec2) { tab.point_at(css("canvas"), F64(at.x), F64(at.y + 250)) }
+
+fn drag(tab: BrowserTab, from: Vec2, to: Vec2) {
+  point_at(tab, from)
+  tab.pointer_down()
+  point_at(tab, to)
+  tab.pointer_up()
+  wait(50ms)
+}
+
+fn is_leather(color: TestColor) -> Bool { color.r > color.g + 20 and color.g > color.b + 10 }
+
+// Open water has much less red in it than anything that stands in it.
+fn is_water(color: TestColor) -> Bool { color.g > color.r + 15 and color.b > color.r + 5 }
+
+test "the boot and the stones are drawn, and can be dragged" {
+  set_time_limit(2m)
+  tab = open_stream()
+  (boot, stone) = (vec2(230, 14), vec2(520, 72))
+  expect is_leather(color_around(tab, boot, 3)) and not is_water(color_around(tab, stone, 4))
+
+  drag(tab, boot, vec2(130, 60))
+  drag(tab, stone, vec2(720, 60))
+  expect is_water(color_around(tab, boot, 8)) and is_leather(color_around(tab, vec2(130, 60), 3))
+  expect is_water(color_around(tab, stone, 8)) and not is_water(color_around(tab, vec2(720, 60), 4))
+}
+
+test "the stream is drawn again as it was, after the GPU is lost" {
+  set_time_limit(2m)
+  tab = open_stream()
+  drag(tab, vec2(230, 14), vec2(130, 60))
+  tab.set_gpu_drawing(false)
+  tab.lose_gpu(missing_for: 1s)
+  wait(2s)
+  tab.set_gpu_drawing(true)
+  wait(100ms)
+  expect is_leather(color_around(tab, vec2(130, 60), 3))
+}

@@ -1,8 +1,11 @@
 // Draws the stream, from the bed upward. A Painter holds all that's kept on the GPU and nothing
 // else, so the stream carries on unharmed if the browser takes its GPU away.
 import browser
+import gpu
 import graphics { Extent, Frame, RenderPass, Sampler, Texture }
 import shading { Rgb, Vec2, black, exp, rgb, transparent }
+import ../stream/stream { Stream }
+import ./stones
 import ./banks
 import ./bed
 import ./viewport { Viewport }
@@ -49,16 +52,38 @@ fn lasting_layer(
   )
 }
 
-pub fn Painter.draw(edit self, canvas: HTMLCanvasElement) {
+pub fn Painter.draw(edit self, canvas: HTMLCanvasElement, stream: Stream) {
   if @scenery.viewport != viewport_of(canvas) { @scenery = Scenery(canvas) }
-  scenery = @scenery
-  viewport = scenery.viewport
-  Frame.new(canvas).render_to_screen(black, (edit pass) => pass.fill(pixel => {
-    uv = viewport.turn(pixel.uv)
-    water = scenery.bed.sample(uv).rgb() * tint(viewport.place_at(pixel.uv))
-    meadow = scenery.banks.sample(uv)
-    water * (1 - meadow.a) + meadow.rgb()
-  }))
+  (scenery, viewport) = (@scenery, @scenery.viewport)
+  var frame = Frame.new(canvas)
+  scene = frame.render_to_texture(scenery.width, scenery.height, transparent, (edit pass) => {
+    pass.camera = viewport.camera
+    @draw_scene(edit pass, stream)
+  })
+
+  frame.render_to_screen(
+    black,
+    (edit pass) => pass.fill(pixel => scene.sample(viewport.turn(pixel.uv)).rgb()),
+  )
+}
+
+fn Painter.draw_scene(self, edit pass: RenderPass, stream: Stream) {
+  (scenery, viewport, time) = (@scenery, @scenery.viewport, F32(stream.time()))
+  standing = gpu.Buffer.of(stream.obstacles)
+  pass.fill(pixel => scenery.bed.sample(pixel.uv).rgb() * tint(pixel.position_2d()))
+  pass.draw_quads(
+    standing,
+    :alpha,
+    one => stones.quad(one),
+    (pixel, one) => stones.shadow_at(one, pixel.position_2d()),
+  )
+  pass.draw_quads(
+    standing,
+    :alpha,
+    one => stones.quad(one),
+    (pixel, one) => stones.color_at(one, pixel.position_2d(), time, viewport),
+  )
+  pass.fill_with_alpha(:premultiplied, pixel => scenery.banks.sample(pixel.uv))
 }
 
 // Water soaks up red light first, so the shallows are amber and the deeps are green.

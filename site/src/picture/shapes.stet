@@ -27,3 +27,14 @@ pub fn to_stroke(at: Vec2, from: Vec2, to: Vec2, from_radius: F32, to_radius: F3
 pub fn dome_light(offset: Vec2) -> F32 {
   saturate(Vec3.of(offset, sqrt(max(1 - offset.length_squared(), 0))).dot(sunward))
 }
+
+// The distance to a box with round corners. `half` is half of its width and height.
+pub fn to_box(at: Vec2, center: Vec2, half: Vec2, rounding: F32) -> F32 {
+  beyond = (at - center).abs() - half + vec2(rounding, rounding)
+  beyond.max(Vec2.zero()).length() + min(max(beyond.x, beyond.y), 0) - rounding
+}
+
+// Joins two shapes' distances, and fills the corner between them over about `width`.
+pub fn soft_min(a: F32, b: F32, width: F32) -> F32 {
+  min(a, b) - saturate(1 - (a - b).abs() / width).powi(2) * width / 4
+}

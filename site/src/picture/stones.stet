@@ -1,0 +1,43 @@
+// Draws the obstacles, which stand out of the water.
+import shading { Quad, Rgba, Vec2, black, noise, smoothstep, srgb, vec2 }
+import ../stream/obstacles { Obstacle }
+import ./boot
+import ./shapes { dice, dome_light, rough, shadow_slant }
+import ./viewport { Viewport }
+
+pub fn quad(obstacle: Obstacle) -> Quad { Quad.square(obstacle.at, obstacle.radius * 1.3 + 22) }
+
+// The distance to the outline that's drawn, which is less regular than the circle the water meets.
+pub fn to_outline(obstacle: Obstacle, at: Vec2) -> F32 {
+  offset = at - obstacle.at
+  if obstacle.kind == :boot { return boot.distance(offset, obstacle.id) }
+  bulge = noise(offset.normalize_or_zero() * 1.05 + vec2(F32(obstacle.id) * 7.3, 2.5))
+  offset.length() - obstacle.radius * (0.86 + bulge * 0.36)
+}
+
+pub fn shadow_at(obstacle: Obstacle, at: Vec2) -> Rgba {
+  black.with_alpha(smoothstep(7, -4, to_outline(obstacle, at - shadow_slant * 12)) * 0.6)
+}
+
+pub fn color_at(obstacle: Obstacle, at: Vec2, time: F32, viewport: Viewport) -> Rgba {
+  match obstacle.kind {
+    :boot => boot.color_at(at - obstacle.at, obstacle.id, time, viewport)
+    :stone => stone_color(obstacle, at, viewport)
+  }
+}
+
+// A stone is dark where the water wets it, and has moss and lichen on top.
+fn stone_color(stone: Obstacle, at: Vec2, viewport: Viewport) -> Rgba {
+  (offset, outside) = (at - stone.at, to_outline(stone, at))
+  grain = offset + vec2(F32(stone.id) * 31, 0)
+  bumps = rough(grain / 9) - rough((grain + vec2(-0.8, -1)) / 9)
+  light = 0.22
+    + dome_light(offset.normalize_or_zero() * (1 + outside / stone.radius) * 0.94)
+    + bumps * 1.5
+  rock = srgb(0x8d8c86).mix(srgb(0xa8977c), dice(stone.id, 0)) * (0.75 + noise(grain * 1.4) * 0.4)
+  lichen = smoothstep(0.72, 0.8, noise(grain / 2.6)) * 0.4
+  moss = smoothstep(0.5, 0.62, rough(grain / 12 + vec2(8, 8))) * (0.6 + noise(grain * 1.1) * 0.4)
+  wetness = smoothstep(-4.5, -2.5, outside + noise(grain / 4) * 2 - 1)
+  color = rock.mix(srgb(0xdad8bd), lichen).mix(srgb(0x5f7d2a), moss) * (1 - wetness * 0.55)
+  (color * max(light, 0.1)).with_alpha(viewport.cover(outside))
+}
