@@ -81,3 +81,19 @@ test "the stream is drawn again as it was, after the GPU is lost" {
   wait(100ms)
   expect is_leather(color_around(tab, vec2(130, 60), 3))
 }
+
+// Thirty pixels in a row, which begins at a place.
+fn row_from(tab: BrowserTab, at: Vec2) -> List<TestColor> {
+  List.filled_by(30, k => color_of(tab, at + vec2(F32(k), 0)))
+}
+
+test "the water moves, and the land doesn't" {
+  set_time_limit(2m)
+  tab = open_stream()
+  (water, land) = (vec2(20, 40), vec2(400, 235))
+  (water_before, land_before) = (row_from(tab, water), color_of(tab, land))
+  wait(200ms)
+  water_after = row_from(tab, water)
+  expect List.filled_by(30, k => (water_after[k].g - water_before[k].g).abs()).sum() > 60
+  expect color_of(tab, land) == land_before
+}

@@ -4,7 +4,7 @@ import shading {
   Rgb, Rgba, Vec2, Vec3, direction, fract, noise, saturate, sin, smoothstep, srgb, vec2,
 }
 import ./shapes { rough, soft_min, sunward, to_box, to_stroke }
-import ./viewport { Viewport }
+import ./scene { Scene }
 
 // The laces run up the instep between these two points.
 const lacing_bottom = vec2(12, 3.5)
@@ -37,12 +37,12 @@ pub fn distance(offset: Vec2, id: Int) -> F32 {
   min(to_leather(at), to_sole(at))
 }
 
-pub fn color_at(offset: Vec2, id: Int, time: F32, viewport: Viewport) -> Rgba {
+pub fn color_at(offset: Vec2, id: Int, scene: Scene) -> Rgba {
   at = to_own(offset, id)
   sole = srgb(0x2c2622).mix(srgb(0x8a7250), smoothstep(1.2, 0.4, to_leather(at).abs() - 0.3))
-  body = leather(at).mix(sole, viewport.cover(to_sole(at))) * relief(offset, id)
-  lace = viewport.cover(min(to_lacing(at), to_loose_lace(offset, id, time)))
-  body.mix(srgb(0xe6d7a8), lace).with_alpha(max(viewport.cover(distance(offset, id)), lace))
+  body = leather(at).mix(sole, scene.cover(to_sole(at))) * relief(offset, id)
+  lace = scene.cover(min(to_lacing(at), to_loose_lace(offset, id, scene.time)))
+  body.mix(srgb(0xe6d7a8), lace).with_alpha(max(scene.cover(distance(offset, id)), lace))
 }
 
 // The leather bulges from its outline, and is creased at the ankle.

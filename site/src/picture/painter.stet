@@ -2,89 +2,139 @@
 // else, so the stream carries on unharmed if the browser takes its GPU away.
 import browser
 import gpu
-import graphics { Extent, Frame, RenderPass, Sampler, Texture }
-import shading { Rgb, Vec2, black, exp, rgb, transparent }
+import graphics { Frame, RenderPass, Texture }
+import shading { black, transparent }
 import ../stream/stream { Stream }
+import ./flow { Fleck }
+import ./scene { Scene }
+import ./scenery { Scenery }
+import ./shapes { shadow_slant }
 import ./stones
-import ./banks
-import ./bed
+import ./surface { Surface }
 import ./viewport { Viewport }
 
-// The layers that only change with the window's size.
-type Scenery { viewport: Viewport, width: Extent, height: Extent, bed: Texture, banks: Texture }
+// `revision` and `time` are the stream's, as of the last frame.
+pub type Painter {
+  scenery: Scenery,
+  current: Texture,
+  flecks: gpu.Buffer<Fleck>,
+  revision: Int? = none,
+  time: F64? = none,
+}
 
-pub type Painter { scenery: Scenery }
-
-pub fn Painter.new(canvas: HTMLCanvasElement) -> Painter { Painter { scenery: Scenery(canvas) } }
+pub fn Painter.new(canvas: HTMLCanvasElement) -> Painter {
+  Painter {
+    scenery: Scenery(viewport_of(canvas)),
+    current: flow.new_texture(),
+    flecks: flow.new_flecks(),
+  }
+}
 
 fn viewport_of(canvas: HTMLCanvasElement) -> Viewport {
   Viewport(F32(canvas.width), F32(canvas.height))
 }
 
-fn Scenery.new(canvas: HTMLCanvasElement) -> Scenery {
-  viewport = viewport_of(canvas)
-  width: Extent = max(canvas.width, canvas.height).clamp(1, 8192)
-  height: Extent = min(canvas.width, canvas.height).clamp(1, 8192)
-  Scenery {
-    viewport,
-    width,
-    height,
-    bed: lasting_layer(viewport, width, height, (edit pass) => bed.draw(edit pass, viewport)),
-    banks: lasting_layer(viewport, width, height, (edit pass) => banks.draw(edit pass, viewport)),
-  }
-}
+pub fn Painter.draw(edit self, canvas: HTMLCanvasElement, stream: Stream) {
+  @catch_up(viewport_of(canvas), stream)
+  scene = Scene(@scenery.viewport, stream.time())
+  (width, height) = (@scenery.width, @scenery.height)
 
-fn lasting_layer(
-  viewport: Viewport,
-  width: Extent,
-  height: Extent,
-  draw: fn(edit RenderPass),
-) -> Texture {
-  graphics.create_texture_by_drawing(
+  var frame = Frame.new(canvas)
+  ripples = frame.render_to_texture(
+    width.ceil_div(2),
+    height.ceil_div(2),
+    transparent,
+    (edit pass) => @draw_surface(edit pass, stream, scene),
+  )
+  below = frame.render_to_texture(
     width,
     height,
     transparent,
-    sampler: Sampler { repeats: false },
-    (edit pass) => {
-      pass.camera = viewport.camera
-      draw(edit pass)
-    },
+    (edit pass) => @draw_below(edit pass, stream, scene, ripples),
   )
-}
-
-pub fn Painter.draw(edit self, canvas: HTMLCanvasElement, stream: Stream) {
-  if @scenery.viewport != viewport_of(canvas) { @scenery = Scenery(canvas) }
-  (scenery, viewport) = (@scenery, @scenery.viewport)
-  var frame = Frame.new(canvas)
-  scene = frame.render_to_texture(scenery.width, scenery.height, transparent, (edit pass) => {
-    pass.camera = viewport.camera
-    @draw_scene(edit pass, stream)
-  })
-
+  whole = frame.render_to_texture(
+    width,
+    height,
+    transparent,
+    (edit pass) => @draw_above(edit pass, stream, scene, ripples, below),
+  )
   frame.render_to_screen(
     black,
-    (edit pass) => pass.fill(pixel => scene.sample(viewport.turn(pixel.uv)).rgb()),
+    (edit pass) => pass.fill(pixel => whole.sample(scene.viewport.turn(pixel.uv)).rgb()),
   )
 }
 
-fn Painter.draw_scene(self, edit pass: RenderPass, stream: Stream) {
-  (scenery, viewport, time) = (@scenery, @scenery.viewport, F32(stream.time()))
-  standing = gpu.Buffer.of(stream.obstacles)
-  pass.fill(pixel => scenery.bed.sample(pixel.uv).rgb() * tint(pixel.position_2d()))
-  pass.draw_quads(
-    standing,
-    :alpha,
-    one => stones.quad(one),
-    (pixel, one) => stones.shadow_at(one, pixel.position_2d()),
-  )
-  pass.draw_quads(
-    standing,
-    :alpha,
-    one => stones.quad(one),
-    (pixel, one) => stones.color_at(one, pixel.position_2d(), time, viewport),
-  )
-  pass.fill_with_alpha(:premultiplied, pixel => scenery.banks.sample(pixel.uv))
+fn Painter.catch_up(edit self, viewport: Viewport, stream: Stream) {
+  if @scenery.viewport != viewport { @scenery = Scenery(viewport) }
+  if @revision != stream.revision { flow.upload(@current, stream.current) }
+  flow.carry(edit @flecks, @current, F32(stream.time() - (@time else stream.time())))
+  (@revision, @time) = (stream.revision, stream.time())
 }
 
-// Water soaks up red light first, so the shallows are amber and the deeps are green.
-fn tint(at: Vec2) -> Rgb { (rgb(-2.3, -0.85, -0.6) * bed.depth(at)).map(exp) }
+fn Painter.draw_surface(self, edit pass: RenderPass, stream: Stream, scene: Scene) {
+  pass.camera = scene.viewport.camera
+  pass.fill_with_alpha(:replace, pixel => {
+    at = pixel.position_2d()
+    surface.open_water(at, flow.water_at(@current, at), scene.time)
+  })
+
+  pass.draw_quads(
+    gpu.Buffer.of(stream.obstacles),
+    :sum,
+    obstacle => stones.quad(obstacle),
+    (pixel, obstacle) => surface.bow_wave(obstacle, pixel.position_2d(), scene.time).to_texel(),
+  )
+}
+
+// All that's under the water.
+fn Painter.draw_below(self, edit pass: RenderPass, stream: Stream, scene: Scene, ripples: Texture) {
+  pass.camera = scene.viewport.camera
+  pass.fill(pixel => {
+    at = pixel.position_2d()
+    shade = @scenery.banks.sample(scene.uv_of(at - shadow_slant * 20), mip_level: 2.5).a
+    surface.lit_bed(
+      @scenery.bed.sample(pixel.uv).rgb(),
+      at,
+      flow.water_at(@current, at),
+      Surface.from_texel(ripples.sample(pixel.uv)),
+      shade,
+    )
+  })
+
+  pass.draw_quads(
+    gpu.Buffer.of(stream.obstacles),
+    :alpha,
+    obstacle => stones.quad(obstacle),
+    (pixel, obstacle) => stones.shadow_at(obstacle, pixel.position_2d()),
+  )
+}
+
+// The view through the surface, and then all that floats on it or stands out of it.
+fn Painter.draw_above(
+  self,
+  edit pass: RenderPass,
+  stream: Stream,
+  scene: Scene,
+  ripples: Texture,
+  below: Texture,
+) {
+  pass.camera = scene.viewport.camera
+  pass.fill(pixel => {
+    here = Surface.from_texel(ripples.sample(pixel.uv))
+    here.over(below.sample(scene.uv_of(pixel.position_2d() + here.slope * 3)).rgb())
+  })
+
+  pass.draw_quads(
+    @flecks,
+    :alpha,
+    fleck => fleck.quad(@current),
+    (pixel, fleck) => fleck.color_at(pixel.position_2d(), @current, scene),
+  )
+  pass.draw_quads(
+    gpu.Buffer.of(stream.obstacles),
+    :alpha,
+    obstacle => stones.quad(obstacle),
+    (pixel, obstacle) => stones.color_at(obstacle, pixel.position_2d(), scene),
+  )
+  pass.fill_with_alpha(:premultiplied, pixel => @scenery.banks.sample(pixel.uv))
+}

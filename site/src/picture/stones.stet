@@ -3,7 +3,7 @@ import shading { Quad, Rgba, Vec2, black, noise, smoothstep, srgb, vec2 }
 import ../stream/obstacles { Obstacle }
 import ./boot
 import ./shapes { dice, dome_light, rough, shadow_slant }
-import ./viewport { Viewport }
+import ./scene { Scene }
 
 pub fn quad(obstacle: Obstacle) -> Quad { Quad.square(obstacle.at, obstacle.radius * 1.3 + 22) }
 
@@ -19,15 +19,15 @@ pub fn shadow_at(obstacle: Obstacle, at: Vec2) -> Rgba {
   black.with_alpha(smoothstep(7, -4, to_outline(obstacle, at - shadow_slant * 12)) * 0.6)
 }
 
-pub fn color_at(obstacle: Obstacle, at: Vec2, time: F32, viewport: Viewport) -> Rgba {
+pub fn color_at(obstacle: Obstacle, at: Vec2, scene: Scene) -> Rgba {
   match obstacle.kind {
-    :boot => boot.color_at(at - obstacle.at, obstacle.id, time, viewport)
-    :stone => stone_color(obstacle, at, viewport)
+    :boot => boot.color_at(at - obstacle.at, obstacle.id, scene)
+    :stone => stone_color(obstacle, at, scene)
   }
 }
 
 // A stone is dark where the water wets it, and has moss and lichen on top.
-fn stone_color(stone: Obstacle, at: Vec2, viewport: Viewport) -> Rgba {
+fn stone_color(stone: Obstacle, at: Vec2, scene: Scene) -> Rgba {
   (offset, outside) = (at - stone.at, to_outline(stone, at))
   grain = offset + vec2(F32(stone.id) * 31, 0)
   bumps = rough(grain / 9) - rough((grain + vec2(-0.8, -1)) / 9)
@@ -39,5 +39,5 @@ fn stone_color(stone: Obstacle, at: Vec2, viewport: Viewport) -> Rgba {
   moss = smoothstep(0.5, 0.62, rough(grain / 12 + vec2(8, 8))) * (0.6 + noise(grain * 1.1) * 0.4)
   wetness = smoothstep(-4.5, -2.5, outside + noise(grain / 4) * 2 - 1)
   color = rock.mix(srgb(0xdad8bd), lichen).mix(srgb(0x5f7d2a), moss) * (1 - wetness * 0.55)
-  (color * max(light, 0.1)).with_alpha(viewport.cover(outside))
+  (color * max(light, 0.1)).with_alpha(scene.cover(outside))
 }
