@@ -97,3 +97,22 @@ test "the water moves, and the land doesn't" {
   expect List.filled_by(30, k => (water_after[k].g - water_before[k].g).abs()).sum() > 60
   expect color_of(tab, land) == land_before
 }
+
+fn touch(tab: BrowserTab, at: Vec2) { drag(tab, at, at) }
+
+fn is_bluebottle(color: TestColor) -> Bool { color.b > 225 and color.b > color.r + 50 }
+
+// How many of the pixels that are within 16 of a place pass a test, taking every third one.
+fn count_near(tab: BrowserTab, at: Vec2, passes: fn(TestColor) -> Bool) -> Int {
+  List
+    .filled_by(121, k => color_of(tab, at + vec2(F32(k % 11 - 5), F32(k / 11 - 5)) * 3))
+    .count(passes)
+}
+
+test "a touch on the water scatters blue flies there" {
+  set_time_limit(2m)
+  tab = open_stream()
+  expect count_near(tab, vec2(40, 60), is_bluebottle) == 0
+  touch(tab, vec2(40, 60))
+  expect count_near(tab, vec2(40, 60), is_bluebottle) > 0
+}

@@ -2,21 +2,46 @@
 import shading { Vec2 }
 import ../stream/stream { Stream }
 
+const handful = 7
+
+// A drag across the water lets a fly fall after each this many centimeters.
+const sowing_gap: F32 = 16
+
 pub type Gesture = press(Vec2) | move(Vec2) | release
 
 // `offset` goes from the pointer to the middle of the obstacle, so that it doesn't jump when it's
 // picked up.
-data Grip { obstacle: Int, offset: Vec2 }
+type Grip = empty | holding(obstacle: Int, offset: Vec2) | sowing(last: Vec2)
 
-pub type Hand { grip: Grip? = none }
+pub type Hand { grip: Grip = :empty }
 
 pub fn Hand.new() -> Hand { Hand {} }
 
 pub fn Hand.apply(edit self, gesture: Gesture, edit stream: Stream) {
   match gesture {
-    :press(at) =>
-      @grip = stream.obstacle_at(at).map(held => Grip { obstacle: held.id, offset: held.at - at })
-    :move(at) => if @grip is some(grip) { stream.move_obstacle(grip.obstacle, at + grip.offset) }
-    :release => @grip = none
+    :press(at) => @press(at, edit stream)
+    :move(at) => @move(at, edit stream)
+    :release => @grip = :empty
+  }
+}
+
+fn Hand.press(edit self, at: Vec2, edit stream: Stream) {
+  if stream.obstacle_at(at) is some(held) {
+    @grip = :holding(held.id, held.at - at)
+    return
+  }
+
+  stream.scatter(at, handful)
+  @grip = :sowing(at)
+}
+
+fn Hand.move(edit self, at: Vec2, edit stream: Stream) {
+  match @grip {
+    :holding(obstacle, offset) => stream.move_obstacle(obstacle, at + offset)
+    :sowing(last) if (at - last).length() >= sowing_gap => {
+      stream.scatter(at, 1)
+      @grip = :sowing(at)
+    }
+    else => {}
   }
 }

@@ -16,3 +16,13 @@ test "dragging the boot moves it and its wake, until it's let go" {
 test "dragging over open water moves nothing" {
   expect after([:press(vec2(150, 100)), :move(vec2(235, 8))]).obstacles == obstacles.opening()
 }
+
+test "a press on the water scatters a handful of flies, and a drag sows more" {
+  stream = after([:press(vec2(150, 60)), :move(vec2(155, 60)), :move(vec2(170, 60))])
+  expect stream.ledger.drift.insects.size == 8
+  expect stream.ledger.drift.insects.all((_, fly) => (fly.at - vec2(150, 60)).length() < 32)
+}
+
+test "flies that fall on the bank, and moves with no press, add nothing" {
+  expect after([:move(vec2(150, 60)), :press(vec2(150, 240))]).ledger.drift.arrived == 0
+}

@@ -3,7 +3,8 @@
 import browser
 import gpu
 import graphics { Frame, RenderPass, Texture }
-import shading { black, transparent }
+import shading { Quad, black, transparent }
+import ./flies
 import ../stream/stream { Stream }
 import ./flow { Fleck }
 import ./scene { Scene }
@@ -84,6 +85,12 @@ fn Painter.draw_surface(self, edit pass: RenderPass, stream: Stream, scene: Scen
     obstacle => stones.quad(obstacle),
     (pixel, obstacle) => surface.bow_wave(obstacle, pixel.position_2d(), scene.time).to_texel(),
   )
+  pass.draw_quads(
+    gpu.Buffer.of(stream.rings),
+    :sum,
+    ring => Quad.square(ring.at, ring.size),
+    (pixel, ring) => surface.ring_wave(ring, pixel.position_2d()).to_texel(),
+  )
 }
 
 // All that's under the water.
@@ -129,6 +136,12 @@ fn Painter.draw_above(
     :alpha,
     fleck => fleck.quad(@current),
     (pixel, fleck) => fleck.color_at(pixel.position_2d(), @current, scene),
+  )
+  pass.draw_quads(
+    gpu.Buffer.of(flies.of(stream.ledger.drift)),
+    :alpha,
+    fly => fly.quad(),
+    (pixel, fly) => fly.color_at(pixel.position_2d(), scene),
   )
   pass.draw_quads(
     gpu.Buffer.of(stream.obstacles),

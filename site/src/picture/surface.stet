@@ -1,6 +1,9 @@
 // The water's surface, and what it does to the light. The surface is drawn into a texture of its
 // own, whose channels are a Surface's fields, so that ripples from many causes can be added up.
-import shading { Rgb, Rgba, Vec2, exp, fract, noise, rgb, rgba, saturate, sin, smoothstep, vec2 }
+import shading {
+  Rgb, Rgba, Vec2, exp, fract, noise, rgb, rgba, saturate, sin, smoothstep, sqrt, vec2,
+}
+import ../stream/rings { Ring }
 import ../stream/current { Water }
 import ../stream/obstacles { Obstacle }
 import ./bed
@@ -76,4 +79,16 @@ pub fn Surface.over(self, below: Rgb) -> Rgb {
   sky = rgb(0.5, 0.75, 0.9)
     * (smoothstep(0.05, 0.5, tilt) * 0.1 + smoothstep(0.38, 0.55, tilt) * 0.15)
   (below + sky).mix(rgb(0.72, 0.92, 0.95), saturate(@foam) * 0.8)
+}
+
+pub fn ring_wave(ring: Ring, at: Vec2) -> Surface {
+  behind_front = ring.size * sqrt(ring.age) - (at - ring.at).length()
+  strength = smoothstep(0, 1.5, behind_front) * smoothstep(4 + ring.size * 0.35, 0, behind_front)
+    * (1 - ring.age).powi(2)
+  crest = sin(behind_front * 1.15) * strength
+  Surface {
+    slope: (at - ring.at).normalize_or_zero() * (crest * 0.9),
+    caustic: crest * 0.5,
+    foam: saturate(crest) * 0.45,
+  }
 }

@@ -1,0 +1,18 @@
+import shading { vec2 }
+
+test "flies that nobody eats are carried out of the stream" {
+  var stream = Stream(obstacles.opening())
+  stream.scatter(vec2(60, 20), 7)
+  stream.run_for(2)
+  flies = stream.ledger.drift.insects.filter((_, insect) => insect.species == :bluebottle)
+  expect flies.size == 7 and flies.all((_, fly) => fly.at.x > 110)
+
+  stream.run_for(60)
+  expect not stream.ledger.drift.insects.any((_, insect) => insect.species == :bluebottle)
+}
+
+test "the water only holds so many flies" {
+  var stream = Stream([])
+  for _ in 0..100 { stream.scatter(vec2(300, 0), 7) }
+  expect stream.ledger.drift.insects.size == 400 and stream.rings.size == 400
+}
