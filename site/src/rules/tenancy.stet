@@ -1,7 +1,7 @@
 // Who holds each resting place. Anglers call such a place a lie.
 
 // The least distance between two lies, in centimeters.
-pub const spacing = 58
+pub const spacing = 84
 
 pub type Coordinate = Int where -10_000 <= it <= 10_000
 pub data Spot { x: Coordinate, y: Coordinate }

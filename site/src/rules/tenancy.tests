@@ -35,7 +35,7 @@ test "a lie that moves keeps its holder, and one that vanishes loses it" {
 
 test "a lie that crowds another is left out" {
   var tenancy = Tenancy()
-  spots = [Spot { x: 0, y: 0 }, Spot { x: 0, y: 57 }, Spot { x: 58, y: 0 }]
+  spots = [Spot { x: 0, y: 0 }, Spot { x: 0, y: 83 }, Spot { x: 84, y: 0 }]
   tenancy.replace_lies(List.filled_by(3, k => (k, spots[k])))
   expect tenancy.lies.keys() == [0, 2]
 }

@@ -63,8 +63,8 @@ fn open_flux(at: Vec2) -> F32 {
 }
 
 // How far behind its obstacle a wake reaches, and how wide the quickened water beside it is.
-fn wake_length(obstacle: Obstacle) -> F32 { 70 + obstacle.radius * 5.5 }
-fn seam_width(obstacle: Obstacle) -> F32 { 22 + obstacle.radius * 1.9 }
+fn wake_length(obstacle: Obstacle) -> F32 { 20 + obstacle.radius * 8 }
+fn seam_width(obstacle: Obstacle) -> F32 { 30 + obstacle.radius * 0.85 }
 
 fn add_wake(edit flux: [F32], edit churn: [F32], obstacle: Obstacle) {
   (center, span) = (obstacle.at, obstacle.radius + seam_width(obstacle))
@@ -78,24 +78,26 @@ fn add_wake(edit flux: [F32], edit churn: [F32], obstacle: Obstacle) {
   }
 }
 
-// The distance from the obstacle, or from the strip of water that lies straight behind it.
+// The distance from the obstacle, or from the tapering strip of water that lies behind it.
 fn beside_wake(obstacle: Obstacle, at: Vec2) -> F32 {
   offset = at - obstacle.at
-  vec2(min(offset.x, 0), offset.y).length() - obstacle.radius
+  taper = 1 - 0.8 * saturate(offset.x / wake_length(obstacle)).powi(2)
+  vec2(min(offset.x, 0), offset.y).length() - obstacle.radius * taper
 }
 
-// The share of the current that an obstacle keeps from a place. Just behind it that's a little over
-// 1, so the water there turns back in an eddy.
+// The share of the current that an obstacle keeps from a place. Behind a boot that's a little over
+// 1, so the water there turns back in an eddy. A small stone only slows it.
 fn shelter(obstacle: Obstacle, at: Vec2) -> F32 {
   along = (at.x - obstacle.at.x) / wake_length(obstacle)
-  strength = smoothstep(1, 0.25, along) * (1 + 0.14 * smoothstep(0.1, 0.3, along))
+  behind = mix(0.62, 1.06, smoothstep(12, obstacles.boot_radius, obstacle.radius))
+  strength = mix(1, behind, smoothstep(0.08, 0.3, along)) * smoothstep(1, 0.35, along)
   nearness = 1 - saturate(beside_wake(obstacle, at) / seam_width(obstacle))
   strength * nearness * nearness * smoothstep(0, 30, channel.to_bank(at))
 }
 
 fn churn_from(obstacle: Obstacle, at: Vec2) -> F32 {
   along = saturate((at.x - obstacle.at.x) / wake_length(obstacle))
-  off_edge = beside_wake(obstacle, at) + along * obstacle.radius * 0.5 - 3
+  off_edge = beside_wake(obstacle, at) - 3
   smoothstep(9 + along * 26, 0, off_edge.abs()) * (1 - along)
 }
 

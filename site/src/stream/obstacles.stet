@@ -12,10 +12,10 @@ pub const boot_radius: F32 = 33
 pub fn opening() -> List<Obstacle> {
   [
     Obstacle { id: 0, kind: :boot, at: vec2(235, 8), radius: boot_radius },
-    Obstacle { id: 1, kind: :stone, at: vec2(85, -85), radius: 17 },
-    Obstacle { id: 2, kind: :stone, at: vec2(455, -90), radius: 23 },
-    Obstacle { id: 3, kind: :stone, at: vec2(520, 72), radius: 20 },
-    Obstacle { id: 4, kind: :stone, at: vec2(665, -20), radius: 16 },
+    Obstacle { id: 1, kind: :stone, at: vec2(70, -92), radius: 17 },
+    Obstacle { id: 2, kind: :stone, at: vec2(450, -92), radius: 24 },
+    Obstacle { id: 3, kind: :stone, at: vec2(520, 72), radius: 22 },
+    Obstacle { id: 4, kind: :stone, at: vec2(650, -25), radius: 19 },
   ]
 }
 
