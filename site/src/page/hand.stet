@@ -26,7 +26,7 @@ pub fn Hand.apply(edit self, gesture: Gesture, edit stream: Stream) {
 }
 
 fn Hand.press(edit self, at: Vec2, edit stream: Stream) {
-  if stream.obstacle_at(at) is some(held) {
+  if stream.habitat.obstacle_at(at) is some(held) {
     @grip = :holding(held.id, held.at - at)
     return
   }
@@ -37,7 +37,7 @@ fn Hand.press(edit self, at: Vec2, edit stream: Stream) {
 
 fn Hand.move(edit self, at: Vec2, edit stream: Stream) {
   match @grip {
-    :holding(obstacle, offset) => stream.move_obstacle(obstacle, at + offset)
+    :holding(obstacle, offset) => stream.habitat.move_obstacle(obstacle, at + offset)
     :sowing(last) if (at - last).length() >= sowing_gap => {
       stream.scatter(at, 1)
       @grip = :sowing(at)

@@ -9,12 +9,14 @@ fn after(gestures: [Gesture]) -> Stream {
 
 test "dragging the boot moves it and its wake, until it's let go" {
   stream = after([:press(vec2(240, 8)), :move(vec2(305, 90)), :release, :move(vec2(0, 0))])
-  expect stream.obstacles[0].at == vec2(300, 90)
-  expect stream.current.speed(vec2(360, 90)) < 10 and stream.current.speed(vec2(250, 0)) > 40
+  expect stream.habitat.obstacles[0].at == vec2(300, 90)
+  expect stream.habitat.current.speed(vec2(360, 90)) < 10
+    and stream.habitat.current.speed(vec2(250, 0)) > 40
 }
 
 test "dragging over open water moves nothing" {
-  expect after([:press(vec2(150, 100)), :move(vec2(235, 8))]).obstacles == obstacles.opening()
+  expect after([:press(vec2(150, 100)), :move(vec2(235, 8))]).habitat.obstacles
+    == obstacles.opening()
 }
 
 test "a press on the water scatters a handful of flies, and a drag sows more" {

@@ -67,9 +67,9 @@ pub fn Painter.draw(edit self, canvas: HTMLCanvasElement, stream: Stream) {
 
 fn Painter.catch_up(edit self, viewport: Viewport, stream: Stream) {
   if @scenery.viewport != viewport { @scenery = Scenery(viewport) }
-  if @revision != stream.revision { flow.upload(@current, stream.current) }
+  if @revision != stream.habitat.revision { flow.upload(@current, stream.habitat.current) }
   flow.carry(edit @flecks, @current, F32(stream.time() - (@time else stream.time())))
-  (@revision, @time) = (stream.revision, stream.time())
+  (@revision, @time) = (stream.habitat.revision, stream.time())
 }
 
 fn Painter.draw_surface(self, edit pass: RenderPass, stream: Stream, scene: Scene) {
@@ -80,7 +80,7 @@ fn Painter.draw_surface(self, edit pass: RenderPass, stream: Stream, scene: Scen
   })
 
   pass.draw_quads(
-    gpu.Buffer.of(stream.obstacles),
+    gpu.Buffer.of(stream.habitat.obstacles),
     :sum,
     obstacle => stones.quad(obstacle),
     (pixel, obstacle) => surface.bow_wave(obstacle, pixel.position_2d(), scene.time).to_texel(),
@@ -109,7 +109,7 @@ fn Painter.draw_below(self, edit pass: RenderPass, stream: Stream, scene: Scene,
   })
 
   pass.draw_quads(
-    gpu.Buffer.of(stream.obstacles),
+    gpu.Buffer.of(stream.habitat.obstacles),
     :alpha,
     obstacle => stones.quad(obstacle),
     (pixel, obstacle) => stones.shadow_at(obstacle, pixel.position_2d()),
@@ -144,7 +144,7 @@ fn Painter.draw_above(
     (pixel, fly) => fly.color_at(pixel.position_2d(), scene),
   )
   pass.draw_quads(
-    gpu.Buffer.of(stream.obstacles),
+    gpu.Buffer.of(stream.habitat.obstacles),
     :alpha,
     obstacle => stones.quad(obstacle),
     (pixel, obstacle) => stones.color_at(obstacle, pixel.position_2d(), scene),

@@ -1,38 +1,63 @@
 // The whole world. It knows nothing of the page or the GPU.
 import random { Rng }
+import shading { Vec2 }
+import ../rules/darts { Length }
 import ../rules/drift { Insect }
 import ../rules/ledger { Ledger }
-
-import shading { Vec2 }
 import ./day
+import ./habitat { Habitat }
 import ./insects
-import ./rings { Ring }
-import ./current { Current }
 import ./obstacles { Obstacle }
+import ./rings { Ring }
+import ./trout { Trout }
 
 pub const steps_a_second = 60
-pub const step_seconds: F32 = 1.0 / 60.0
+const step_seconds: F32 = 1.0 / 60.0
+const steps_a_review = 12
 
-// `revision` counts the changes to the current, so that a copy can tell when it's out of date.
+// The energy that a trout arrives with, for each centimeter of its length.
+const arriving_reserve = 40
+
+const opening_lengths: [Length; _] = [52, 46, 42, 39, 36, 33, 31, 29, 27, 25]
+
 pub type Stream {
   pub readonly steps: Int = 0,
-  pub readonly obstacles: List<Obstacle>,
-  pub readonly current: Current,
-  pub readonly revision: Int = 0,
+  pub habitat: Habitat,
   pub readonly ledger: Ledger = Ledger(),
+  pub readonly trout: List<Trout> = [],
   pub readonly rings: List<Ring> = [],
+  next_trout: Int = 0,
   rng: Rng,
 }
 
+// A stream with no trout or insects in it yet.
 pub fn Stream.new(take standing: List<Obstacle>, seed: Int = 1) -> Stream {
-  Stream { current: Current(standing), obstacles: standing, rng: random.new(seed) }
+  Stream { habitat: Habitat(standing), rng: random.new(seed) }
 }
 
 // The stream as a visitor first finds it, when it has been running for a while.
 pub fn Stream.opening() -> Stream {
   var stream = Stream(obstacles.opening())
+  stream.stock(opening_lengths)
   stream.run_for(20)
   stream
+}
+
+// Puts new trout straight into the best lies, in order, for as long as there are any.
+pub fn Stream.stock(edit self, lengths: [Length]) {
+  for rank, length in lengths {
+    lie = copy @habitat.lies.get(rank) else return
+    id = @admit(length, lie.at)
+    _ = @habitat.tenancy.contest(id, lie.id, _ => 0)
+  }
+}
+
+fn Stream.admit(edit self, length: Length, at: Vec2) -> Int {
+  id = @next_trout
+  @next_trout += 1
+  @trout.push(Trout(id, length, at))
+  @ledger.admit(id, length * arriving_reserve)
+  id
 }
 
 // In seconds.
@@ -41,8 +66,13 @@ pub fn Stream.time(self) -> F64 { F64(@steps) / steps_a_second }
 pub fn Stream.step(edit self) {
   @steps += 1
   insects.hatch(edit @ledger, edit @rng, day.hour_at(@time()), step_seconds)
-  insects.carry(edit @ledger, @current, @time(), step_seconds)
-  rings.spread(edit @rings, @current, step_seconds)
+  insects.carry(edit @ledger, @habitat.current, @time(), step_seconds)
+  if @steps % steps_a_review == 0 {
+    @habitat.review(@ledger.drift, step_seconds * steps_a_review)
+  }
+
+  for edit one in @trout { one.step(@habitat, edit @ledger, step_seconds) }
+  rings.spread(edit @rings, @habitat.current, step_seconds)
 }
 
 pub fn Stream.run_for(edit self, seconds: Int) {
@@ -53,27 +83,9 @@ pub fn Stream.run_for(edit self, seconds: Int) {
 pub fn Stream.scatter(edit self, center: Vec2, count: Int) {
   for _ in 0..count {
     at = insects.near(center, 8 + F32(count) * 3, edit @rng)
-    is_on_water = obstacles.clearance(@obstacles, at) > 0
+    is_on_water = obstacles.clearance(@habitat.obstacles, at) > 0
     if is_on_water and insects.add(edit @ledger, Insect { species: :bluebottle, at }) {
       @rings.push(Ring { at, size: 14 })
     }
   }
-}
-
-// The topmost one that's at this place, or very near it.
-pub fn Stream.obstacle_at(self, at: Vec2) -> Obstacle? {
-  @obstacles.last_where(obstacle => obstacle.distance_to(at) < 6)
-}
-
-pub fn Stream.move_obstacle(edit self, id: Int, to: Vec2) {
-  for edit obstacle in @obstacles {
-    if obstacle.id == id { obstacle.move_to(to) }
-  }
-
-  @reflow()
-}
-
-fn Stream.reflow(edit self) {
-  @current = Current(@obstacles)
-  @revision += 1
 }

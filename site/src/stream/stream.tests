@@ -16,3 +16,12 @@ test "the water only holds so many flies" {
   for _ in 0..100 { stream.scatter(vec2(300, 0), 7) }
   expect stream.ledger.drift.insects.size == 400 and stream.rings.size == 400
 }
+
+test "holding a lie costs energy, and far more by the bank than behind the boot" {
+  var stream = Stream([obstacles.opening()[0]])
+  stream.stock([36, 36, 36])
+  stream.run_for(2)
+  spent = List.filled_by(3, id => 36 * 40 - stream.ledger.reserve(id))
+  expect 10 <= spent[0] <= 12 and spent[2] > 40
+  expect stream.ledger.swimming == spent.sum()
+}

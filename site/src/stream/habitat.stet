@@ -1,0 +1,59 @@
+// The stream as trout find it: what stands in it, how the water runs, and who rests where.
+import shading { Vec2 }
+import ../rules/drift { Drift }
+import ../rules/tenancy { Tenancy }
+import ./current { Current }
+import ./lies { Lie }
+import ./obstacles { Obstacle }
+
+// `revision` counts the changes to the current, so that whatever is worked out from it can tell
+// when it's out of date. `surveyed` is the revision that the lies were found for.
+pub type Habitat {
+  pub readonly obstacles: List<Obstacle>,
+  pub readonly current: Current,
+  pub readonly revision: Int = 0,
+  pub readonly lies: List<Lie> = [],
+  pub tenancy: Tenancy = Tenancy(),
+  surveyed: Int? = none,
+  next_lie: Int = 0,
+}
+
+pub fn Habitat.new(take standing: List<Obstacle>) -> Habitat {
+  var habitat = Habitat { current: Current(standing), obstacles: standing }
+  habitat.survey()
+  habitat
+}
+
+pub fn Habitat.lie(self, id: Int) -> Lie? { @lies.first_where(lie => lie.id == id) }
+
+pub fn Habitat.home_of(self, trout: Int) -> Lie? { @lie(try @tenancy.homes.get(trout)) }
+
+// The topmost one that's at this place, or very near it.
+pub fn Habitat.obstacle_at(self, at: Vec2) -> Obstacle? {
+  @obstacles.last_where(obstacle => obstacle.distance_to(at) < 6)
+}
+
+pub fn Habitat.move_obstacle(edit self, id: Int, to: Vec2) {
+  for edit obstacle in @obstacles {
+    if obstacle.id == id { obstacle.move_to(to) }
+  }
+
+  @reflow()
+}
+
+fn Habitat.reflow(edit self) {
+  @current = Current(@obstacles)
+  @revision += 1
+}
+
+// This is too much work for every step, and a few times a second is enough.
+pub fn Habitat.review(edit self, drift: Drift, seconds: F32) {
+  if @surveyed != @revision { @survey() }
+  for edit lie in @lies { lie.watch(drift, @current, seconds) }
+}
+
+fn Habitat.survey(edit self) {
+  @lies = lies.survey(@current, @obstacles, @lies, edit @next_lie)
+  @tenancy.replace_lies(@lies.map(lie => (lie.id, lie.spot())))
+  @surveyed = @revision
+}
