@@ -1,5 +1,6 @@
 import shading { Vec2, vec2 }
 import test_tabs { BrowserTab, TestColor, css, open_blank_tab, open_tab, wait }
+import ./stream/stream { Stream }
 
 with test_tabs
 
@@ -115,4 +116,15 @@ test "a touch on the water scatters blue flies there" {
   expect count_near(tab, vec2(40, 60), is_bluebottle) == 0
   touch(tab, vec2(40, 60))
   expect count_near(tab, vec2(40, 60), is_bluebottle) > 0
+}
+
+fn is_trout(color: TestColor) -> Bool { color.r > color.b + 20 and color.r > color.g - 5 }
+
+test "every trout is drawn where it is, with its body behind its snout" {
+  set_time_limit(2m)
+  tab = open_stream()
+  school = Stream.opening().trout
+  expect school.size == 10
+  for trout in school { expect is_trout(color_around(tab, trout.body.spine[4], 1)) }
+  expect is_water(color_around(tab, school[0].at() - vec2(14, 0), 3))
 }

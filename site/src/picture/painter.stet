@@ -4,6 +4,7 @@ import browser
 import gpu
 import graphics { Frame, RenderPass, Texture }
 import shading { Quad, black, transparent }
+import ./fish
 import ./flies
 import ../stream/stream { Stream }
 import ./flow { Fleck }
@@ -114,6 +115,7 @@ fn Painter.draw_below(self, edit pass: RenderPass, stream: Stream, scene: Scene,
     obstacle => stones.quad(obstacle),
     (pixel, obstacle) => stones.shadow_at(obstacle, pixel.position_2d()),
   )
+  fish.draw(edit pass, gpu.Buffer.of(fish.ribs_of(stream.trout)), scene)
 }
 
 // The view through the surface, and then all that floats on it or stands out of it.

@@ -2,8 +2,8 @@
 // `choose` can make one.
 import ./drift { Worth }
 
-pub const shortest = 24
-pub const longest = 56
+pub const shortest = 30
+pub const longest = 60
 
 // A trout's length, in centimeters.
 pub type Length = Int where shortest <= it <= longest

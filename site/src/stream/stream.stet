@@ -18,7 +18,7 @@ const steps_a_review = 12
 // The energy that a trout arrives with, for each centimeter of its length.
 const arriving_reserve = 40
 
-const opening_lengths: [Length; _] = [52, 46, 42, 39, 36, 33, 31, 29, 27, 25]
+const opening_lengths: [Length; _] = [56, 50, 46, 43, 40, 38, 36, 34, 32, 31]
 
 pub type Stream {
   pub readonly steps: Int = 0,

@@ -19,9 +19,9 @@ test "the water only holds so many flies" {
 
 test "holding a lie costs energy, and far more by the bank than behind the boot" {
   var stream = Stream([obstacles.opening()[0]])
-  stream.stock([36, 36, 36])
+  stream.stock([42, 42, 42])
   stream.run_for(2)
-  spent = List.filled_by(3, id => 36 * 40 - stream.ledger.reserve(id))
+  spent = List.filled_by(3, id => 42 * 40 - stream.ledger.reserve(id))
   expect 10 <= spent[0] <= 12 and spent[2] > 40
   expect stream.ledger.swimming == spent.sum()
 }
