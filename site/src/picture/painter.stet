@@ -87,7 +87,7 @@ fn Painter.draw_surface(self, edit pass: RenderPass, stream: Stream, scene: Scen
     (pixel, obstacle) => surface.bow_wave(obstacle, pixel.position_2d(), scene.time).to_texel(),
   )
   pass.draw_quads(
-    gpu.Buffer.of(stream.rings),
+    gpu.Buffer.of(stream.traces.rings),
     :sum,
     ring => Quad.square(ring.at, ring.size),
     (pixel, ring) => surface.ring_wave(ring, pixel.position_2d()).to_texel(),

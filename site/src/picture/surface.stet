@@ -3,7 +3,7 @@
 import shading {
   Rgb, Rgba, Vec2, exp, fract, noise, rgb, rgba, saturate, sin, smoothstep, sqrt, vec2,
 }
-import ../stream/rings { Ring }
+import ../stream/traces { Ring }
 import ../stream/current { Water }
 import ../stream/obstacles { Obstacle }
 import ./bed

@@ -36,6 +36,11 @@ pub fn Body.swim_to(edit self, goal: Vec2, standing: [Obstacle], seconds: F32) {
   @spine[0] = channel.off_the_bank(@snout() + @velocity * seconds, 10)
 }
 
+pub fn Body.lead_to(edit self, at: Vec2, seconds: F32) {
+  @velocity = (at - @snout()) / seconds
+  @spine[0] = at
+}
+
 // Turns the part of a velocity that leads into an obstacle to run along its edge.
 fn swerve(velocity: Vec2, at: Vec2, obstacle: Obstacle) -> Vec2 {
   gap = obstacle.distance_to(at)

@@ -8,7 +8,7 @@ import ./day
 import ./habitat { Habitat }
 import ./insects
 import ./obstacles { Obstacle }
-import ./rings { Ring }
+import ./traces { Traces }
 import ./trout { Trout }
 
 pub const steps_a_second = 60
@@ -25,7 +25,7 @@ pub type Stream {
   pub habitat: Habitat,
   pub readonly ledger: Ledger = Ledger(),
   pub readonly trout: List<Trout> = [],
-  pub readonly rings: List<Ring> = [],
+  pub readonly traces: Traces = Traces {},
   next_trout: Int = 0,
   rng: Rng,
 }
@@ -39,7 +39,7 @@ pub fn Stream.new(take standing: List<Obstacle>, seed: Int = 1) -> Stream {
 pub fn Stream.opening() -> Stream {
   var stream = Stream(obstacles.opening())
   stream.stock(opening_lengths)
-  stream.run_for(20)
+  stream.run_for(75)
   stream
 }
 
@@ -71,8 +71,11 @@ pub fn Stream.step(edit self) {
     @habitat.review(@ledger.drift, step_seconds * steps_a_review)
   }
 
-  for edit one in @trout { one.step(@habitat, edit @ledger, step_seconds) }
-  rings.spread(edit @rings, @habitat.current, step_seconds)
+  for edit one in @trout {
+    one.step(@habitat, edit @ledger, edit @traces, edit @rng, step_seconds)
+  }
+
+  @traces.fade(@habitat.current, step_seconds)
 }
 
 pub fn Stream.run_for(edit self, seconds: Int) {
@@ -85,7 +88,7 @@ pub fn Stream.scatter(edit self, center: Vec2, count: Int) {
     at = insects.near(center, 8 + F32(count) * 3, edit @rng)
     is_on_water = obstacles.clearance(@habitat.obstacles, at) > 0
     if is_on_water and insects.add(edit @ledger, Insect { species: :bluebottle, at }) {
-      @rings.push(Ring { at, size: 14 })
+      @traces.splash(at, 14)
     }
   }
 }

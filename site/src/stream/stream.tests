@@ -14,7 +14,7 @@ test "flies that nobody eats are carried out of the stream" {
 test "the water only holds so many flies" {
   var stream = Stream([])
   for _ in 0..100 { stream.scatter(vec2(300, 0), 7) }
-  expect stream.ledger.drift.insects.size == 400 and stream.rings.size == 400
+  expect stream.ledger.drift.insects.size == 400 and stream.traces.rings.size == 400
 }
 
 test "holding a lie costs energy, and far more by the bank than behind the boot" {
@@ -24,4 +24,16 @@ test "holding a lie costs energy, and far more by the bank than behind the boot"
   spent = List.filled_by(3, id => 42 * 40 - stream.ledger.reserve(id))
   expect 10 <= spent[0] <= 12 and spent[2] > 40
   expect stream.ledger.swimming == spent.sum()
+}
+
+test "a trout upstream takes its share first" {
+  boot = obstacles.opening()[0]
+  var shared = Stream([boot])
+  shared.stock([42, 42])
+  var alone = copy shared
+  alone.habitat.tenancy.vacate(0)
+  shared.run_for(240)
+  alone.run_for(240)
+  expect shared.trout[0].at().x < shared.trout[1].at().x
+  expect shared.trout[1].meals * 10 < alone.trout[1].meals * 8
 }

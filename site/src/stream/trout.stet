@@ -1,5 +1,8 @@
 // One trout, and what it does from moment to moment.
+import random { Rng }
 import shading { Vec2, sin, vec2 }
+import ./foraging { Chase }
+import ./traces { Traces }
 import ../rules/darts { Length }
 import ../rules/ledger { Ledger }
 import ./body { Body }
@@ -9,9 +12,23 @@ import ./lies
 // A trout that's on the move hugs the bed, and feels only this share of the water's speed.
 const shelter_of_bed: F32 = 0.3
 
+// How many times a second a resting trout looks around, and the share of insects that it notices.
+const glances = 4.0
+const alertness = 0.55
+
+pub type Activity = resting | chasing(Chase)
+
 // The ledger only deals in whole units, so `owed` is the part of a unit that hasn't been paid yet.
 // `age` is how many seconds it has been in the stream.
-pub data Trout { id: Int, length: Length, body: Body, age: F32 = 0, owed: F32 = 0 }
+pub data Trout {
+  id: Int,
+  length: Length,
+  body: Body,
+  activity: Activity = :resting,
+  meals: Int = 0,
+  age: F32 = 0,
+  owed: F32 = 0,
+}
 
 pub fn Trout.new(id: Int, length: Length, at: Vec2) -> Trout {
   Trout { id, length, body: Body(at, F32(length)) }
@@ -19,12 +36,54 @@ pub fn Trout.new(id: Int, length: Length, at: Vec2) -> Trout {
 
 pub fn Trout.at(self) -> Vec2 { @body.snout() }
 
-pub fn Trout.step(edit self, habitat: Habitat, edit ledger: Ledger, seconds: F32) {
+pub fn Trout.step(
+  edit self,
+  habitat: Habitat,
+  edit ledger: Ledger,
+  edit traces: Traces,
+  edit rng: Rng,
+  seconds: F32,
+) {
   @age += seconds
-  home = habitat.home_of(@id)?.at else @at()
-  @body.swim_to(home + @sway(), habitat.obstacles, seconds)
+  match copy @activity {
+    :resting => @rest(habitat, edit ledger, edit rng, seconds)
+    :chasing(chase) => @chase(chase, edit ledger, edit traces, seconds)
+  }
+
   @body.trail(F32(@length), habitat.current.velocity(@body.middle()), seconds)
   @pay_for_swimming(habitat, edit ledger, seconds)
+}
+
+fn Trout.rest(edit self, habitat: Habitat, edit ledger: Ledger, edit rng: Rng, seconds: F32) {
+  home = habitat.home_of(@id)?.at else @at()
+  @body.swim_to(home + @sway(), habitat.obstacles, seconds)
+  if not @is_home(habitat) or not rng.chance(glances * F64(seconds)) { return }
+  var noticed = foraging.in_sight(@at(), ledger.drift)
+  noticed.retain(_ => rng.chance(alertness))
+  if foraging.start_chase(@id, @length, @at(), noticed, habitat, edit ledger) is some(chase) {
+    @activity = :chasing(chase)
+  }
+}
+
+fn Trout.chase(
+  edit self,
+  take chase: Chase,
+  edit ledger: Ledger,
+  edit traces: Traces,
+  seconds: F32,
+) {
+  if chase.advance(edit ledger, seconds) {
+    @meals += 1
+    traces.splash(chase.petal.tip, F32(@length) * 0.55)
+  }
+
+  @body.lead_to(chase.petal.snout(), seconds)
+  if chase.is_over() { traces.petals.push(chase.petal) }
+  @activity = if chase.is_over() { :resting } else { :chasing(chase) }
+}
+
+pub fn Trout.is_home(self, habitat: Habitat) -> Bool {
+  habitat.home_of(@id) is some(home) and (home.at - @at()).length() < 6
 }
 
 // A resting trout is never quite still.
@@ -39,7 +98,9 @@ fn Trout.pay_for_swimming(edit self, habitat: Habitat, edit ledger: Ledger, seco
   @owed -= F32(units)
 }
 
+// A dart's cost is paid in advance, on top of what the trout would have spent at home.
 fn Trout.speed_through_water(self, habitat: Habitat) -> F32 {
-  if habitat.home_of(@id) is some(home) and (home.at - @at()).length() < 12 { return home.speed }
+  is_at_lie = @activity is :chasing(_) or @is_home(habitat)
+  if is_at_lie { return habitat.home_of(@id)?.speed else 0 }
   (@body.velocity - habitat.current.velocity(@at())).length() * shelter_of_bed
 }

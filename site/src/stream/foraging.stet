@@ -1,0 +1,90 @@
+// How a trout judges the insects that it sees, and chases the one that it chooses.
+import shading { Vec2 }
+import ../rules/darts { Chance, Dart, Length, Measure }
+import ../rules/drift { Drift, Insect }
+import ../rules/ledger { Ledger }
+import ./habitat { Habitat }
+import ./obstacles
+import ./petals { Petal }
+
+// In centimeters. A trout sees this far, and takes an insect that's this near its snout.
+pub const sight: F32 = 130
+const gape: F32 = 7.5
+
+// A trout pictures where an insect will be at each of these times.
+const foresight_millis: [Measure; _] = [150, 300, 450, 600, 750, 900]
+
+pub data Meeting { chance: Chance, at: Vec2 }
+
+// The places where a trout at `from` could meet an insect, if that drifts as the current does.
+pub fn foresee(from: Vec2, serial: Int, insect: Insect, habitat: Habitat) -> List<Meeting> {
+  var meetings = List<Meeting>(), at = insect.at, before = 0
+  for millis in foresight_millis {
+    at += habitat.current.velocity(at) * (F32(millis - before) / 1000)
+    before = millis
+    if not is_open(from, at, habitat) { continue }
+    chance = Chance {
+      serial,
+      worth: insect.species.worth,
+      distance: measure((at - from).length()),
+      millis,
+      current: measure(habitat.current.speed(from.mix(at, 0.7))),
+    }
+
+    meetings.push(Meeting { chance, at })
+  }
+
+  meetings
+}
+
+// Rounding up means that a trout never thinks a dart is easier than it is.
+fn measure(amount: F32) -> Measure { amount.ceil().to_int_clamped(0, 10_000) }
+
+fn is_open(from: Vec2, to: Vec2, habitat: Habitat) -> Bool {
+  [F32(0.5), 0.75, 1].all(part => obstacles.clearance(habitat.obstacles, from.mix(to, part)) > 5)
+}
+
+pub fn in_sight(from: Vec2, drift: Drift) -> List<(Int, Insect)> {
+  drift.insects.filter_map((serial, insect) => if (insect.at - from).length() < sight {
+    (serial, insect)
+  } else {
+    none
+  })
+}
+
+pub data Chase { dart: Dart, petal: Petal }
+
+// Chooses among the insects that a trout has noticed, and pays for the dart if there is one.
+pub fn start_chase(
+  trout: Int,
+  length: Length,
+  from: Vec2,
+  noticed: [(Int, Insect)],
+  habitat: Habitat,
+  edit ledger: Ledger,
+) -> Chase? {
+  meetings = noticed.flat_map(((serial, insect)) => foresee(from, serial, insect, habitat))
+  dart = try darts.choose(meetings.map(meeting => meeting.chance), length, ledger.reserve(trout))
+  meeting = try meetings.first_where(meeting => meeting.chance == dart.chance)
+  ledger.spend(trout, dart.cost, :darting)
+  Chase { dart, petal: Petal { trout, root: from, tip: meeting.at } }
+}
+
+pub fn Chase.is_over(self) -> Bool { @petal.progress >= 2 }
+
+// Returns true at the moment when the insect is caught. It may have wriggled aside by then, or gone
+// to a quicker trout.
+pub fn Chase.advance(edit self, edit ledger: Ledger, seconds: F32) -> Bool {
+  if @petal.progress >= 1 {
+    @petal.progress = min(@petal.progress + seconds / (0.35 + @petal.length() / 110), 2)
+    return false
+  }
+
+  @petal.progress = min(@petal.progress + seconds * 1000 / F32(@dart.chance.millis), 1)
+  if @petal.progress < 1 { return false }
+  serial = @dart.chance.serial
+  is_there =
+    ledger.drift.insects.get(serial) is some(insect) and (insect.at - @petal.tip).length() < gape
+  @petal.is_catch = is_there and ledger.feed(@petal.trout, serial)
+  @petal.is_catch
+}

@@ -1,0 +1,25 @@
+// The marks that events leave for a watcher to see. Nothing in the stream depends on them.
+import shading { Vec2 }
+import ./current { Current }
+import ./petals { Petal }
+
+pub const petal_seconds: F32 = 100
+
+// A ring spreads when something breaks the surface. `size` is the radius that it will reach, and
+// `age` runs from 0 to 1.
+pub data Ring { at: Vec2, size: F32, age: F32 = 0 }
+
+pub data Traces { rings: List<Ring> = [], petals: List<Petal> = [] }
+
+pub fn Traces.splash(edit self, at: Vec2, size: F32) { @rings.push(Ring { at, size }) }
+
+pub fn Traces.fade(edit self, current: Current, seconds: F32) {
+  for edit ring in @rings {
+    ring.at += current.velocity(ring.at) * (seconds * 0.5)
+    ring.age += seconds / (0.6 + ring.size / 45)
+  }
+
+  for edit petal in @petals { petal.age += seconds }
+  @rings.retain(ring => ring.age < 1)
+  @petals.retain(petal => petal.age < petal_seconds)
+}
