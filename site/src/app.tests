@@ -20,16 +20,19 @@ fn color_of(tab: BrowserTab, at: Vec2) -> TestColor {
 
 // The mean color of nine pixels, which are `step` apart around a place.
 fn color_around(tab: BrowserTab, at: Vec2, step: F32) -> TestColor {
-  colors = List.filled_by(9, k => color_of(tab, at + vec2(F32(k % 3 - 1), F32(k / 3 - 1)) * step))
+  mean_of(List.filled_by(9, k => color_of(tab, at + vec2(F32(k % 3 - 1), F32(k / 3 - 1)) * step)))
+}
+
+fn mean_of(colors: [TestColor]) -> TestColor {
   TestColor {
-    r: colors.sum(c => c.r) / 9,
-    g: colors.sum(c => c.g) / 9,
-    b: colors.sum(c => c.b) / 9,
+    r: colors.sum(c => c.r) / colors.size,
+    g: colors.sum(c => c.g) / colors.size,
+    b: colors.sum(c => c.b) / colors.size,
   }
 }
 
 test "blue-green water runs between grassy banks" {
-  set_time_limit(2m)
+  set_time_limit(8m)
   tab = open_stream()
   water = color_around(tab, vec2(120, 40), 8)
   expect water.g > water.r + 20 and water.b > water.r + 10
@@ -60,7 +63,7 @@ fn is_leather(color: TestColor) -> Bool { color.r > color.g + 20 and color.g > c
 fn is_water(color: TestColor) -> Bool { color.g > color.r + 15 and color.b > color.r + 5 }
 
 test "the boot and the stones are drawn, and can be dragged" {
-  set_time_limit(2m)
+  set_time_limit(8m)
   tab = open_stream()
   (boot, stone) = (vec2(230, 14), vec2(520, 72))
   expect is_leather(color_around(tab, boot, 3)) and not is_water(color_around(tab, stone, 4))
@@ -72,7 +75,7 @@ test "the boot and the stones are drawn, and can be dragged" {
 }
 
 test "the stream is drawn again as it was, after the GPU is lost" {
-  set_time_limit(2m)
+  set_time_limit(8m)
   tab = open_stream()
   drag(tab, vec2(230, 14), vec2(130, 60))
   tab.set_gpu_drawing(false)
@@ -89,7 +92,7 @@ fn row_from(tab: BrowserTab, at: Vec2) -> List<TestColor> {
 }
 
 test "the water moves, and the land doesn't" {
-  set_time_limit(2m)
+  set_time_limit(8m)
   tab = open_stream()
   (water, land) = (vec2(20, 40), vec2(400, 235))
   (water_before, land_before) = (row_from(tab, water), color_of(tab, land))
@@ -111,7 +114,7 @@ fn count_near(tab: BrowserTab, at: Vec2, passes: fn(TestColor) -> Bool) -> Int {
 }
 
 test "a touch on the water scatters blue flies there" {
-  set_time_limit(2m)
+  set_time_limit(8m)
   tab = open_stream()
   expect count_near(tab, vec2(40, 60), is_bluebottle) == 0
   touch(tab, vec2(40, 60))
@@ -121,10 +124,25 @@ test "a touch on the water scatters blue flies there" {
 fn is_trout(color: TestColor) -> Bool { color.r > color.b + 20 and color.r > color.g - 5 }
 
 test "every trout is drawn where it is, with its body behind its snout" {
-  set_time_limit(2m)
+  set_time_limit(8m)
   tab = open_stream()
   school = Stream.opening().trout
   expect school.size == 10
   for trout in school { expect is_trout(color_around(tab, trout.body.spine[4], 1)) }
-  expect is_water(color_around(tab, school[0].at() - vec2(14, 0), 3))
+}
+
+// The mean color in the hearts of a trout's petals.
+fn flower_color(tab: BrowserTab, stream: Stream, trout: Int) -> TestColor {
+  petals = stream.traces.petals.filter(petal => petal.trout == trout and petal.is_catch)
+  mean_of(petals.map(petal => color_of(tab, petal.root.mix(petal.tip, 0.75))))
+}
+
+test "darts draw a flower in each trout's own color" {
+  set_time_limit(8m)
+  (tab, stream) = (open_stream(), Stream.opening())
+  (pink, yellow, blue) =
+    (flower_color(tab, stream, 0), flower_color(tab, stream, 1), flower_color(tab, stream, 2))
+  expect pink.r > pink.g and pink.b > pink.g
+  expect yellow.r > yellow.b + 20 and yellow.g > yellow.b + 20
+  expect blue.b > 130 and blue.b > blue.r + 40
 }

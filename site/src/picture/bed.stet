@@ -23,7 +23,7 @@ pub fn draw(edit pass: RenderPass, viewport: Viewport) {
 
 // How deep the water is, from 0 at the banks to about 1 in the deepest hollows.
 pub fn depth(at: Vec2) -> F32 {
-  shelf = smoothstep(-22, 78, channel.to_bank(at) + noise(at / 45) * 22 - 11).pow(0.7)
+  shelf = smoothstep(-12, 70, channel.to_bank(at) + noise(at / 45) * 22 - 11)
   shelf * (0.7 + noise(at / vec2(190, 110) + vec2(3, 7)) * 0.42)
 }
 

@@ -4,6 +4,7 @@ import browser
 import gpu
 import graphics { Frame, RenderPass, Texture }
 import shading { Quad, black, transparent }
+import ./flowers
 import ./fish
 import ./flies
 import ../stream/stream { Stream }
@@ -114,6 +115,12 @@ fn Painter.draw_below(self, edit pass: RenderPass, stream: Stream, scene: Scene,
     :alpha,
     obstacle => stones.quad(obstacle),
     (pixel, obstacle) => stones.shadow_at(obstacle, pixel.position_2d()),
+  )
+  pass.draw_quads(
+    gpu.Buffer.of(flowers.of(stream)),
+    :alpha,
+    bloom => bloom.quad(),
+    (pixel, bloom) => bloom.color_at(pixel.position_2d(), scene),
   )
   fish.draw(edit pass, gpu.Buffer.of(fish.ribs_of(stream.trout)), scene)
 }

@@ -6,10 +6,10 @@ pub const day_seconds = 300.0
 // `insects` is how many come down the stream in a second, on average. Half of them are of the kind
 // that's hatching, and the rest are midges and olives.
 pub table Hour | hatch: Species | insects: F64 {
-  morning      | :olive         | 5.0
-  afternoon    | :mayfly        | 3.6
-  evening      | :sedge         | 6.0
-  night        | :midge         | 4.6
+  morning      | :olive         | 3.7
+  afternoon    | :mayfly        | 2.7
+  evening      | :sedge         | 4.2
+  night        | :midge         | 3.6
 }
 
 // This runs from 0 at dawn to 1 at the next dawn.

@@ -22,7 +22,7 @@ pub data Lie { id: Int, at: Vec2, speed: F32, promise: F32, food: F32 }
 
 // The energy that a trout uses in a second, to swim at this speed through the water.
 pub fn swimming_cost(length: Length, speed: F32) -> F32 {
-  (F32(length) / 42).powi(2) * (5 + speed * speed / 45)
+  (F32(length) / 42).powi(2) * (4 + speed * speed / 62)
 }
 
 // What a trout would gain here each second, if this much food were on offer.
@@ -86,7 +86,7 @@ fn speed_over_body(current: Current, at: Vec2) -> F32 {
 fn promise_at(current: Current, at: Vec2) -> F32 {
   var total: F32 = 0
   for k in -4..=4 { total += current.speed(at + vec2(0, F32(k) * 17)) }
-  total / 9 * mix(1.15, 0.7, at.x / channel.length)
+  total / 9 * mix(0.9, 0.45, at.x / channel.length)
 }
 
 // Counts the insects that are just coming within reach, as part of a running mean.

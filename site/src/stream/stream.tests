@@ -22,7 +22,7 @@ test "holding a lie costs energy, and far more by the bank than behind the boot"
   stream.stock([42, 42, 42])
   stream.run_for(2)
   spent = List.filled_by(3, id => 42 * 40 - stream.ledger.reserve(id))
-  expect 10 <= spent[0] <= 12 and spent[2] > 40
+  expect 8 <= spent[0] <= 9 and spent[2] > 30
   expect stream.ledger.swimming == spent.sum()
 }
 
