@@ -66,6 +66,10 @@ fn open_flux(at: Vec2) -> F32 {
 fn wake_length(obstacle: Obstacle) -> F32 { 20 + obstacle.radius * 8 }
 fn seam_width(obstacle: Obstacle) -> F32 { 30 + obstacle.radius * 0.85 }
 
+pub fn is_in_wake(obstacle: Obstacle, at: Vec2) -> Bool {
+  0 < at.x - obstacle.at.x < wake_length(obstacle) and beside_wake(obstacle, at) < 8
+}
+
 fn add_wake(edit flux: [F32], edit churn: [F32], obstacle: Obstacle) {
   (center, span) = (obstacle.at, obstacle.radius + seam_width(obstacle))
   level = flux[row_at(center.y) * columns + column_at(center.x)]

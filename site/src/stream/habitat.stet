@@ -1,10 +1,13 @@
 // The stream as trout find it: what stands in it, how the water runs, and who rests where.
 import shading { Vec2 }
+import ./channel
 import ../rules/drift { Drift }
 import ../rules/tenancy { Tenancy }
 import ./current { Current }
 import ./lies { Lie }
 import ./obstacles { Obstacle }
+
+pub type Setting = behind_boot | behind_stone | by_bank | midstream
 
 // `revision` counts the changes to the current, so that whatever is worked out from it can tell
 // when it's out of date. `surveyed` is the revision that the lies were found for.
@@ -27,6 +30,15 @@ pub fn Habitat.new(take standing: List<Obstacle>) -> Habitat {
 pub fn Habitat.lie(self, id: Int) -> Lie? { @lies.first_where(lie => lie.id == id) }
 
 pub fn Habitat.home_of(self, trout: Int) -> Lie? { @lie(try @tenancy.homes.get(trout)) }
+
+pub fn Habitat.setting_of(self, at: Vec2) -> Setting {
+  shelters = @obstacles.filter(obstacle => current.is_in_wake(obstacle, at))
+  if shelters.max_by(obstacle => obstacle.at.x) is some(nearest) {
+    return if nearest.kind == :boot { :behind_boot } else { :behind_stone }
+  }
+
+  if channel.to_bank(at) < 55 { :by_bank } else { :midstream }
+}
 
 // The topmost one that's at this place, or very near it.
 pub fn Habitat.obstacle_at(self, at: Vec2) -> Obstacle? {

@@ -1,6 +1,7 @@
 // The whole world. It knows nothing of the page or the GPU.
 import random { Rng }
 import shading { Vec2 }
+import ./rivalry
 import ../rules/darts { Length }
 import ../rules/drift { Insect }
 import ../rules/ledger { Ledger }
@@ -67,15 +68,19 @@ pub fn Stream.step(edit self) {
   @steps += 1
   insects.hatch(edit @ledger, edit @rng, day.hour_at(@time()), step_seconds)
   insects.carry(edit @ledger, @habitat.current, @time(), step_seconds)
-  if @steps % steps_a_review == 0 {
-    @habitat.review(@ledger.drift, step_seconds * steps_a_review)
-  }
+  if @steps % steps_a_review == 0 { @review() }
 
   for edit one in @trout {
     one.step(@habitat, edit @ledger, edit @traces, edit @rng, step_seconds)
   }
 
   @traces.fade(@habitat.current, step_seconds)
+}
+
+// The slower business, which doesn't need every step.
+fn Stream.review(edit self) {
+  @habitat.review(@ledger.drift, step_seconds * steps_a_review)
+  rivalry.negotiate(edit @trout, edit @habitat, edit @traces, edit @rng)
 }
 
 pub fn Stream.run_for(edit self, seconds: Int) {

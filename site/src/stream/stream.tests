@@ -30,10 +30,13 @@ test "a trout upstream takes its share first" {
   boot = obstacles.opening()[0]
   var shared = Stream([boot])
   shared.stock([42, 42])
+
+  // Both keep to their lies, and in the second stream the one upstream is taken away.
+  for edit one in shared.trout { one.next_trip = 1000 }
   var alone = copy shared
-  alone.habitat.tenancy.vacate(0)
+  _ = alone.trout.remove(0)
   shared.run_for(240)
   alone.run_for(240)
-  expect shared.trout[0].at().x < shared.trout[1].at().x
-  expect shared.trout[1].meals * 10 < alone.trout[1].meals * 8
+  expect shared.habitat.lies[0].at.x < shared.habitat.lies[1].at.x
+  expect shared.trout[1].meals * 10 < alone.trout[0].meals * 8
 }

@@ -1,15 +1,28 @@
 // The marks that events leave for a watcher to see. Nothing in the stream depends on them.
 import shading { Vec2 }
+import ./habitat { Setting }
 import ./current { Current }
 import ./petals { Petal }
 
 pub const petal_seconds: F32 = 100
+const most_news = 30
 
 // A ring spreads when something breaks the surface. `size` is the radius that it will reach, and
 // `age` runs from 0 to 1.
 pub data Ring { at: Vec2, size: F32, age: F32 = 0 }
 
-pub data Traces { rings: List<Ring> = [], petals: List<Petal> = [] }
+pub type News =
+  | settled(trout: Int, setting: Setting)
+  | ousted(winner: Int, loser: Int, setting: Setting)
+  | yielded(trout: Int, holder: Int, setting: Setting)
+
+// `news` has the latest events, with the newest last.
+pub data Traces { rings: List<Ring> = [], petals: List<Petal> = [], news: List<News> = [] }
+
+pub fn Traces.tell(edit self, news: News) {
+  @news.push(news)
+  if @news.size > most_news { _ = @news.remove(0) }
+}
 
 pub fn Traces.splash(edit self, at: Vec2, size: F32) { @rings.push(Ring { at, size }) }
 

@@ -16,15 +16,29 @@ const shelter_of_bed: F32 = 0.3
 const glances = 4.0
 const alertness = 0.55
 
-pub type Activity = resting | chasing(Chase)
+// A trip to sample a lie. The times are the seconds spent on the way, and watching the food there.
+pub data Visit { lie: Int, traveled: F32 = 0, watched: F32 = 0 }
+
+// A trout with no lie is in a hurry. One that's held up for long judges from where it is.
+pub fn Visit.is_done(self, is_homeless: Bool) -> Bool {
+  @watched > (if is_homeless { 0.9 } else { 2.2 }) or @traveled > 20
+}
+
+// What a trout found at a lie, and its own age at the time.
+pub data Memory { food: F32, age: F32, beaten_by: Int? = none }
+
+pub type Activity = resting | chasing(Chase) | visiting(Visit)
 
 // The ledger only deals in whole units, so `owed` is the part of a unit that hasn't been paid yet.
-// `age` is how many seconds it has been in the stream.
+// `age` is how many seconds it has been in the stream, and `next_trip` is the age at which it will
+// next think of sampling another lie.
 pub data Trout {
   id: Int,
   length: Length,
   body: Body,
   activity: Activity = :resting,
+  memories: Map<Int, Memory> = Map(),
+  next_trip: F32 = 8,
   meals: Int = 0,
   age: F32 = 0,
   owed: F32 = 0,
@@ -48,6 +62,7 @@ pub fn Trout.step(
   match copy @activity {
     :resting => @rest(habitat, edit ledger, edit rng, seconds)
     :chasing(chase) => @chase(chase, edit ledger, edit traces, seconds)
+    :visiting(visit) => @visit(visit, habitat, seconds)
   }
 
   @body.trail(F32(@length), habitat.current.velocity(@body.middle()), seconds)
@@ -80,6 +95,20 @@ fn Trout.chase(
   @body.lead_to(chase.petal.snout(), seconds)
   if chase.is_over() { traces.petals.push(chase.petal) }
   @activity = if chase.is_over() { :resting } else { :chasing(chase) }
+}
+
+// A visitor draws up alongside the lie, where it and the holder can size each other up.
+fn Trout.visit(edit self, take visit: Visit, habitat: Habitat, seconds: F32) {
+  lie = habitat.lie(visit.lie) else {
+    @activity = :resting
+    return
+  }
+
+  is_held = habitat.tenancy.holder(lie.id) is not none
+  goal = if is_held { lie.at + vec2(4, F32(15).copysign(-lie.at.y)) } else { lie.at }
+  @body.swim_to(goal + @sway(), habitat.obstacles, seconds)
+  if (goal - @at()).length() < 14 { visit.watched += seconds } else { visit.traveled += seconds }
+  @activity = :visiting(visit)
 }
 
 pub fn Trout.is_home(self, habitat: Habitat) -> Bool {

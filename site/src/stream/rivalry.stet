@@ -1,0 +1,97 @@
+// How trout look for better lies, and what happens when two of them want the same one. A trout
+// only learns how much food a lie really gets by going there.
+import random { Rng }
+import ../rules/tenancy { Outcome }
+import ./habitat { Habitat }
+import ./lies { Lie }
+import ./traces { Traces }
+import ./trout { Memory, Trout, Visit }
+
+// A holder that's this many centimeters longer is plainly too large, even from far away.
+const plainly_larger = 4
+
+// In energy a second. A trout will go and look at a lie that seems a little worse than its own, but
+// it only moves to one that's clearly better.
+const curiosity: F32 = 3
+const loyalty: F32 = 4
+
+const memory_seconds: F32 = 110
+
+pub fn negotiate(edit school: [Trout], edit habitat: Habitat, edit traces: Traces, edit rng: Rng) {
+  lengths = Map.of(school, trout => (trout.id, Int(trout.length)))
+  for edit trout in school {
+    trout.memories.retain((_, memory) => trout.age - memory.age < memory_seconds)
+    match copy trout.activity {
+      :resting => consider_a_trip(edit trout, habitat, lengths, edit rng)
+      :visiting(visit) => conclude(edit trout, visit, edit habitat, lengths, edit traces)
+      else => {}
+    }
+  }
+}
+
+fn consider_a_trip(edit trout: Trout, habitat: Habitat, lengths: Map<Int, Int>, edit rng: Rng) {
+  home = habitat.home_of(trout.id)
+  if home is not none and trout.age < trout.next_trip { return }
+  trout.next_trip = trout.age + F32(22.0 + rng.float() * 30.0)
+
+  // A trout's guesses are rough, so it doesn't always try the same place first.
+  prospects = habitat.lies
+    .filter(lie => is_worth_trying(trout, lie, habitat, lengths))
+    .map(lie => (lie.id, appeal(trout, lie) + F32(rng.float() * 6.0 - 3.0)))
+  (lie, best) = prospects.max_by(prospect => prospect.1) else return
+  if home is some(own) and best < own.profit(trout.length, own.food) - curiosity { return }
+  trout.activity = :visiting(Visit { lie })
+}
+
+fn is_worth_trying(trout: Trout, lie: Lie, habitat: Habitat, lengths: Map<Int, Int>) -> Bool {
+  holder = habitat.tenancy.holder(lie.id) else return true
+  holder != trout.id
+    and lengths[holder] < trout.length + plainly_larger
+    and trout.memories.get(lie.id)?.beaten_by != holder
+}
+
+// What a trout expects to gain at a lie, less something for the journey. Going upstream is the
+// harder way, so one that's turned out tends to look downstream.
+fn appeal(trout: Trout, lie: Lie) -> F32 {
+  food = trout.memories.get(lie.id)?.food else lie.promise
+  journey = (lie.at - trout.at()).length() + max(trout.at().x - lie.at.x, 0) * 1.5
+  lie.profit(trout.length, food) - journey * 0.014
+}
+
+fn conclude(
+  edit trout: Trout,
+  visit: Visit,
+  edit habitat: Habitat,
+  lengths: Map<Int, Int>,
+  edit traces: Traces,
+) {
+  home = habitat.home_of(trout.id)
+  if not visit.is_done(is_homeless: home is none) { return }
+  trout.activity = :resting
+  lie = habitat.lie(visit.lie) else return
+  trout.memories[lie.id] = Memory { food: lie.food, age: trout.age }
+  if home is some(own) {
+    if lie.profit(trout.length, lie.food) < own.profit(trout.length, own.food) + loyalty { return }
+    trout.memories[own.id] = Memory { food: own.food, age: trout.age }
+  }
+
+  outcome = habitat.tenancy.contest(trout.id, lie.id, id => lengths[id])
+  if outcome is :yielded(holder) { trout.memories[lie.id].beaten_by = holder }
+  report(outcome, trout.id, lie, habitat, edit traces)
+}
+
+fn report(outcome: Outcome, trout: Int, lie: Lie, habitat: Habitat, edit traces: Traces) {
+  setting = habitat.setting_of(lie.at)
+  match outcome {
+    :settled => traces.tell(:settled(trout, setting))
+    :ousted(loser) => {
+      traces.splash(lie.at, 64)
+      traces.tell(:ousted(trout, loser, setting))
+    }
+    :yielded(holder) => {
+      traces.splash(lie.at, 26)
+      traces.tell(:yielded(trout, holder, setting))
+    }
+    :no_such_lie => {}
+  }
+}
