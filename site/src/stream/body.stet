@@ -14,8 +14,15 @@ const cruising_speed: F32 = 85
 const most_bend: F32 = 0.27
 
 // `spine` runs from the snout to the tip of the tail. `effort` goes from 0 at rest to 1 in a
-// sprint, and `stroke` is the angle that the tail has reached in its beat.
-pub data Body { spine: [Vec2; 13], velocity: Vec2 = Vec2.zero(), effort: F32 = 0, stroke: F32 = 0 }
+// sprint, and `stroke` is the angle that the tail has reached in its beat. `hindered` is how many
+// seconds it has spent trying to get around something.
+pub data Body {
+  spine: [Vec2; 13],
+  velocity: Vec2 = Vec2.zero(),
+  effort: F32 = 0,
+  stroke: F32 = 0,
+  hindered: F32 = 0,
+}
 
 pub fn Body.new(snout: Vec2, length: F32) -> Body {
   var spine = [snout; 13]
@@ -31,7 +38,15 @@ pub fn Body.middle(self) -> Vec2 { @spine[5] }
 pub fn Body.swim_to(edit self, goal: Vec2, standing: [Obstacle], seconds: F32) {
   offset = goal - @snout()
   var wanted = offset.normalize_or_zero() * min(offset.length() * 3.2, cruising_speed)
-  for obstacle in standing { wanted = swerve(wanted, @snout(), obstacle) }
+  is_hindered =
+    offset.length() > 10 and standing.any(obstacle => obstacle.distance_to(@snout()) < 24)
+  @hindered = if is_hindered { @hindered + seconds } else { 0 }
+
+  // If there seems to be no way around, as at a dam, it wriggles through underneath.
+  if @hindered < 4 {
+    for obstacle in standing { wanted = swerve(wanted, @snout(), obstacle) }
+  }
+
   @velocity = @velocity.mix(wanted, seconds * 7)
   @spine[0] = channel.off_the_bank(@snout() + @velocity * seconds, 10)
 }

@@ -15,3 +15,16 @@ test "a trout swims around a boot that's dead ahead, and ends up facing upstream
   expect (body.snout() - to).length() < 1
   expect (body.spine[12] - to - vec2(40, 0)).length() < 3
 }
+
+test "a dam right across the stream doesn't trap a trout" {
+  dam = List.filled_by(9, id => Obstacle {
+    id,
+    kind: :stone,
+    at: vec2(300, F32(id - 4) * 42),
+    radius: 24,
+  })
+
+  var body = Body(vec2(450, 21), 40)
+  for _ in 0..900 { swim(edit body, vec2(150, 21), dam) }
+  expect (body.snout() - vec2(150, 21)).length() < 1
+}

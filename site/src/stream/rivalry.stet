@@ -1,6 +1,7 @@
 // How trout look for better lies, and what happens when two of them want the same one. A trout
 // only learns how much food a lie really gets by going there.
 import random { Rng }
+import ./life
 import ../rules/tenancy { Outcome }
 import ./habitat { Habitat }
 import ./lies { Lie }
@@ -22,7 +23,12 @@ pub fn negotiate(edit school: [Trout], edit habitat: Habitat, edit traces: Trace
   for edit trout in school {
     trout.memories.retain((_, memory) => trout.age - memory.age < memory_seconds)
     match copy trout.activity {
-      :resting => consider_a_trip(edit trout, habitat, lengths, edit rng)
+      :resting => {
+        consider_a_trip(edit trout, habitat, lengths, edit rng)
+        if trout.activity is :resting and habitat.home_of(trout.id) is none {
+          life.send_off(edit trout, :crowded_out, edit habitat, edit traces)
+        }
+      }
       :visiting(visit) => conclude(edit trout, visit, edit habitat, lengths, edit traces)
       else => {}
     }

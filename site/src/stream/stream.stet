@@ -1,6 +1,8 @@
 // The whole world. It knows nothing of the page or the GPU.
 import random { Rng }
 import shading { Vec2 }
+import ./life
+import ./channel
 import ./rivalry
 import ../rules/darts { Length }
 import ../rules/drift { Insect }
@@ -16,22 +18,21 @@ pub const steps_a_second = 60
 const step_seconds: F32 = 1.0 / 60.0
 const steps_a_review = 12
 
-// The energy that a trout arrives with, for each centimeter of its length.
-const arriving_reserve = 40
-
 const opening_lengths: [Length; _] = [56, 50, 46, 43, 40, 38, 36, 34, 32, 31]
 
+// New trout only come while it `is_open`.
 pub type Stream {
   pub readonly steps: Int = 0,
   pub habitat: Habitat,
   pub readonly ledger: Ledger = Ledger(),
   pub readonly trout: List<Trout> = [],
   pub readonly traces: Traces = Traces {},
+  is_open: Bool = false,
   next_trout: Int = 0,
   rng: Rng,
 }
 
-// A stream with no trout or insects in it yet.
+// A stream with no trout or insects in it yet, which isn't open.
 pub fn Stream.new(take standing: List<Obstacle>, seed: Int = 1) -> Stream {
   Stream { habitat: Habitat(standing), rng: random.new(seed) }
 }
@@ -41,6 +42,7 @@ pub fn Stream.opening() -> Stream {
   var stream = Stream(obstacles.opening())
   stream.stock(opening_lengths)
   stream.run_for(75)
+  stream.is_open = true
   stream
 }
 
@@ -54,10 +56,10 @@ pub fn Stream.stock(edit self, lengths: [Length]) {
 }
 
 fn Stream.admit(edit self, length: Length, at: Vec2) -> Int {
-  id = @next_trout
-  @next_trout += 1
+  id = life.free_id(@next_trout, @trout)
+  @next_trout = id + 1
   @trout.push(Trout(id, length, at))
-  @ledger.admit(id, length * arriving_reserve)
+  @ledger.admit(id, life.arriving_reserve(length))
   id
 }
 
@@ -81,6 +83,20 @@ pub fn Stream.step(edit self) {
 fn Stream.review(edit self) {
   @habitat.review(@ledger.drift, step_seconds * steps_a_review)
   rivalry.negotiate(edit @trout, edit @habitat, edit @traces, edit @rng)
+  for edit one in @trout {
+    life.mature(edit one, edit @habitat, edit @ledger, edit @traces)
+    if one.has_gone() { @ledger.dismiss(one.id) }
+  }
+
+  @trout.retain(one => not one.has_gone())
+  if @is_open { @welcome() }
+}
+
+fn Stream.welcome(edit self) {
+  length = life.newcomer(@trout.size, edit @rng, step_seconds * steps_a_review) else return
+  at = channel.place(-channel.margin - F32(length), F32(@rng.float() - 0.5))
+  id = @admit(length, at)
+  @traces.tell(:arrived(id, length))
 }
 
 pub fn Stream.run_for(edit self, seconds: Int) {

@@ -26,6 +26,16 @@ test "holding a lie costs energy, and far more by the bank than behind the boot"
   expect stream.ledger.swimming == spent.sum()
 }
 
+// A trout that grows takes fewer midges, which would blur a count of its meals.
+fn run_without_growth(edit stream: Stream, seconds: Int) {
+  for _ in 0..seconds {
+    stream.run_for(1)
+    for one in stream.trout {
+      stream.ledger.spend(one.id, max(stream.ledger.reserve(one.id) - 1500, 0), :swimming)
+    }
+  }
+}
+
 test "a trout upstream takes its share first" {
   boot = obstacles.opening()[0]
   var shared = Stream([boot])
@@ -35,8 +45,39 @@ test "a trout upstream takes its share first" {
   for edit one in shared.trout { one.next_trip = 1000 }
   var alone = copy shared
   _ = alone.trout.remove(0)
-  shared.run_for(240)
-  alone.run_for(240)
+  run_without_growth(edit shared, 240)
+  run_without_growth(edit alone, 240)
   expect shared.habitat.lies[0].at.x < shared.habitat.lies[1].at.x
   expect shared.trout[1].meals * 10 < alone.trout[0].meals * 8
+}
+
+test "a well fed trout grows, and pays for it" {
+  var stream = Stream([obstacles.opening()[0]])
+  stream.stock([35])
+  stream.run_for(120)
+  expect stream.trout[0].length > 35
+  expect stream.ledger.growing == (stream.trout[0].length - 35) * 900
+}
+
+test "a trout with nothing left gives up its lie, and drops out of the stream" {
+  var stream = Stream([obstacles.opening()[0]])
+  stream.stock([40])
+  stream.ledger.spend(0, 9999, :swimming)
+  stream.run_for(15)
+  expect stream.traces.news == [:left(0, :hungry)]
+  expect stream.trout.is_empty() and stream.ledger.reserves.is_empty()
+  expect stream.habitat.tenancy.homes.is_empty()
+}
+
+test "left alone for half an hour, the stream stays full and keeps changing" {
+  set_time_limit(4m)
+  var stream = Stream.opening()
+  for _ in 0..180 {
+    stream.run_for(10)
+    expect 6 <= stream.trout.size <= 12
+    expect Set.of(stream.trout.map(one => one.id % life.badge_count)).size == stream.trout.size
+    expect stream.ledger.reserves.keys().sorted() == stream.trout.map(one => one.id)
+  }
+
+  expect stream.trout.all(one => one.id >= opening_lengths.size)
 }

@@ -1,5 +1,6 @@
 // The marks that events leave for a watcher to see. Nothing in the stream depends on them.
 import shading { Vec2 }
+import ./trout { Farewell }
 import ./habitat { Setting }
 import ./current { Current }
 import ./petals { Petal }
@@ -15,6 +16,8 @@ pub type News =
   | settled(trout: Int, setting: Setting)
   | ousted(winner: Int, loser: Int, setting: Setting)
   | yielded(trout: Int, holder: Int, setting: Setting)
+  | arrived(trout: Int, length: Int)
+  | left(trout: Int, farewell: Farewell)
 
 // `news` has the latest events, with the newest last.
 pub data Traces { rings: List<Ring> = [], petals: List<Petal> = [], news: List<News> = [] }

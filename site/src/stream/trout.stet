@@ -1,6 +1,7 @@
 // One trout, and what it does from moment to moment.
 import random { Rng }
 import shading { Vec2, sin, vec2 }
+import ./channel
 import ./foraging { Chase }
 import ./traces { Traces }
 import ../rules/darts { Length }
@@ -27,7 +28,9 @@ pub fn Visit.is_done(self, is_homeless: Bool) -> Bool {
 // What a trout found at a lie, and its own age at the time.
 pub data Memory { food: F32, age: F32, beaten_by: Int? = none }
 
-pub type Activity = resting | chasing(Chase) | visiting(Visit)
+pub type Farewell = hungry | crowded_out | spawning
+
+pub type Activity = resting | chasing(Chase) | visiting(Visit) | leaving(Farewell)
 
 // The ledger only deals in whole units, so `owed` is the part of a unit that hasn't been paid yet.
 // `age` is how many seconds it has been in the stream, and `next_trip` is the age at which it will
@@ -63,6 +66,7 @@ pub fn Trout.step(
     :resting => @rest(habitat, edit ledger, edit rng, seconds)
     :chasing(chase) => @chase(chase, edit ledger, edit traces, seconds)
     :visiting(visit) => @visit(visit, habitat, seconds)
+    :leaving(farewell) => @leave(farewell, habitat, seconds)
   }
 
   @body.trail(F32(@length), habitat.current.velocity(@body.middle()), seconds)
@@ -109,6 +113,17 @@ fn Trout.visit(edit self, take visit: Visit, habitat: Habitat, seconds: F32) {
   @body.swim_to(goal + @sway(), habitat.obstacles, seconds)
   if (goal - @at()).length() < 14 { visit.watched += seconds } else { visit.traveled += seconds }
   @activity = :visiting(visit)
+}
+
+// A trout that's beaten lets the current take it, and one that's thriving swims up against it.
+fn Trout.leave(edit self, farewell: Farewell, habitat: Habitat, seconds: F32) {
+  way: F32 = if farewell == :spawning { -1 } else { 1 }
+  @body.swim_to(@at() + vec2(way * 20, 0), habitat.obstacles, seconds)
+}
+
+pub fn Trout.has_gone(self) -> Bool {
+  is_in_view = -channel.margin - F32(@length) < @at().x < channel.length + channel.margin
+  @activity is :leaving(_) and not is_in_view
 }
 
 pub fn Trout.is_home(self, habitat: Habitat) -> Bool {

@@ -1,0 +1,69 @@
+// How trout come, grow and go.
+import random { Rng }
+import ../rules/darts { Length, longest, shortest }
+import ../rules/ledger { Ledger }
+import ./habitat { Habitat }
+import ./traces { Traces }
+import ./trout { Farewell, Trout }
+
+pub const most_trout = 12
+
+// No two trout that are in the stream together have ids with the same remainder after division by
+// this. So that remainder can choose a color.
+pub const badge_count = 13
+
+// The energy for one centimeter of growth.
+const growth_cost = 900
+
+// A trout that has stayed this many seconds goes upstream to spawn, and so does a full-grown one.
+const season_seconds: F32 = 720
+
+// A trout turns any more energy than this into growth.
+pub fn full_reserve(length: Length) -> Size { length * 55 }
+
+pub fn arriving_reserve(length: Length) -> Size { length * 40 }
+
+pub fn free_id(from: Int, school: [Trout]) -> Int {
+  require school.size < badge_count
+
+  var id = from
+  while school.any(trout => trout.id % badge_count == id % badge_count) { id += 1 }
+  id
+}
+
+// Now and then, this is the length of a trout that turns up. An empty stream fills quickly. Most
+// newcomers are young, but a few are large enough to upset everyone.
+pub fn newcomer(population: Int, edit rng: Rng, seconds: F32) -> Length? {
+  mean_wait = if population < 7 { 6.0 } else { 32.0 }
+  if population >= most_trout or not rng.chance(F64(seconds) / mean_wait) { return none }
+  Length.of(if rng.chance(0.35) { 44 + rng.below(13) } else { shortest + rng.below(9) })
+}
+
+pub fn mature(edit trout: Trout, edit habitat: Habitat, edit ledger: Ledger, edit traces: Traces) {
+  if trout.activity is not :resting { return }
+  if ledger.reserve(trout.id) > full_reserve(trout.length) and trout.length < longest {
+    ledger.spend(trout.id, growth_cost, :growing)
+    trout.length += 1
+  }
+
+  farewell = reason_to_leave(trout, ledger) else return
+  send_off(edit trout, farewell, edit habitat, edit traces)
+}
+
+fn reason_to_leave(trout: Trout, ledger: Ledger) -> Farewell? {
+  if ledger.reserve(trout.id) == 0 { return :hungry }
+  is_ripe = trout.length == longest and ledger.reserve(trout.id) > 2 * full_reserve(longest)
+
+  // The season is staggered, so that those who came together don't all go together.
+  if is_ripe or trout.age > season_seconds + F32(trout.id % badge_count) * 40 {
+    :spawning
+  } else {
+    none
+  }
+}
+
+pub fn send_off(edit trout: Trout, farewell: Farewell, edit habitat: Habitat, edit traces: Traces) {
+  trout.activity = :leaving(farewell)
+  habitat.tenancy.vacate(trout.id)
+  traces.tell(:left(trout.id, farewell))
+}
