@@ -1,18 +1,37 @@
-// The page: the stream fills the window.
+// The page: the stream fills the window, and the controls lie on its banks.
 import browser
+import icons { Icon }
+import widgets/toasts
+import widgets/tooltips
+import ./page/controls { Toolbar }
+import ./page/help { Help }
 import ./page/session
 
 view Page() {
-  <main>
+  <main class="dark" on.keydown={help.hear(event)}>
     <canvas
       role="img"
-      aria-label="A clear stream, seen from above, with stones and an old boot in it."
+      aria-label="A clear stream, seen from above. Trout rest behind stones and an old boot, and dart out for passing insects."
       on.mount={session.show_on(element)}
       on.pointerdown={session.press(event)}
       on.pointermove={session.move(event)}
-      on.pointerup={session.release()}
-      on.pointercancel={session.release()}
+      on.pointerup={session.release(event)}
+      on.pointercancel={session.cancel()}
     ></canvas>
-    if session.has_gpu == false { <p>"This page needs WebGPU."</p> }
+    <header class="title glass">
+      <h1>"Behind the Old Boot"</h1>
+      <p>"Drag the boot, or touch the water to scatter flies."</p>
+    </header>
+    if session.has_gpu == false {
+      <p class="no-gpu glass" role="alert">"This page needs WebGPU."</p>
+    }
+    <Toolbar>
+      <button class="ghost icon" aria-label="Help" data-tip="Help" on.click={help.open()}>
+        <Icon name={icons.circle_question_mark}/>
+      </button>
+    </Toolbar>
+    <Help/>
+    <toasts.ToastList/>
+    <tooltips.Tooltips/>
   </main>
 }

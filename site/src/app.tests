@@ -4,11 +4,13 @@ import ./stream/stream { Stream }
 
 with test_tabs
 
-// In a window of this size, a pixel is a centimeter.
+// In a window of this size, a pixel is a centimeter. With reduced motion the page starts paused, so
+// it shows exactly `Stream.opening()`.
 fn open_stream() -> BrowserTab {
   tab = open_blank_tab()
   tab.add_gpu()
   tab.resize(800, 500)
+  tab.set_reduced_motion(true)
   tab.visit("/")
   wait(50ms)
   tab
@@ -91,11 +93,15 @@ fn row_from(tab: BrowserTab, at: Vec2) -> List<TestColor> {
   List.filled_by(30, k => color_of(tab, at + vec2(F32(k), 0)))
 }
 
-test "the water moves, and the land doesn't" {
+test "the water moves once it's playing, and the land doesn't" {
   set_time_limit(8m)
   tab = open_stream()
   (water, land) = (vec2(20, 40), vec2(400, 235))
   (water_before, land_before) = (row_from(tab, water), color_of(tab, land))
+  wait(50ms)
+  expect row_from(tab, water) == water_before
+
+  tab.click("Play")
   wait(200ms)
   water_after = row_from(tab, water)
   expect List.filled_by(30, k => (water_after[k].g - water_before[k].g).abs()).sum() > 60
@@ -145,4 +151,34 @@ test "darts draw a flower in each trout's own color" {
   expect pink.r > pink.g and pink.b > pink.g
   expect yellow.r > yellow.b + 20 and yellow.g > yellow.b + 20
   expect blue.b > 130 and blue.b > blue.r + 40
+}
+
+test "the Boot tool drops a boot where the water is touched, and the bank takes it away" {
+  set_time_limit(8m)
+  tab = open_stream()
+  tab.click("Boot")
+  touch(tab, vec2(60, 50))
+  expect is_leather(color_around(tab, vec2(60, 50), 3))
+  drag(tab, vec2(60, 50), vec2(60, 230))
+  expect is_water(color_around(tab, vec2(60, 50), 8))
+}
+
+test "the keyboard throws stones in, until the stream is full" {
+  tab = open_tab("/")
+  full = "The stream is full. Drag something out onto the bank first."
+  for _ in 0..9 { tab.press("s") }
+  wait(50ms)
+  expect not tab.is_visible(full)
+  tab.press("b")
+  wait(50ms)
+  expect tab.is_visible(full)
+}
+
+test "the help opens and closes" {
+  tab = open_tab("/")
+  expect tab.texts(css("h1")) == ["Behind the Old Boot"]
+  tab.click("Help")
+  expect tab.is_visible("Throw in a boot")
+  tab.click("Back to the water")
+  expect not tab.is_visible("Throw in a boot")
 }

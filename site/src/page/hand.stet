@@ -1,5 +1,7 @@
 // What the pointer does to the stream.
 import shading { Vec2 }
+import ../stream/channel
+import ../stream/obstacles { Kind }
 import ../stream/stream { Stream }
 
 const handful = 7
@@ -7,7 +9,13 @@ const handful = 7
 // A drag across the water lets a fly fall after each this many centimeters.
 const sowing_gap: F32 = 16
 
-pub type Gesture = press(Vec2) | move(Vec2) | release
+pub type Tool = flies | stone | boot
+
+// `toss` is for the keyboard, and uses a tool at a random place.
+pub type Gesture = press(Tool, Vec2) | move(Vec2) | release(Vec2) | cancel | toss(Tool)
+
+// Something that the page should hear about.
+pub type Reply = stream_is_full
 
 // `offset` goes from the pointer to the middle of the obstacle, so that it doesn't jump when it's
 // picked up.
@@ -17,22 +25,57 @@ pub type Hand { grip: Grip = :empty }
 
 pub fn Hand.new() -> Hand { Hand {} }
 
-pub fn Hand.apply(edit self, gesture: Gesture, edit stream: Stream) {
+pub fn Hand.apply(edit self, gesture: Gesture, edit stream: Stream) -> Reply? {
   match gesture {
-    :press(at) => @press(at, edit stream)
+    :press(tool, at) => return @press(tool, at, edit stream)
+    :toss(tool) => {
+      var other_hand = Hand()
+      at = stream.random_place()
+      return other_hand.use_tool(tool, at, edit stream)
+    }
     :move(at) => @move(at, edit stream)
-    :release => @grip = :empty
+    :release(at) => @release(at, edit stream)
+    :cancel => @grip = :empty
+  }
+
+  none
+}
+
+fn Hand.press(edit self, tool: Tool, at: Vec2, edit stream: Stream) -> Reply? {
+  if stream.habitat.obstacle_at(at) is some(held) {
+    @grip = :holding(held.id, held.at - at)
+    return none
+  }
+
+  @use_tool(tool, at, edit stream)
+}
+
+fn Hand.use_tool(edit self, tool: Tool, at: Vec2, edit stream: Stream) -> Reply? {
+  match tool {
+    :stone => @drop(:stone, at, edit stream)
+    :boot => @drop(:boot, at, edit stream)
+    :flies => {
+      stream.scatter(at, handful)
+      @grip = :sowing(at)
+      none
+    }
   }
 }
 
-fn Hand.press(edit self, at: Vec2, edit stream: Stream) {
-  if stream.habitat.obstacle_at(at) is some(held) {
-    @grip = :holding(held.id, held.at - at)
-    return
+fn Hand.drop(edit self, kind: Kind, at: Vec2, edit stream: Stream) -> Reply? {
+  if channel.to_bank(at) < 0 { return none }
+  id = stream.habitat.drop_obstacle(kind, at) else return :stream_is_full
+  @grip = :holding(id, Vec2.zero())
+  none
+}
+
+// An obstacle that's let go over the bank is taken out of the stream.
+fn Hand.release(edit self, at: Vec2, edit stream: Stream) {
+  if @grip is :holding(obstacle, _) and channel.to_bank(at) < 0 {
+    stream.habitat.remove_obstacle(obstacle)
   }
 
-  stream.scatter(at, handful)
-  @grip = :sowing(at)
+  @grip = :empty
 }
 
 fn Hand.move(edit self, at: Vec2, edit stream: Stream) {

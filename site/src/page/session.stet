@@ -4,10 +4,12 @@ import browser
 import gpu
 import graphics
 import shading { Vec2, vec2 }
+import widgets/toasts
+import ./controls
 import ../picture/painter { Painter }
 import ../picture/viewport { Viewport }
 import ../stream/stream { Stream, steps_a_second }
-import ./hand { Gesture, Hand }
+import ./hand { Gesture, Hand, Reply, Tool }
 
 const step_millis = 1000.0 / steps_a_second
 
@@ -20,7 +22,7 @@ var gestures: List<Gesture> = []
 pub fn show_on(canvas: HTMLCanvasElement) { @screen = canvas }
 
 pub fn press(event: PointerEvent) {
-  if event.button == 0 { @gestures.push(:press(place_of(event))) }
+  if event.button == 0 { @gestures.push(:press(controls.tool, place_of(event))) }
 }
 
 // Moving an obstacle is a lot of work, so only the last of a frame's moves is kept.
@@ -29,7 +31,11 @@ pub fn move(event: PointerEvent) {
   @gestures.push(:move(place_of(event)))
 }
 
-pub fn release() { @gestures.push(:release) }
+pub fn release(event: PointerEvent) { @gestures.push(:release(place_of(event))) }
+
+pub fn cancel() { @gestures.push(:cancel) }
+
+pub fn toss(tool: Tool) { @gestures.push(:toss(tool)) }
 
 fn place_of(event: PointerEvent) -> Vec2 {
   size = vec2(F32(max(event.width, 1.0)), F32(max(event.height, 1.0)))
@@ -58,15 +64,25 @@ task play {
     now = await Window.next_frame()
 
     // A hidden tab gets no frames, so the gap is limited.
-    unspent += min(now - last_frame, 4 * step_millis)
+    unspent += min(now - last_frame, 4 * step_millis) * controls.pace
     last_frame = now
-    for gesture in replace(edit @gestures, []) { hand.apply(gesture, edit stream) }
+    for gesture in replace(edit @gestures, []) {
+      if hand.apply(gesture, edit stream) is some(reply) { answer(reply) }
+    }
+
+    stream.habitat.set_level(F32(controls.river_percent) / 100)
     while unspent >= step_millis {
       stream.step()
       unspent -= step_millis
     }
 
     paint(edit painter, canvas, stream)
+  }
+}
+
+fn answer(reply: Reply) {
+  match reply {
+    :stream_is_full => toasts.show("The stream is full. Drag something out onto the bank first.")
   }
 }
 

@@ -1,11 +1,16 @@
 // Draws the obstacles, which stand out of the water.
-import shading { Quad, Rgba, Vec2, black, noise, smoothstep, srgb, vec2 }
+import shading { Quad, Rgba, Vec2, black, noise, smoothstep, sqrt, srgb, vec2 }
 import ../stream/obstacles { Obstacle }
 import ./boot
 import ./shapes { dice, dome_light, rough, shadow_slant }
 import ./scene { Scene }
 
-pub fn quad(obstacle: Obstacle) -> Quad { Quad.square(obstacle.at, obstacle.radius * 1.3 + 22) }
+pub fn quad(obstacle: Obstacle) -> Quad {
+  Quad.square(obstacle.at, (obstacle.radius * 1.3 + 22) * nearness(obstacle))
+}
+
+// One that's falling looks larger, since it's nearer to the viewer.
+fn nearness(obstacle: Obstacle) -> F32 { 1 + sqrt(obstacle.height) * 0.8 }
 
 // The distance to the outline that's drawn, which is less regular than the circle the water meets.
 pub fn to_outline(obstacle: Obstacle, at: Vec2) -> F32 {
@@ -20,9 +25,10 @@ pub fn shadow_at(obstacle: Obstacle, at: Vec2) -> Rgba {
 }
 
 pub fn color_at(obstacle: Obstacle, at: Vec2, scene: Scene) -> Rgba {
+  offset = (at - obstacle.at) / nearness(obstacle)
   match obstacle.kind {
-    :boot => boot.color_at(at - obstacle.at, obstacle.id, scene)
-    :stone => stone_color(obstacle, at, scene)
+    :boot => boot.color_at(offset, obstacle.id, scene)
+    :stone => stone_color(obstacle, obstacle.at + offset, scene)
   }
 }
 

@@ -13,15 +13,16 @@ pub const cell_size: F32 = 5
 // The top left corner of the grid.
 pub const origin = vec2(-channel.margin, -220)
 
-// The speed of open water in midstream, in centimeters a second.
-pub const open_speed: F32 = 52
+// The speed of open water in midstream, in centimeters a second, at the usual level.
+const open_speed: F32 = 52
 
 // `churn` runs from 0 to 1, and is highest along the edges of a wake.
 pub data Water { velocity: Vec2, churn: F32 }
 
 pub type Current { pub readonly cells: List<Water> }
 
-pub fn Current.new(obstacles: [Obstacle]) -> Current {
+// `level` scales every speed, and is 1 when the river is neither low nor in spate.
+pub fn Current.new(obstacles: [Obstacle], level: F32 = 1) -> Current {
   var flux = List.filled_by(columns * rows, cell => open_flux(center_of(cell)))
   var churn = List.filled(columns * rows, F32(0))
   for obstacle in obstacles.sorted_by(obstacle => obstacle.at.x) {
@@ -29,7 +30,7 @@ pub fn Current.new(obstacles: [Obstacle]) -> Current {
   }
 
   cells = List.filled_by(columns * rows, cell => Water {
-    velocity: velocity_in(flux, cell % columns, cell / columns),
+    velocity: velocity_in(flux, cell % columns, cell / columns) * level,
     churn: churn[cell],
   })
 

@@ -1,11 +1,12 @@
 // The stream as trout find it: what stands in it, how the water runs, and who rests where.
-import shading { Vec2 }
+import shading { Vec2, random }
+import ./traces { Traces }
 import ./channel
 import ../rules/drift { Drift }
 import ../rules/tenancy { Tenancy }
 import ./current { Current }
 import ./lies { Lie }
-import ./obstacles { Obstacle }
+import ./obstacles { Kind, Obstacle }
 
 pub type Setting = behind_boot | behind_stone | by_bank | midstream
 
@@ -14,15 +15,18 @@ pub type Setting = behind_boot | behind_stone | by_bank | midstream
 pub type Habitat {
   pub readonly obstacles: List<Obstacle>,
   pub readonly current: Current,
+  pub readonly level: F32 = 1,
   pub readonly revision: Int = 0,
   pub readonly lies: List<Lie> = [],
   pub tenancy: Tenancy = Tenancy(),
   surveyed: Int? = none,
   next_lie: Int = 0,
+  next_obstacle: Int,
 }
 
 pub fn Habitat.new(take standing: List<Obstacle>) -> Habitat {
-  var habitat = Habitat { current: Current(standing), obstacles: standing }
+  next_obstacle = (standing.map(obstacle => obstacle.id).max() else -1) + 1
+  var habitat = Habitat { current: Current(standing), obstacles: standing, next_obstacle }
   habitat.survey()
   habitat
 }
@@ -53,8 +57,40 @@ pub fn Habitat.move_obstacle(edit self, id: Int, to: Vec2) {
   @reflow()
 }
 
+// Returns its id, or none if the stream already holds as many as it can.
+pub fn Habitat.drop_obstacle(edit self, kind: Kind, at: Vec2) -> Int? {
+  if @obstacles.size >= obstacles.most { return none }
+  id = @next_obstacle
+  @next_obstacle += 1
+  radius = if kind == :boot { obstacles.boot_radius } else { 18 + random(id) * 8 }
+  @obstacles.push(Obstacle { id, kind, at, radius, height: 1 })
+  @move_obstacle(id, at)
+  id
+}
+
+pub fn Habitat.let_fall(edit self, edit traces: Traces, seconds: F32) {
+  for edit obstacle in @obstacles {
+    if obstacle.height == 0 { continue }
+    obstacle.height = max(obstacle.height - seconds * 4, 0)
+    if obstacle.height > 0 { continue }
+    traces.splash(obstacle.at, obstacle.radius * 4.5)
+    traces.splash(obstacle.at, obstacle.radius * 2.4)
+  }
+}
+
+pub fn Habitat.remove_obstacle(edit self, id: Int) {
+  @obstacles.retain(obstacle => obstacle.id != id)
+  @reflow()
+}
+
+pub fn Habitat.set_level(edit self, level: F32) {
+  if level == @level { return }
+  @level = level
+  @reflow()
+}
+
 fn Habitat.reflow(edit self) {
-  @current = Current(@obstacles)
+  @current = Current(@obstacles, level: @level)
   @revision += 1
 }
 

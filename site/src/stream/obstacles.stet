@@ -4,9 +4,10 @@ import ./channel
 
 pub type Kind = stone | boot
 
-// `id` also seeds the details of how it looks.
-pub data Obstacle { id: Int, kind: Kind, at: Vec2, radius: F32 }
+// `id` also seeds the details of how it looks. `height` falls from 1 to 0 as it's dropped in.
+pub data Obstacle { id: Int, kind: Kind, at: Vec2, radius: F32, height: F32 = 0 }
 
+pub const most = 14
 pub const boot_radius: F32 = 33
 
 pub fn opening() -> List<Obstacle> {

@@ -68,6 +68,7 @@ pub fn Stream.time(self) -> F64 { F64(@steps) / steps_a_second }
 
 pub fn Stream.step(edit self) {
   @steps += 1
+  @habitat.let_fall(edit @traces, step_seconds)
   insects.hatch(edit @ledger, edit @rng, day.hour_at(@time()), step_seconds)
   insects.carry(edit @ledger, @habitat.current, @time(), step_seconds)
   if @steps % steps_a_review == 0 { @review() }
@@ -101,6 +102,10 @@ fn Stream.welcome(edit self) {
 
 pub fn Stream.run_for(edit self, seconds: Int) {
   for _ in 0..seconds * steps_a_second { @step() }
+}
+
+pub fn Stream.random_place(edit self) -> Vec2 {
+  channel.place(F32(60.0 + @rng.float() * 560.0), F32(@rng.float() * 1.3 - 0.65))
 }
 
 // Throws flies around a place. Those that miss the water are never part of the drift.

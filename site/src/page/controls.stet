@@ -1,0 +1,76 @@
+// The visitor's settings, and the bar along the bottom that changes them.
+import icons { Icon }
+import ./hand { Tool }
+
+pub var tool = Tool.flies
+pub var river_percent = 100
+
+// Someone who has asked for less motion gets a still picture, until they press Play.
+pub var is_paused = Window.matches_media("(prefers-reduced-motion: reduce)")
+pub var is_fast = false
+
+// How many seconds pass in the stream for each real one.
+pub live pace = if @is_paused { 0.0 } else if @is_fast { 4.0 } else { 1.0 }
+
+pub fn toggle_pause() { @is_paused = not @is_paused }
+
+pub fn toggle_fast() { @is_fast = not @is_fast }
+
+pub view Toolbar(children: view()) {
+  <div class="toolbar glass">
+    <div class="group" role="group" aria-label="What a touch does">
+      <ToolButton choice={:flies} label="Flies" tip="Touch the water to scatter flies">
+        <Icon name={icons.bug}/>
+      </ToolButton>
+      <ToolButton choice={:stone} label="Stone" tip="Touch the water to drop a stone">
+        <Icon name={icons.mountain}/>
+      </ToolButton>
+      <ToolButton choice={:boot} label="Boot" tip="Touch the water to drop a boot">
+        <Icon name={icons.footprints}/>
+      </ToolButton>
+    </div>
+    <label class="group river" data-tip="From low water to a spate">
+      <Icon name={icons.waves_horizontal}/>
+      <input
+        type="range"
+        aria-label="River"
+        min="60"
+        max="150"
+        step="5"
+        value={edit @river_percent}
+      />
+    </label>
+    <div class="group">
+      <button
+        class="ghost icon"
+        aria-label={if @is_paused { "Play" } else { "Pause" }}
+        data-tip={if @is_paused { "Play" } else { "Pause" }}
+        on.click={toggle_pause()}
+      >
+        <Icon name={if @is_paused { icons.play } else { icons.pause }}/>
+      </button>
+      <Toggle label="Fast forward" is_on={@is_fast} on.toggle={toggle_fast()}>
+        <Icon name={icons.fast_forward}/>
+      </Toggle>
+    </div>
+    <div class="group">children()</div>
+  </div>
+}
+
+view ToolButton(choice: Tool, label: Str, tip: Str, children: view()) {
+  <button class="ghost" aria-pressed={@tool == choice} data-tip={tip} on.click={@tool = choice}>
+    children() {label}
+  </button>
+}
+
+pub view Toggle(label: Str, is_on: Bool, on.toggle, children: view()) {
+  <button
+    class="ghost icon"
+    aria-label={label}
+    data-tip={label}
+    aria-pressed={is_on}
+    on.click={on.toggle()}
+  >
+    children()
+  </button>
+}

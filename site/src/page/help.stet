@@ -1,0 +1,49 @@
+// The keyboard's commands, and the dialog that explains the stream.
+import widgets/dialog
+import widgets/shortcuts { Command }
+import ./controls
+import ./session
+
+type Action = flies | stone | boot | pause | fast | help
+
+const commands: List<Command<Action>> = [
+  Command { id: :flies, label: "Throw flies somewhere", keys: "f" },
+  Command { id: :stone, label: "Throw in a stone", keys: "s" },
+  Command { id: :boot, label: "Throw in a boot", keys: "b" },
+  Command { id: :pause, label: "Pause or play", keys: "p" },
+  Command { id: :fast, label: "Fast forward", keys: "x" },
+  Command { id: :help, label: "Help", keys: "?" },
+]
+
+var listener = shortcuts.Listener()
+var is_open = false
+
+pub fn open() { @is_open = true }
+
+pub fn hear(event: KeyEvent) {
+  match @listener.press(event, commands) else return {
+    :flies => session.toss(:flies)
+    :stone => session.toss(:stone)
+    :boot => session.toss(:boot)
+    :pause => controls.toggle_pause()
+    :fast => controls.toggle_fast()
+    :help => open()
+  }
+}
+
+pub view Help() {
+  if @is_open {
+    <dialog.Dialog class="help" aria-label="About the stream" on.close={@is_open = false}>
+      <h2>"About the stream"</h2>
+      <p>
+        "Fast water brings the insects, but it's tiring to swim in. So every trout wants a lie: a resting place in slack water, a short dart from the current. Larger trout take the best ones."
+      </p>
+      <p>
+        "Each dart draws a petal, so a good lie grows a flower. A trout only darts if it can get there in time, and the insect is worth more than the trip."
+      </p>
+      <p>"Drag a stone or a boot to move its wake, or drag it onto the bank to take it out."</p>
+      <shortcuts.Sheet commands={commands}/>
+      <button class="primary" on.click={@is_open = false}>"Back to the water"</button>
+    </dialog.Dialog>
+  }
+}
