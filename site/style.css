@@ -21,3 +21,21 @@ canvas { position: fixed; inset: 0; width: 100%; height: 100%; max-width: none; 
 
 .help { max-width: min(34rem, calc(100% - 2rem)); }
 .help > * + * { margin-top: 0.75rem; }
+
+.news { top: 10px; right: 10px; width: 19.5rem; padding: 7px 12px 8px; font-size: 0.82rem; pointer-events: none; }
+.news h2 { margin: 0; font-size: 0.95rem; font-weight: 600; letter-spacing: 0; color: #ffe9b8; }
+.news ol { margin: 0; padding: 0; list-style: none; }
+.news li { margin: 0; line-height: 1.35; }
+.news li + li { color: #a9c2b8; }
+.dot { display: inline-block; width: 0.65em; height: 0.65em; margin-right: 0.5em; border-radius: 50%; }
+
+/* A phone has room for the title and one line of news. */
+@media (max-width: 700px), (max-height: 480px) {
+  .title p, .news h2, .news li + li { display: none; }
+  .title h1 { font-size: 1.05rem; }
+  .news { width: auto; padding: 4px 10px; }
+  .news:not(:has(li)) { display: none; }
+}
+@media (max-width: 700px) {
+  .news { top: 50px; left: 10px; right: auto; }
+}

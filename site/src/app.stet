@@ -3,6 +3,7 @@ import browser
 import icons { Icon }
 import widgets/toasts
 import widgets/tooltips
+import ./page/news { NewsFeed }
 import ./page/controls { Toolbar }
 import ./page/help { Help }
 import ./page/session
@@ -22,6 +23,7 @@ view Page() {
       <h1>"Behind the Old Boot"</h1>
       <p>"Drag the boot, or touch the water to scatter flies."</p>
     </header>
+    if session.report is some(report) { <NewsFeed report={report}/> }
     if session.has_gpu == false {
       <p class="no-gpu glass" role="alert">"This page needs WebGPU."</p>
     }

@@ -1,5 +1,6 @@
 import shading { Vec2, vec2 }
 import test_tabs { BrowserTab, TestColor, css, open_blank_tab, open_tab, wait }
+import ./page/words
 import ./stream/stream { Stream }
 
 with test_tabs
@@ -181,4 +182,33 @@ test "the help opens and closes" {
   expect tab.is_visible("Throw in a boot")
   tab.click("Back to the water")
   expect not tab.is_visible("Throw in a boot")
+}
+
+// Lets the page run for a while without drawing, and pauses it again.
+fn play_for(tab: BrowserTab, time: Duration) {
+  tab.set_gpu_drawing(false)
+  tab.click("Play")
+  wait(time)
+  tab.click("Pause")
+  wait(300ms)
+  tab.set_gpu_drawing(true)
+  wait(50ms)
+}
+
+test "a trout that loses its lie leaves a line of arrows, and the news says where it went" {
+  set_time_limit(8m)
+  tab = open_stream()
+  expect tab.texts(css(".news h2")) == ["Morning: olives are hatching"]
+  drag(tab, vec2(235, 8), vec2(235, 240))
+  play_for(tab, 6s)
+
+  var stream = Stream.opening()
+  stream.habitat.remove_obstacle(0)
+  stream.run_for(6)
+  tracks = stream.traces.tracks.filter(track => track.trout == 0)
+  arrows = mean_of(tracks.map(track => color_of(tab, track.at + track.heading * 1.5)))
+  expect arrows.r > 200 and arrows.r > arrows.g + 40
+  expect tab.texts(css(".news li")).first()
+    == stream.traces.news.last().map(news => words.story_of(news).text)
+  expect stream.traces.news.any(news => news is :ousted(0, _, :behind_stone))
 }

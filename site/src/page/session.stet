@@ -5,6 +5,7 @@ import gpu
 import graphics
 import shading { Vec2, vec2 }
 import widgets/toasts
+import ./report { Report }
 import ./controls
 import ../picture/painter { Painter }
 import ../picture/viewport { Viewport }
@@ -13,8 +14,13 @@ import ./hand { Gesture, Hand, Reply, Tool }
 
 const step_millis = 1000.0 / steps_a_second
 
+// The words on the page change this often, which is slowly enough to read.
+const report_millis = 250.0
+
 // This is none while the page is finding out.
 pub var has_gpu: Bool? = none
+
+pub var report: Report? = none
 
 var screen: HTMLCanvasElement? = none
 var gestures: List<Gesture> = []
@@ -59,7 +65,7 @@ task play {
   run while @screen is some(canvas)
 
   var stream = Stream.opening(), hand = Hand(), painter: Painter? = none
-  var last_frame = await Window.next_frame(), unspent = step_millis / 4
+  var last_frame = await Window.next_frame(), unspent = step_millis / 4, next_report = 0.0
   loop {
     now = await Window.next_frame()
 
@@ -74,6 +80,10 @@ task play {
     while unspent >= step_millis {
       stream.step()
       unspent -= step_millis
+    }
+
+    if now >= next_report {
+      (@report, next_report) = (Report(stream), now + report_millis)
     }
 
     paint(edit painter, canvas, stream)

@@ -4,6 +4,7 @@ import browser
 import gpu
 import graphics { Frame, RenderPass, Texture }
 import shading { Quad, black, transparent }
+import ./marks
 import ./flowers
 import ./fish
 import ./flies
@@ -121,6 +122,12 @@ fn Painter.draw_below(self, edit pass: RenderPass, stream: Stream, scene: Scene,
     :alpha,
     bloom => bloom.quad(),
     (pixel, bloom) => bloom.color_at(pixel.position_2d(), scene),
+  )
+  pass.draw_quads(
+    gpu.Buffer.of(marks.arrows(stream.traces.tracks)),
+    :alpha,
+    arrow => arrow.quad(),
+    (pixel, arrow) => arrow.color_at(pixel.position_2d(), scene),
   )
   fish.draw(edit pass, gpu.Buffer.of(fish.ribs_of(stream.trout)), scene)
 }

@@ -5,7 +5,7 @@ import ./life
 import ../rules/tenancy { Outcome }
 import ./habitat { Habitat }
 import ./lies { Lie }
-import ./traces { Traces }
+import ./traces { Traces, Track }
 import ./trout { Memory, Trout, Visit }
 
 // A holder that's this many centimeters longer is plainly too large, even from far away.
@@ -22,6 +22,7 @@ pub fn negotiate(edit school: [Trout], edit habitat: Habitat, edit traces: Trace
   lengths = Map.of(school, trout => (trout.id, Int(trout.length)))
   for edit trout in school {
     trout.memories.retain((_, memory) => trout.age - memory.age < memory_seconds)
+    leave_track(trout, habitat, edit traces)
     match copy trout.activity {
       :resting => {
         consider_a_trip(edit trout, habitat, lengths, edit rng)
@@ -32,6 +33,17 @@ pub fn negotiate(edit school: [Trout], edit habitat: Habitat, edit traces: Trace
       :visiting(visit) => conclude(edit trout, visit, edit habitat, lengths, edit traces)
       else => {}
     }
+  }
+}
+
+fn leave_track(trout: Trout, habitat: Habitat, edit traces: Traces) {
+  velocity = trout.body.velocity
+  if habitat.home_of(trout.id) is none and velocity.length() > 30 {
+    traces.tracks.push(Track {
+      trout: trout.id,
+      at: trout.at(),
+      heading: velocity.normalize_or_zero(),
+    })
   }
 }
 

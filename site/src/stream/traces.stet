@@ -6,11 +6,15 @@ import ./current { Current }
 import ./petals { Petal }
 
 pub const petal_seconds: F32 = 100
+const track_seconds: F32 = 14
 const most_news = 30
 
 // A ring spreads when something breaks the surface. `size` is the radius that it will reach, and
 // `age` runs from 0 to 1.
 pub data Ring { at: Vec2, size: F32, age: F32 = 0 }
+
+// A trout with no lie leaves a line of these behind it. `age` runs from 0 to 1.
+pub data Track { trout: Int, at: Vec2, heading: Vec2, age: F32 = 0 }
 
 pub type News =
   | settled(trout: Int, setting: Setting)
@@ -20,7 +24,12 @@ pub type News =
   | left(trout: Int, farewell: Farewell)
 
 // `news` has the latest events, with the newest last.
-pub data Traces { rings: List<Ring> = [], petals: List<Petal> = [], news: List<News> = [] }
+pub data Traces {
+  rings: List<Ring> = [],
+  petals: List<Petal> = [],
+  tracks: List<Track> = [],
+  news: List<News> = [],
+}
 
 pub fn Traces.tell(edit self, news: News) {
   @news.push(news)
@@ -36,6 +45,8 @@ pub fn Traces.fade(edit self, current: Current, seconds: F32) {
   }
 
   for edit petal in @petals { petal.age += seconds }
+  for edit track in @tracks { track.age += seconds / track_seconds }
+  @tracks.retain(track => track.age < 1)
   @rings.retain(ring => ring.age < 1)
   @petals.retain(petal => petal.age < petal_seconds)
 }

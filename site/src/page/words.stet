@@ -1,0 +1,45 @@
+// Puts what happens in the stream into words.
+import ../stream/day { Hour }
+import ../stream/habitat { Setting }
+import ../stream/traces { News }
+
+// There are three names for each badge, so no two trout in the stream share one.
+const names: List<Text> = [
+  "Bramble", "Duchess", "Marl", "Sorrel", "Vicar", "Tansy", "Pip", "Cress", "Wisp", "Fidget",
+  "Alder", "Bracken", "Comfrey", "Dapple", "Ember", "Flint", "Gorse", "Hazel", "Izaak", "Juniper",
+  "Kettle", "Lark", "Mallow", "Nettle", "Osier", "Pebble", "Quill", "Rush", "Sloe", "Teasel",
+  "Umber", "Vetch", "Willow", "Yarrow", "Admiral", "Burdock", "Clover", "Dipper", "Elver",
+]
+
+pub fn name_of(trout: Int) -> Text { names[trout.floor_mod(names.size)] }
+
+pub table place_of(setting: Setting) -> Str {
+  :behind_boot  => "behind the boot"
+  :behind_stone => "behind a stone"
+  :by_bank      => "by the bank"
+  :midstream    => "in midstream"
+}
+
+pub table hatch_of(hour: Hour) -> Str {
+  :morning   => "Morning: olives are hatching"
+  :afternoon => "Afternoon: the mayfly are up"
+  :evening   => "Evening: the sedges rise"
+  :night     => "Night: little but midges"
+}
+
+// `trout` is the one whose story it is.
+pub data Story { trout: Int, text: Text }
+
+pub fn story_of(news: News) -> Story {
+  (trout, rest) = match news {
+    :settled(trout, setting) => (trout, "settles {place_of(setting)}.")
+    :ousted(winner, loser, setting) => (winner, "turns {name_of(loser)} out, {place_of(setting)}.")
+    :yielded(trout, holder, _) => (trout, "sizes up {name_of(holder)}, and backs off.")
+    :arrived(trout, length) => (trout, "arrives from upstream, {length} cm long.")
+    :left(trout, :hungry) => (trout, "goes hungry, and drops downstream.")
+    :left(trout, :crowded_out) => (trout, "finds no room, and drops downstream.")
+    :left(trout, :spawning) => (trout, "heads upstream to spawn.")
+  }
+
+  Story { trout, text: "{name_of(trout)} {rest}" }
+}
