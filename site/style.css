@@ -39,3 +39,18 @@ canvas { position: fixed; inset: 0; width: 100%; height: 100%; max-width: none; 
 @media (max-width: 700px) {
   .news { top: 50px; left: 10px; right: auto; }
 }
+
+.portrait { left: 10px; bottom: 10px; width: 15.5rem; padding: 6px 6px 8px 12px; font-size: 0.82rem; }
+.portrait header { display: flex; align-items: center; justify-content: space-between; }
+.portrait h2 { margin: 0; font-size: 1rem; color: #ffe9b8; }
+.portrait p { margin: 0; }
+.portrait .doing { min-height: 2.7em; line-height: 1.35; }
+.portrait progress { display: block; width: calc(100% - 6px); margin: 3px 0 6px; }
+.legend { display: flex; gap: 0.8em; margin: 0; padding: 0; list-style: none; }
+.legend li { margin: 0; }
+.legend li::before { content: ""; display: inline-block; width: 0.85em; height: 0.85em; margin-right: 0.3em; vertical-align: -0.1em; border: 2px solid; border-radius: 50%; }
+.legend .chase::before { border-color: #62ff7a; }
+.legend .costly::before { border-color: #ff5a4a; }
+.legend .far::before { border-color: #a8b8c0; border-style: dotted; }
+@media (max-width: 1120px) { .portrait { bottom: 66px; } }
+@media (max-width: 640px) { .portrait { bottom: 110px; } }

@@ -3,6 +3,7 @@ import browser
 import icons { Icon }
 import widgets/toasts
 import widgets/tooltips
+import ./page/portrait { PortraitCard }
 import ./page/news { NewsFeed }
 import ./page/controls { Toolbar }
 import ./page/help { Help }
@@ -21,9 +22,14 @@ view Page() {
     ></canvas>
     <header class="title glass">
       <h1>"Behind the Old Boot"</h1>
-      <p>"Drag the boot, or touch the water to scatter flies."</p>
+      <p>"Drag the boot. Touch the water, or a trout."</p>
     </header>
-    if session.report is some(report) { <NewsFeed report={report}/> }
+    if session.report is some(report) {
+      <NewsFeed report={report}/>
+      if report.trout.first_where(one => one.id == controls.followed) is some(trout) {
+        <PortraitCard trout={trout}/>
+      }
+    }
     if session.has_gpu == false {
       <p class="no-gpu glass" role="alert">"This page needs WebGPU."</p>
     }

@@ -1,5 +1,6 @@
-import shading { Vec2, vec2 }
+import shading { Vec2, direction, vec2 }
 import test_tabs { BrowserTab, TestColor, css, open_blank_tab, open_tab, wait }
+import ./picture/thoughts
 import ./page/words
 import ./stream/stream { Stream }
 
@@ -211,4 +212,28 @@ test "a trout that loses its lie leaves a line of arrows, and the news says wher
   expect tab.texts(css(".news li")).first()
     == stream.traces.news.last().map(news => words.story_of(news).text)
   expect stream.traces.news.any(news => news is :ousted(0, _, :behind_stone))
+}
+
+test "touching a trout shows its card, its reach and its verdict on each insect" {
+  set_time_limit(8m)
+  tab = open_stream()
+  var stream = Stream.opening()
+  trout = copy stream.trout[0]
+  touch(tab, vec2(305, 50))
+  stream.scatter(vec2(305, 50), 7)
+  touch(tab, trout.body.middle())
+  expect tab.texts(css(".portrait h2")) == ["Bramble, {trout.length} cm"]
+  expect tab.texts(css(".reserve"))
+    == ["{stream.ledger.reserve(0).with_commas()} energy, {trout.meals} meals"]
+
+  circles = thoughts.circles(stream, trout)
+  reach =
+    List.filled_by(40, k => color_of(tab, circles[1].at + direction(F32(k)) * circles[1].radius))
+  expect reach.count(color => color.r > 200 and color.r > color.g + 60) > 10
+  wanted = circles.filter(circle => circle.color.g > 0.9 and circle.color.r < 0.2)
+  ringed = mean_of(wanted.map(circle => color_of(tab, circle.at + vec2(8, 0))))
+  expect ringed.g > 200 and ringed.g > ringed.r + 60
+
+  tab.click("Stop following")
+  expect tab.count(css(".portrait")) == 0
 }

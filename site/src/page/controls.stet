@@ -9,8 +9,13 @@ pub var river_percent = 100
 pub var is_paused = Window.matches_media("(prefers-reduced-motion: reduce)")
 pub var is_fast = false
 
+// The id of the trout whose thoughts are shown.
+pub var followed: Int? = none
+
 // How many seconds pass in the stream for each real one.
 pub live pace = if @is_paused { 0.0 } else if @is_fast { 4.0 } else { 1.0 }
+
+pub fn follow(trout: Int?) { @followed = trout }
 
 pub fn toggle_pause() { @is_paused = not @is_paused }
 

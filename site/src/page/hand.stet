@@ -15,7 +15,7 @@ pub type Tool = flies | stone | boot
 pub type Gesture = press(Tool, Vec2) | move(Vec2) | release(Vec2) | cancel | toss(Tool)
 
 // Something that the page should hear about.
-pub type Reply = stream_is_full
+pub type Reply = stream_is_full | touched_trout(Int)
 
 // `offset` goes from the pointer to the middle of the obstacle, so that it doesn't jump when it's
 // picked up.
@@ -47,6 +47,7 @@ fn Hand.press(edit self, tool: Tool, at: Vec2, edit stream: Stream) -> Reply? {
     return none
   }
 
+  if tool == :flies and stream.trout_at(at) is some(trout) { return :touched_trout(trout) }
   @use_tool(tool, at, edit stream)
 }
 

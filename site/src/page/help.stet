@@ -41,7 +41,9 @@ pub view Help() {
       <p>
         "Each dart draws a petal, so a good lie grows a flower. A trout only darts if it can get there in time, and the insect is worth more than the trip."
       </p>
-      <p>"Drag a stone or a boot to move its wake, or drag it onto the bank to take it out."</p>
+      <p>
+        "Drag a stone or a boot to move its wake, or drag it onto the bank to take it out. Touch a trout to see what it's thinking."
+      </p>
       <shortcuts.Sheet commands={commands}/>
       <button class="primary" on.click={@is_open = false}>"Back to the water"</button>
     </dialog.Dialog>

@@ -93,6 +93,7 @@ task play {
 fn answer(reply: Reply) {
   match reply {
     :stream_is_full => toasts.show("The stream is full. Drag something out onto the bank first.")
+    :touched_trout(trout) => controls.follow(if controls.followed == trout { none } else { trout })
   }
 }
 
@@ -104,5 +105,5 @@ fn paint(edit painter: Painter?, canvas: HTMLCanvasElement, stream: Stream) {
 
   graphics.resize_to_display(canvas, most_pixels: 2_600_000)
   if painter is none { painter = Painter(canvas) }
-  if edit painter is some(ready) { ready.draw(canvas, stream) }
+  if edit painter is some(ready) { ready.draw(canvas, stream, controls.followed) }
 }

@@ -1,6 +1,7 @@
 // Puts what happens in the stream into words.
+import ../stream/trout { Trout }
 import ../stream/day { Hour }
-import ../stream/habitat { Setting }
+import ../stream/habitat { Habitat, Setting }
 import ../stream/traces { News }
 
 // There are three names for each badge, so no two trout in the stream share one.
@@ -42,4 +43,22 @@ pub fn story_of(news: News) -> Story {
   }
 
   Story { trout, text: "{name_of(trout)} {rest}" }
+}
+
+// Where a trout lives, in a word or three.
+pub fn address_of(trout: Trout, habitat: Habitat) -> Text {
+  home = habitat.home_of(trout.id) else return "nowhere"
+  place_of(habitat.setting_of(home.at))
+}
+
+pub fn doing_of(trout: Trout, habitat: Habitat) -> Text {
+  match trout.activity {
+    :resting | :visiting(_) if habitat.home_of(trout.id) is none => "Looking for somewhere to rest."
+    :resting => "Holding a lie {address_of(trout, habitat)}, and watching the current."
+    :chasing(chase) =>
+      "Spending {chase.dart.cost} on a dart, for an insect worth {chase.dart.chance.worth}."
+    :visiting(_) => "Trying another lie, to see if it's better."
+    :leaving(:spawning) => "Heading upstream to spawn."
+    :leaving(_) => "Dropping downstream, to try its luck elsewhere."
+  }
 }

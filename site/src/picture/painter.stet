@@ -4,6 +4,7 @@ import browser
 import gpu
 import graphics { Frame, RenderPass, Texture }
 import shading { Quad, black, transparent }
+import ./thoughts
 import ./marks
 import ./flowers
 import ./fish
@@ -38,7 +39,7 @@ fn viewport_of(canvas: HTMLCanvasElement) -> Viewport {
   Viewport(F32(canvas.width), F32(canvas.height))
 }
 
-pub fn Painter.draw(edit self, canvas: HTMLCanvasElement, stream: Stream) {
+pub fn Painter.draw(edit self, canvas: HTMLCanvasElement, stream: Stream, followed: Int?) {
   @catch_up(viewport_of(canvas), stream)
   scene = Scene(@scenery.viewport, stream.time())
   (width, height) = (@scenery.width, @scenery.height)
@@ -56,12 +57,18 @@ pub fn Painter.draw(edit self, canvas: HTMLCanvasElement, stream: Stream) {
     transparent,
     (edit pass) => @draw_below(edit pass, stream, scene, ripples),
   )
-  whole = frame.render_to_texture(
-    width,
-    height,
-    transparent,
-    (edit pass) => @draw_above(edit pass, stream, scene, ripples, below),
-  )
+  whole = frame.render_to_texture(width, height, transparent, (edit pass) => {
+    @draw_above(edit pass, stream, scene, ripples, below)
+    if stream.trout.first_where(trout => trout.id == followed) is some(trout) {
+      pass.draw_quads(
+        gpu.Buffer.of(thoughts.circles(stream, trout)),
+        :alpha,
+        circle => circle.quad(),
+        (pixel, circle) => circle.color_at(pixel.position_2d(), scene),
+      )
+    }
+  })
+
   frame.render_to_screen(
     black,
     (edit pass) => pass.fill(pixel => whole.sample(scene.viewport.turn(pixel.uv)).rgb()),

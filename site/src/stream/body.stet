@@ -34,6 +34,12 @@ pub fn Body.snout(self) -> Vec2 { @spine[0] }
 
 pub fn Body.middle(self) -> Vec2 { @spine[5] }
 
+pub fn Body.distance_to(self, at: Vec2) -> F32 {
+  var nearest = (@snout() - at).length()
+  for joint in @spine { nearest = min(nearest, (joint - at).length()) }
+  nearest
+}
+
 // Heads for a goal, going around whatever is in the way, and slows down to stop there.
 pub fn Body.swim_to(edit self, goal: Vec2, standing: [Obstacle], seconds: F32) {
   offset = goal - @snout()

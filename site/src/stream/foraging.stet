@@ -1,6 +1,6 @@
 // How a trout judges the insects that it sees, and chases the one that it chooses.
 import shading { Vec2 }
-import ../rules/darts { Chance, Dart, Length, Measure }
+import ../rules/darts { Chance, Dart, Length, Measure, Verdict }
 import ../rules/drift { Drift, Insect }
 import ../rules/ledger { Ledger }
 import ./habitat { Habitat }
@@ -50,6 +50,13 @@ pub fn in_sight(from: Vec2, drift: Drift) -> List<(Int, Insect)> {
   } else {
     none
   })
+}
+
+// What a trout makes of an insect, going by the best of its chances to meet it.
+pub fn best_verdict(meetings: [Meeting], length: Length, reserve: Int) -> Verdict {
+  verdicts = meetings.map(meeting => darts.judge(meeting.chance, length, reserve))
+  if verdicts.has(:worth_chasing) { return :worth_chasing }
+  if verdicts.has(:not_worth_it) { :not_worth_it } else { :out_of_reach }
 }
 
 pub data Chase { dart: Dart, petal: Petal }

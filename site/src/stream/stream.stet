@@ -77,7 +77,7 @@ pub fn Stream.step(edit self) {
     one.step(@habitat, edit @ledger, edit @traces, edit @rng, step_seconds)
   }
 
-  @traces.fade(@habitat.current, step_seconds)
+  @traces.fade(@habitat, step_seconds)
 }
 
 // The slower business, which doesn't need every step.
@@ -102,6 +102,12 @@ fn Stream.welcome(edit self) {
 
 pub fn Stream.run_for(edit self, seconds: Int) {
   for _ in 0..seconds * steps_a_second { @step() }
+}
+
+// The trout whose body is nearest to a place, if that's close enough to be a touch.
+pub fn Stream.trout_at(self, at: Vec2) -> Int? {
+  nearest = try @trout.min_by(one => one.body.distance_to(at))
+  if nearest.body.distance_to(at) < 13 { nearest.id } else { none }
 }
 
 pub fn Stream.random_place(edit self) -> Vec2 {

@@ -81,3 +81,16 @@ test "left alone for half an hour, the stream stays full and keeps changing" {
 
   expect stream.trout.all(one => one.id >= opening_lengths.size)
 }
+
+test "a flower lasts while its trout stays, and wilts when it goes" {
+  var kept = Stream([obstacles.opening()[0]])
+  kept.stock([56])
+  kept.run_for(30)
+  first = copy kept.traces.petals[0]
+  var abandoned = copy kept
+  abandoned.habitat.move_obstacle(0, vec2(550, 0))
+  kept.run_for(16)
+  abandoned.run_for(16)
+  expect kept.traces.petals[0].tip == first.tip
+  expect not abandoned.traces.petals.any(petal => petal.tip == first.tip)
+}

@@ -1,8 +1,8 @@
 // The marks that events leave for a watcher to see. Nothing in the stream depends on them.
 import shading { Vec2 }
 import ./trout { Farewell }
-import ./habitat { Setting }
-import ./current { Current }
+import ./habitat { Habitat, Setting }
+
 import ./petals { Petal }
 
 pub const petal_seconds: F32 = 100
@@ -38,13 +38,18 @@ pub fn Traces.tell(edit self, news: News) {
 
 pub fn Traces.splash(edit self, at: Vec2, size: F32) { @rings.push(Ring { at, size }) }
 
-pub fn Traces.fade(edit self, current: Current, seconds: F32) {
+pub fn Traces.fade(edit self, habitat: Habitat, seconds: F32) {
   for edit ring in @rings {
-    ring.at += current.velocity(ring.at) * (seconds * 0.5)
+    ring.at += habitat.current.velocity(ring.at) * (seconds * 0.5)
     ring.age += seconds / (0.6 + ring.size / 45)
   }
 
-  for edit petal in @petals { petal.age += seconds }
+  // A flower soon wilts when its trout has moved away.
+  for edit petal in @petals {
+    is_tended = habitat.home_of(petal.trout) is some(home) and (home.at - petal.root).length() < 25
+    petal.age += if is_tended { seconds } else { seconds * 7 }
+  }
+
   for edit track in @tracks { track.age += seconds / track_seconds }
   @tracks.retain(track => track.age < 1)
   @rings.retain(ring => ring.age < 1)

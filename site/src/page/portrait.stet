@@ -1,0 +1,26 @@
+// The card about the trout that's being followed.
+import icons { Icon }
+import ./controls
+import ./news { Dot }
+import ./report { Portrait }
+
+pub view PortraitCard(trout: Portrait) {
+  <section class="portrait glass" aria-label="The trout that you're following">
+    <header>
+      <h2><Dot trout={trout.id}/>"{trout.name}, {trout.length} cm"</h2>
+      <button class="ghost icon small" aria-label="Stop following" on.click={controls.follow(none)}>
+        <Icon name={icons.x}/>
+      </button>
+    </header>
+    <p class="doing">{trout.doing}</p>
+    <p class="reserve">
+      "{trout.reserve.with_commas()} energy, {trout.meals.with_noun("meal", "meals")}"
+    </p>
+    <progress aria-label="Energy" value={trout.reserve} max={trout.full_reserve}></progress>
+    <ul class="legend">
+      <li class="chase">"worth it"</li>
+      <li class="costly">"too dear"</li>
+      <li class="far">"too far"</li>
+    </ul>
+  </section>
+}
