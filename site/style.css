@@ -54,3 +54,14 @@ canvas { position: fixed; inset: 0; width: 100%; height: 100%; max-width: none; 
 .legend .far::before { border-color: #a8b8c0; border-style: dotted; }
 @media (max-width: 1120px) { .portrait { bottom: 66px; } }
 @media (max-width: 640px) { .portrait { bottom: 110px; } }
+
+.records { width: min(30rem, 100%); }
+.records::backdrop { background: rgb(0 0 0 / 0.15); backdrop-filter: none; }
+.records > header { display: flex; align-items: center; justify-content: space-between; }
+.records :is(td, th) { padding-block: 0.3rem; white-space: nowrap; }
+.accounts { display: grid; grid-template-columns: 1fr 1fr; gap: 1.5rem; margin-top: 1rem; font-size: 0.88rem; }
+.accounts dl { display: block; margin: 0; }
+.accounts dl div { display: flex; justify-content: space-between; align-items: baseline; gap: 0.5rem; }
+.accounts dd { margin: 0; font-variant-numeric: tabular-nums; }
+.accounts .total { margin-bottom: 0.25rem; border-bottom: 1px solid var(--border); }
+.accounts .total > * { font-weight: 600; color: #ffe9b8; }

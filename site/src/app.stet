@@ -3,6 +3,7 @@ import browser
 import icons { Icon }
 import widgets/toasts
 import widgets/tooltips
+import ./page/records { Records }
 import ./page/portrait { PortraitCard }
 import ./page/news { NewsFeed }
 import ./page/controls { Toolbar }
@@ -10,6 +11,8 @@ import ./page/help { Help }
 import ./page/session
 
 view Page() {
+  var shows_records = false
+
   <main class="dark" on.keydown={help.hear(event)}>
     <canvas
       role="img"
@@ -26,6 +29,9 @@ view Page() {
     </header>
     if session.report is some(report) {
       <NewsFeed report={report}/>
+      if @shows_records {
+        <Records report={report} on.close={@shows_records = false}/>
+      }
       if report.trout.first_where(one => one.id == controls.followed) is some(trout) {
         <PortraitCard trout={trout}/>
       }
@@ -34,6 +40,14 @@ view Page() {
       <p class="no-gpu glass" role="alert">"This page needs WebGPU."</p>
     }
     <Toolbar>
+      <button
+        class="ghost icon"
+        aria-label="Pecking order"
+        data-tip="Pecking order and accounts"
+        on.click={@shows_records = true}
+      >
+        <Icon name={icons.book_open}/>
+      </button>
       <button class="ghost icon" aria-label="Help" data-tip="Help" on.click={help.open()}>
         <Icon name={icons.circle_question_mark}/>
       </button>

@@ -237,3 +237,37 @@ test "touching a trout shows its card, its reach and its verdict on each insect"
   tab.click("Stop following")
   expect tab.count(css(".portrait")) == 0
 }
+
+// The page as it opens, with no picture.
+fn open_paused() -> BrowserTab {
+  tab = open_blank_tab()
+  tab.set_reduced_motion(true)
+  tab.visit("/")
+  wait(50ms)
+  tab
+}
+
+test "the pecking order has the largest first, and a name follows its trout" {
+  tab = open_paused()
+  tab.click("Pecking order")
+  school = Stream.opening().trout.sorted_by(trout => -trout.length)
+  expect tab.texts(css("td:nth-child(1)")) == school.map(trout => words.name_of(trout.id))
+  expect tab.texts(css("td:nth-child(2)")) == school.map(trout => "{trout.length}")
+  expect tab.texts(css("td:nth-child(3)"))[..3]
+    == ["behind the boot", "behind the boot", "behind a stone"]
+  tab.click("Follow Duchess")
+  expect tab.texts(css(".portrait h2")) == ["Duchess, {school[1].length} cm"]
+  expect tab.count(css(".records")) == 0
+}
+
+test "the accounts show the ledger's figures, and both sides agree" {
+  tab = open_paused()
+  tab.click("Pecking order")
+  ledger = Stream.opening().ledger
+  total = ledger.drift.arrived + ledger.brought
+  figures = [
+    total, ledger.drift.arrived, 16_240, total, ledger.drift.adrift(), ledger.drift.washed_away,
+    ledger.in_trout(), ledger.swimming, ledger.darting, ledger.growing, 0,
+  ]
+  expect tab.texts(css(".accounts dd")) == figures.map(units => units.with_commas())
+}
