@@ -65,3 +65,8 @@ canvas { position: fixed; inset: 0; width: 100%; height: 100%; max-width: none; 
 .accounts dd { margin: 0; font-variant-numeric: tabular-nums; }
 .accounts .total { margin-bottom: 0.25rem; border-bottom: 1px solid var(--border); }
 .accounts .total > * { font-weight: 600; color: #ffe9b8; }
+
+.prices { position: fixed; inset: 0; margin: 0; padding: 0; list-style: none; pointer-events: none; }
+.prices li { position: absolute; margin: 0; padding: 0 0.5em; translate: -50% -150%; border: 1.5px solid var(--tag); border-radius: 1em; font-weight: 700; color: #10231f; background: var(--tag); --tag: #ffe2a0; }
+.prices .loss { --tag: #ff9a8c; }
+.prices .vacant { font-weight: 400; color: var(--tag); background: rgb(8 26 26 / 0.75); }

@@ -3,6 +3,7 @@ import browser
 import icons { Icon }
 import widgets/toasts
 import widgets/tooltips
+import ./page/prices { Prices }
 import ./page/records { Records }
 import ./page/portrait { PortraitCard }
 import ./page/news { NewsFeed }
@@ -28,6 +29,7 @@ view Page() {
       <p>"Drag the boot. Touch the water, or a trout."</p>
     </header>
     if session.report is some(report) {
+      if controls.shows_prices { <Prices tags={report.tags}/> }
       <NewsFeed report={report}/>
       if @shows_records {
         <Records report={report} on.close={@shows_records = false}/>

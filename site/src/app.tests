@@ -271,3 +271,23 @@ test "the accounts show the ledger's figures, and both sides agree" {
   ]
   expect tab.texts(css(".accounts dd")) == figures.map(units => units.with_commas())
 }
+
+test "price tags stand over the lies, and a spate makes the banks worthless" {
+  tab = open_paused()
+  tab.resize(800, 500)
+  tab.click("What each lie is worth")
+  wait(300ms)
+  found = Stream.opening().habitat.lies
+  expect tab.count(css(".prices li")) == found.size
+  expect tab.count(css(".prices .vacant")) == found.size - 10
+  expect tab.texts(css(".prices li"))[0]
+    == "+{(found[0].food - 4 - found[0].speed.powi(2) / 62).to_fixed(0)}"
+  tag = tab.bounding_boxes(css(".prices li"))[0]
+  expect (tag.x + tag.width / 2.0 - F64(found[0].at.x)).abs() < 1.0
+  expect 0.0 < F64(found[0].at.y + 250) - tag.y < 40.0
+
+  tab.type("River", "150")
+  tab.click("Play")
+  wait(600ms)
+  expect tab.count(css(".prices li")) < found.size - 5
+}

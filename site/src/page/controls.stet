@@ -8,6 +8,7 @@ pub var river_percent = 100
 // Someone who has asked for less motion gets a still picture, until they press Play.
 pub var is_paused = Window.matches_media("(prefers-reduced-motion: reduce)")
 pub var is_fast = false
+pub var shows_prices = false
 
 // The id of the trout whose thoughts are shown.
 pub var followed: Int? = none
@@ -16,6 +17,8 @@ pub var followed: Int? = none
 pub live pace = if @is_paused { 0.0 } else if @is_fast { 4.0 } else { 1.0 }
 
 pub fn follow(trout: Int?) { @followed = trout }
+
+pub fn toggle_prices() { @shows_prices = not @shows_prices }
 
 pub fn toggle_pause() { @is_paused = not @is_paused }
 
@@ -58,7 +61,12 @@ pub view Toolbar(children: view()) {
         <Icon name={icons.fast_forward}/>
       </Toggle>
     </div>
-    <div class="group">children()</div>
+    <div class="group">
+      <Toggle label="What each lie is worth" is_on={@shows_prices} on.toggle={toggle_prices()}>
+        <Icon name={icons.tag}/>
+      </Toggle>
+      children()
+    </div>
   </div>
 }
 

@@ -4,7 +4,7 @@ import widgets/shortcuts { Command }
 import ./controls
 import ./session
 
-type Action = flies | stone | boot | pause | fast | help
+type Action = flies | stone | boot | pause | fast | prices | help
 
 const commands: List<Command<Action>> = [
   Command { id: :flies, label: "Throw flies somewhere", keys: "f" },
@@ -12,6 +12,7 @@ const commands: List<Command<Action>> = [
   Command { id: :boot, label: "Throw in a boot", keys: "b" },
   Command { id: :pause, label: "Pause or play", keys: "p" },
   Command { id: :fast, label: "Fast forward", keys: "x" },
+  Command { id: :prices, label: "Show what each lie is worth", keys: "w" },
   Command { id: :help, label: "Help", keys: "?" },
 ]
 
@@ -27,6 +28,7 @@ pub fn hear(event: KeyEvent) {
     :boot => session.toss(:boot)
     :pause => controls.toggle_pause()
     :fast => controls.toggle_fast()
+    :prices => controls.toggle_prices()
     :help => open()
   }
 }
@@ -43,6 +45,9 @@ pub view Help() {
       </p>
       <p>
         "Drag a stone or a boot to move its wake, or drag it onto the bank to take it out. Touch a trout to see what it's thinking."
+      </p>
+      <p>
+        "The price tags show the energy that a middling trout would gain each second in each lie. The dark ones are vacant."
       </p>
       <shortcuts.Sheet commands={commands}/>
       <button class="primary" on.click={@is_open = false}>"Back to the water"</button>

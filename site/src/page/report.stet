@@ -1,5 +1,9 @@
 // All that the page says about the stream at one moment.
 import fields
+import shading { Vec2 }
+import ../stream/habitat { Habitat }
+import ../stream/lies
+import ../picture/viewport { Viewport }
 import ../rules/ledger { Ledger }
 import ../stream/day { Hour }
 import ../stream/life
@@ -23,24 +27,38 @@ pub Portrait is fields.Fields
 // One line of the accounts.
 pub data Entry { label: Text, units: Int }
 
+// `profit` is the energy that a trout of middling size would gain each second at a lie.
+pub data Tag { key lie: Int, in_window: Vec2, profit: Int, is_vacant: Bool }
+
 // `stories` has the newest first.
 pub data Report {
   hour: Hour,
   stories: List<Story>,
   trout: List<Portrait>,
+  tags: List<Tag>,
   income: List<Entry>,
   outgoings: List<Entry>,
 }
 
-pub fn Report.new(stream: Stream) -> Report {
+pub fn Report.new(stream: Stream, viewport: Viewport) -> Report {
   news = stream.traces.news
   Report {
     hour: day.hour_at(stream.time()),
     stories: news[max(news.size - 3, 0)..].reversed().map(words.story_of),
     trout: stream.trout.map(trout => Portrait(trout, stream)),
+    tags: tags_of(stream.habitat, viewport),
     income: income_of(stream.ledger),
     outgoings: outgoings_of(stream.ledger),
   }
+}
+
+fn tags_of(habitat: Habitat, viewport: Viewport) -> List<Tag> {
+  habitat.lies.map(lie => Tag {
+    lie: lie.id,
+    in_window: viewport.in_window(lie.at),
+    profit: lie.profit(lies.middling_length, lie.food).round().to_int_clamped(),
+    is_vacant: habitat.tenancy.holder(lie.id) is none,
+  })
 }
 
 fn income_of(ledger: Ledger) -> List<Entry> {

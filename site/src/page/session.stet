@@ -83,11 +83,16 @@ task play {
     }
 
     if now >= next_report {
-      (@report, next_report) = (Report(stream), now + report_millis)
+      (@report, next_report) = (Report(stream, window_viewport()), now + report_millis)
     }
 
     paint(edit painter, canvas, stream)
   }
+}
+
+fn window_viewport() -> Viewport {
+  (width, height) = Window.size()
+  Viewport(F32(width), F32(height))
 }
 
 fn answer(reply: Reply) {

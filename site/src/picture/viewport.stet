@@ -29,6 +29,12 @@ pub fn Viewport.place_at(self, uv: Vec2) -> Vec2 { @camera.top_left + @turn(uv) 
 
 pub fn Viewport.uv_of(self, at: Vec2) -> Vec2 { (at - @camera.top_left) / @camera.size }
 
+// The reverse of `place_at`.
+pub fn Viewport.in_window(self, at: Vec2) -> Vec2 {
+  uv = @uv_of(at)
+  if @is_upright { vec2(1 - uv.y, uv.x) } else { uv }
+}
+
 // How much of a pixel a shape covers, given the distance to its edge, which is negative inside it.
 pub fn Viewport.cover(self, distance: F32) -> F32 {
   smoothstep(@pixel * 0.8, @pixel * -0.8, distance)

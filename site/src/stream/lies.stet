@@ -9,6 +9,7 @@ import ./current { Current }
 import ./obstacles { Obstacle }
 
 const most_lies = 22
+pub const middling_length = 42
 
 // No trout would try to rest in faster water than this, in centimeters a second.
 const fastest_rest: F32 = 40
@@ -22,7 +23,7 @@ pub data Lie { id: Int, at: Vec2, speed: F32, promise: F32, food: F32 }
 
 // The energy that a trout uses in a second, to swim at this speed through the water.
 pub fn swimming_cost(length: Length, speed: F32) -> F32 {
-  (F32(length) / 42).powi(2) * (4 + speed * speed / 62)
+  (F32(length) / middling_length).powi(2) * (4 + speed * speed / 62)
 }
 
 // What a trout would gain here each second, if this much food were on offer.
@@ -40,7 +41,8 @@ pub fn survey(
   edit next_id: Int,
 ) -> List<Lie> {
   var found = List<Lie>()
-  for place in candidates(current, standing).sorted_by(lie => -lie.profit(42, lie.promise)) {
+  for place in candidates(current, standing)
+      .sorted_by(lie => -lie.profit(middling_length, lie.promise)) {
     if found.size == most_lies { break }
     if not found.all(other => tenancy.are_apart(place.spot(), other.spot())) { continue }
     if known.first_where(lie => (lie.at - place.at).length() < same_lie) is some(before) {
