@@ -16,14 +16,12 @@ const ribbon: F32 = 0.24
 
 // A line across the ribbon at one joint. `side` points across it, and `spread` is the angle of the
 // fins behind the gills.
-pub data Rib { at: Vec2, side: Vec2, length: F32, spread: F32, seed: F32, color: Rgb }
+data Rib { at: Vec2, side: Vec2, length: F32, spread: F32, seed: F32, color: Rgb }
 
 // A point on the ribbon. `at` is in body lengths, back from the snout and out from the spine.
 data Skin { at: Vec2, rib: Rib }
 
-pub fn ribs_of(school: [Trout]) -> List<Rib> { school.flat_map(trout => ribs(trout)) }
-
-fn ribs(trout: Trout) -> List<Rib> {
+fn ribs_of(trout: Trout) -> List<Rib> {
   spine = List.filled_by(joint_count, k => beating_joint(trout, k))
   List.filled_by(joint_count, k => Rib {
     at: spine[k],
@@ -47,8 +45,9 @@ fn beating_joint(trout: Trout, k: Int) -> Vec2 {
   trout.body.spine[k] + side_at(trout.body.spine, k) * (swing * F32(trout.length))
 }
 
-pub fn draw(edit pass: RenderPass, ribs: gpu.Buffer<Rib>, scene: Scene) {
-  (corners, count) = (joint_count * 2, ribs.size / joint_count)
+pub fn draw(edit pass: RenderPass, school: [Trout], scene: Scene) {
+  ribs = gpu.Buffer.of(school.flat_map(ribs_of))
+  (corners, count) = (joint_count * 2, school.size)
   pass.draw(
     :triangle_strip,
     corners,

@@ -1,5 +1,7 @@
 // Draws the insects, much larger than life. Each has a body and two pairs of wings, and rests in a
 // bright dimple.
+import gpu
+import graphics { RenderPass }
 import shading { Quad, Rgb, Rgba, Vec2, direction, sin, smoothstep, srgb, vec2 }
 import ../rules/drift { Drift, Species }
 import ./scene { Scene }
@@ -21,9 +23,18 @@ table color_of(species: Species) -> Rgb {
   :mayfly     => srgb(0xfff2c0)
 }
 
-pub data Fly { at: Vec2, size: F32, color: Rgb, seed: F32 }
+data Fly { at: Vec2, size: F32, color: Rgb, seed: F32 }
 
-pub fn of(drift: Drift) -> List<Fly> {
+pub fn draw(edit pass: RenderPass, drift: Drift, scene: Scene) {
+  pass.draw_quads(
+    gpu.Buffer.of(flies_in(drift)),
+    :alpha,
+    fly => fly.quad(),
+    (pixel, fly) => fly.color_at(pixel.position_2d(), scene),
+  )
+}
+
+fn flies_in(drift: Drift) -> List<Fly> {
   drift.insects.map((serial, insect) => Fly {
     at: insect.at,
     size: size_of(insect.species),
@@ -32,9 +43,9 @@ pub fn of(drift: Drift) -> List<Fly> {
   })
 }
 
-pub fn Fly.quad(self) -> Quad { Quad.square(@at, @size * 2.4) }
+fn Fly.quad(self) -> Quad { Quad.square(@at, @size * 2.4) }
 
-pub fn Fly.color_at(self, at: Vec2, scene: Scene) -> Rgba {
+fn Fly.color_at(self, at: Vec2, scene: Scene) -> Rgba {
   turned = (at - @at).rotate(direction(@seed * 60 + sin(scene.time * 0.9 + @seed * 90))) / @size
   half = vec2(turned.x, turned.y.abs())
 

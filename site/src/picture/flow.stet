@@ -1,6 +1,6 @@
 // The GPU's copy of the current, and the flecks of foam that ride on it and show where it's fast.
 import gpu
-import graphics { Texture }
+import graphics { RenderPass, Texture }
 import math { pi }
 import shading { Quad, Rgba, Vec2, rgb, rgba, sin, smoothstep, vec2 }
 import ../stream/channel
@@ -44,15 +44,24 @@ pub fn carry(edit flecks: gpu.Buffer<Fleck>, texture: Texture, seconds: F32) {
   })
 }
 
+pub fn draw(edit pass: RenderPass, flecks: gpu.Buffer<Fleck>, texture: Texture, scene: Scene) {
+  pass.draw_quads(
+    flecks,
+    :alpha,
+    fleck => fleck.quad(texture),
+    (pixel, fleck) => fleck.color_at(pixel.position_2d(), texture, scene),
+  )
+}
+
 // A fleck is smeared along its path, so that it's a streak in fast water and a speck in slack.
 fn Fleck.tail(self, texture: Texture) -> Vec2 {
   velocity = water_at(texture, @at).velocity
   @at - velocity * (0.04 + velocity.length() * 0.0022) - vec2(0.1, 0)
 }
 
-pub fn Fleck.quad(self, texture: Texture) -> Quad { Quad.stroke(@tail(texture), @at, 1.5) }
+fn Fleck.quad(self, texture: Texture) -> Quad { Quad.stroke(@tail(texture), @at, 1.5) }
 
-pub fn Fleck.color_at(self, at: Vec2, texture: Texture, scene: Scene) -> Rgba {
+fn Fleck.color_at(self, at: Vec2, texture: Texture, scene: Scene) -> Rgba {
   tail = @tail(texture)
   brightness = (0.06 + smoothstep(7, 22, (@at - tail).length()) * 0.3) * sin(@age * pi)
   rgb(0.75, 0.95, 1).with_alpha(scene.cover(to_stroke(at, tail, @at, -0.2, 0.3)) * brightness)

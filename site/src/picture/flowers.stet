@@ -1,4 +1,6 @@
 // Draws each dart's path as a petal of light, which grows behind the trout and slowly fades.
+import gpu
+import graphics { RenderPass }
 import math { pi }
 import shading { Quad, Rgb, Rgba, Vec2, exp, saturate, sin, smoothstep, sqrt }
 import ../stream/petals { Petal }
@@ -7,9 +9,18 @@ import ../stream/traces { petal_seconds }
 import ./colors
 import ./scene { Scene }
 
-pub data Bloom { petal: Petal, color: Rgb }
+data Bloom { petal: Petal, color: Rgb }
 
-pub fn of(stream: Stream) -> List<Bloom> {
+pub fn draw(edit pass: RenderPass, stream: Stream, scene: Scene) {
+  pass.draw_quads(
+    gpu.Buffer.of(blooms_in(stream)),
+    :alpha,
+    bloom => bloom.quad(),
+    (pixel, bloom) => bloom.color_at(pixel.position_2d(), scene),
+  )
+}
+
+fn blooms_in(stream: Stream) -> List<Bloom> {
   growing = stream.trout.filter_map(trout => if trout.activity is :chasing(chase) {
     chase.petal
   } else {
@@ -19,12 +30,12 @@ pub fn of(stream: Stream) -> List<Bloom> {
   (stream.traces.petals + growing).map(petal => Bloom { petal, color: colors.of(petal.trout) })
 }
 
-pub fn Bloom.quad(self) -> Quad {
+fn Bloom.quad(self) -> Quad {
   Quad.stroke(@petal.root, @petal.tip, @petal.half_width(0.7) + 3)
 }
 
 // A dart that missed leaves only a faint outline.
-pub fn Bloom.color_at(self, at: Vec2, scene: Scene) -> Rgba {
+fn Bloom.color_at(self, at: Vec2, scene: Scene) -> Rgba {
   (offset, length) = (at - @petal.root, max(@petal.length(), 1))
   along = offset.dot(@petal.tip - @petal.root) / (length * length)
   out = offset.dot(@petal.outward_side())

@@ -1,9 +1,29 @@
 // Draws the obstacles, which stand out of the water.
+import gpu
+import graphics { RenderPass }
 import shading { Quad, Rgba, Vec2, black, noise, smoothstep, sqrt, srgb, vec2 }
 import ../stream/obstacles { Obstacle }
 import ./boot
 import ./shapes { dice, dome_light, rough, shadow_slant }
 import ./scene { Scene }
+
+pub fn draw(edit pass: RenderPass, standing: [Obstacle], scene: Scene) {
+  pass.draw_quads(
+    gpu.Buffer.of(standing),
+    :alpha,
+    obstacle => quad(obstacle),
+    (pixel, obstacle) => color_at(obstacle, pixel.position_2d(), scene),
+  )
+}
+
+pub fn draw_shadows(edit pass: RenderPass, standing: [Obstacle]) {
+  pass.draw_quads(
+    gpu.Buffer.of(standing),
+    :alpha,
+    obstacle => quad(obstacle),
+    (pixel, obstacle) => shadow_at(obstacle, pixel.position_2d()),
+  )
+}
 
 pub fn quad(obstacle: Obstacle) -> Quad {
   Quad.square(obstacle.at, (obstacle.radius * 1.3 + 22) * nearness(obstacle))
@@ -20,11 +40,11 @@ pub fn to_outline(obstacle: Obstacle, at: Vec2) -> F32 {
   offset.length() - obstacle.radius * (0.86 + bulge * 0.36)
 }
 
-pub fn shadow_at(obstacle: Obstacle, at: Vec2) -> Rgba {
+fn shadow_at(obstacle: Obstacle, at: Vec2) -> Rgba {
   black.with_alpha(smoothstep(7, -4, to_outline(obstacle, at - shadow_slant * 12)) * 0.6)
 }
 
-pub fn color_at(obstacle: Obstacle, at: Vec2, scene: Scene) -> Rgba {
+fn color_at(obstacle: Obstacle, at: Vec2, scene: Scene) -> Rgba {
   offset = (at - obstacle.at) / nearness(obstacle)
   match obstacle.kind {
     :boot => boot.color_at(offset, obstacle.id, scene)

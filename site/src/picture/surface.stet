@@ -1,7 +1,12 @@
 // The water's surface, and what it does to the light. The surface is drawn into a texture of its
 // own, whose channels are a Surface's fields, so that ripples from many causes can be added up.
+import gpu
+import graphics { RenderPass, Texture }
+import ../stream/stream { Stream }
+import ./flow
+import ./scene { Scene }
 import shading {
-  Rgb, Rgba, Vec2, exp, fract, noise, rgb, rgba, saturate, sin, smoothstep, sqrt, vec2,
+  Quad, Rgb, Rgba, Vec2, exp, fract, noise, rgb, rgba, saturate, sin, smoothstep, sqrt, vec2,
 }
 import ../stream/traces { Ring }
 import ../stream/current { Water }
@@ -13,17 +18,37 @@ import ./stones
 // `caustic` is the sunlight that the ripples focus on the bed.
 pub data Surface { slope: Vec2, caustic: F32 = 0, foam: F32 = 0 }
 
-pub fn Surface.to_texel(self) -> Rgba { rgba(@slope.x, @slope.y, @caustic, @foam) }
+fn Surface.to_texel(self) -> Rgba { rgba(@slope.x, @slope.y, @caustic, @foam) }
 
 pub fn Surface.from_texel(texel: Rgba) -> Surface {
   Surface { slope: texel.rg(), caustic: texel.b, foam: texel.a }
+}
+
+pub fn draw(edit pass: RenderPass, stream: Stream, current: Texture, scene: Scene) {
+  pass.fill_with_alpha(:replace, pixel => {
+    at = pixel.position_2d()
+    open_water(at, flow.water_at(current, at), scene.time)
+  })
+
+  pass.draw_quads(
+    gpu.Buffer.of(stream.habitat.obstacles),
+    :sum,
+    obstacle => stones.quad(obstacle),
+    (pixel, obstacle) => bow_wave(obstacle, pixel.position_2d(), scene.time).to_texel(),
+  )
+  pass.draw_quads(
+    gpu.Buffer.of(stream.traces.rings),
+    :sum,
+    ring => Quad.square(ring.at, ring.size),
+    (pixel, ring) => ring_wave(ring, pixel.position_2d()).to_texel(),
+  )
 }
 
 const carry_seconds: F32 = 1.5
 
 // A pattern that the current carries is soon stretched out of shape. So two patterns take turns,
 // and each starts afresh while the other is showing.
-pub fn open_water(at: Vec2, water: Water, time: F32) -> Rgba {
+fn open_water(at: Vec2, water: Water, time: F32) -> Rgba {
   phase = fract(time / carry_seconds + noise(at / 70))
   first = ripples(at - water.velocity * ((phase - 0.5) * carry_seconds), water, time)
   second = ripples(
@@ -48,7 +73,7 @@ fn ripples(at: Vec2, water: Water, time: F32) -> Surface {
 }
 
 // The water piles up in front of an obstacle, in ridges that sweep back on both sides.
-pub fn bow_wave(obstacle: Obstacle, at: Vec2, time: F32) -> Surface {
+fn bow_wave(obstacle: Obstacle, at: Vec2, time: F32) -> Surface {
   outward = (at - obstacle.at).normalize_or_zero()
   outside = max(stones.to_outline(obstacle, at), 0)
   facing = smoothstep(0.75, -0.3, outward.x)
@@ -81,7 +106,7 @@ pub fn Surface.over(self, below: Rgb) -> Rgb {
   (below + sky).mix(rgb(0.72, 0.92, 0.95), saturate(@foam) * 0.8)
 }
 
-pub fn ring_wave(ring: Ring, at: Vec2) -> Surface {
+fn ring_wave(ring: Ring, at: Vec2) -> Surface {
   behind_front = ring.size * sqrt(ring.age) - (at - ring.at).length()
   strength = smoothstep(0, 1.5, behind_front) * smoothstep(4 + ring.size * 0.35, 0, behind_front)
     * (1 - ring.age).powi(2)

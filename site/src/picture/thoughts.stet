@@ -1,4 +1,6 @@
 // Shows what the followed trout is thinking: how far it will go, and what it makes of each insect.
+import gpu
+import graphics { RenderPass }
 import shading { Quad, Rgb, Rgba, Vec2, sin, smoothstep, srgb, white }
 import ../rules/darts { Verdict }
 import ../stream/foraging
@@ -14,6 +16,16 @@ table color_of(verdict: Verdict) -> Rgb {
   :worth_chasing => srgb(0x62ff7a)
   :not_worth_it  => srgb(0xff5a4a)
   :out_of_reach  => srgb(0xa8b8c0)
+}
+
+pub fn draw(edit pass: RenderPass, stream: Stream, followed: Int?, scene: Scene) {
+  trout = stream.trout.first_where(one => one.id == followed) else return
+  pass.draw_quads(
+    gpu.Buffer.of(circles(stream, trout)),
+    :alpha,
+    circle => circle.quad(),
+    (pixel, circle) => circle.color_at(pixel.position_2d(), scene),
+  )
 }
 
 pub fn circles(stream: Stream, trout: Trout) -> List<Circle> {
@@ -42,9 +54,9 @@ pub fn circles(stream: Stream, trout: Trout) -> List<Circle> {
   found
 }
 
-pub fn Circle.quad(self) -> Quad { Quad.square(@at, @radius + 3) }
+fn Circle.quad(self) -> Quad { Quad.square(@at, @radius + 3) }
 
-pub fn Circle.color_at(self, at: Vec2, scene: Scene) -> Rgba {
+fn Circle.color_at(self, at: Vec2, scene: Scene) -> Rgba {
   offset = at - @at
   dash = smoothstep(-0.5, -0.1, sin(offset.y.atan2(offset.x + 0.001) * @dashes))
   @color.with_alpha(scene.cover((offset.length() - @radius).abs() - 0.8) * dash)
