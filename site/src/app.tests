@@ -1,5 +1,8 @@
 import shading { Vec2, direction, vec2 }
 import test_tabs { BrowserTab, TestColor, css, open_blank_tab, open_tab, wait }
+import ./picture/fireflies
+import ./picture/scene { Scene }
+import ./picture/viewport { Viewport }
 import ./picture/thoughts
 import ./page/words
 import ./stream/stream { Stream }
@@ -290,4 +293,23 @@ test "price tags stand over the lies, and a spate makes the banks worthless" {
   tab.click("Play")
   wait(600ms)
   expect tab.count(css(".prices li")) < found.size - 5
+}
+
+test "night is dark and blue, with fireflies over the banks" {
+  set_time_limit(8m)
+  tab = open_stream()
+  by_day = color_around(tab, vec2(120, 40), 8)
+  tab.set_frame_rate(15)
+  tab.click("Fast forward")
+  play_for(tab, 47s)
+  expect tab.texts(css(".news h2")) == ["Night: little but midges"]
+  by_night = color_around(tab, vec2(20, 0), 6)
+  expect by_night.g < by_day.g * 7 / 10 and by_night.b > by_night.g
+
+  // The page's clock may be a frame or two from this, but a firefly is slow.
+  swarm = fireflies.swarm(Scene(Viewport(800, 500), 75.0 + 47.0 * 4.0))
+  lit = swarm.filter(
+    firefly => firefly.brightness > 0.9 and 10 < firefly.at.x < 790 and firefly.at.y.abs() < 240
+  )
+  expect mean_of(lit.map(firefly => color_of(tab, firefly.at))).g > 120
 }

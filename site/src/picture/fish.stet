@@ -108,7 +108,10 @@ fn Skin.color(self, scene: Scene) -> Rgba {
   fins = scene.cover(to_fins(self) * @rib.length)
   rays = 0.8 + sin(@at.y.abs().atan2(@at.x - if @at.x > 0.7 { 0.74 } else { 0.2 }) * 42) * 0.2
   fin_color = @rib.color.mix(srgb(0x9a7a3c), 0.35) * (rays * 0.9)
-  fin_color.mix(@back(scene), body).with_alpha(max(body, fins * 0.85))
+  color = fin_color.mix(@back(scene), body)
+
+  // A trout keeps some of its color in the dark, so that there's still something to watch.
+  color.mix(scene.glowing(color), 0.3).with_alpha(max(body, fins * 0.85))
 }
 
 // A brown trout is olive along its back and gold on its flanks, with dark spots and a few red ones.

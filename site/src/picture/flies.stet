@@ -57,5 +57,5 @@ fn Fly.color_at(self, at: Vec2, scene: Scene) -> Rgba {
   wings = scene.cover(min(fore_wing, hind_wing) * @size)
   body = scene.cover(to_stroke(half, vec2(0.5, 0), vec2(-1.2, 0), 0.2, 0.06) * @size)
   dimple = smoothstep(2.3, 0, half.length()).powi(2) * 0.3
-  (@color * (1.1 - body * 0.65)).with_alpha(max(max(wings * 0.92, body), dimple))
+  scene.glowing(@color * (1.1 - body * 0.65)).with_alpha(max(max(wings * 0.92, body), dimple))
 }

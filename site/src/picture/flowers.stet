@@ -47,7 +47,7 @@ fn Bloom.color_at(self, at: Vec2, scene: Scene) -> Rgba {
   // It's brightest when new, and dim at the root so that the trout shows through.
   freshness = (1 - @petal.age / petal_seconds) * (0.5 + 0.5 * exp(@petal.age * -0.4))
   strength = (edge * (0.45 + filling * 0.55) + wash) * freshness * smoothstep(0.05, 0.45, along)
-  (@color * 1.25).with_alpha(saturate(strength))
+  scene.glowing(@color * 1.25).with_alpha(saturate(strength))
 }
 
 // Near its tip the outline turns across the petal, and the distance has to allow for that slope.

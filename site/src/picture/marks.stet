@@ -25,5 +25,5 @@ fn Arrow.color_at(self, at: Vec2, scene: Scene) -> Rgba {
   offset = at - @track.at
   half = vec2(offset.dot(@track.heading), offset.cross(@track.heading).abs())
   cover = scene.cover(to_stroke(half, vec2(2, 0), vec2(-2.5, 4), 1.1, 0.6))
-  (@color * 1.3).with_alpha(cover * smoothstep(1, 0.4, @track.age))
+  scene.glowing(@color * 1.3).with_alpha(cover * smoothstep(1, 0.4, @track.age))
 }

@@ -3,7 +3,8 @@
 import browser
 import gpu
 import graphics { Frame, RenderPass, Texture }
-import shading { black, transparent }
+import shading { black, transparent, vec2 }
+import ./fireflies
 import ../stream/stream { Stream }
 import ./fish
 import ./flies
@@ -70,11 +71,15 @@ pub fn Painter.draw(edit self, canvas: HTMLCanvasElement, stream: Stream, follow
     flies.draw(edit pass, stream.ledger.drift, scene)
     stones.draw(edit pass, stream.habitat.obstacles, scene)
     pass.fill_with_alpha(:premultiplied, pixel => @scenery.banks.sample(pixel.uv))
+    fireflies.draw(edit pass, scene)
     thoughts.draw(edit pass, stream, followed, scene)
   })
 
   frame.render_to_screen(black, (edit pass) => {
-    pass.fill(pixel => whole.sample(scene.viewport.turn(pixel.uv)).rgb())
+    pass.fill(pixel => {
+      vignette = 1.08 - (pixel.uv - vec2(0.5, 0.5)).length_squared() * 0.6
+      whole.sample(scene.viewport.turn(pixel.uv)).rgb() * scene.light * vignette
+    })
   })
 }
 

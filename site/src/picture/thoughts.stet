@@ -59,5 +59,5 @@ fn Circle.quad(self) -> Quad { Quad.square(@at, @radius + 3) }
 fn Circle.color_at(self, at: Vec2, scene: Scene) -> Rgba {
   offset = at - @at
   dash = smoothstep(-0.5, -0.1, sin(offset.y.atan2(offset.x + 0.001) * @dashes))
-  @color.with_alpha(scene.cover((offset.length() - @radius).abs() - 0.8) * dash)
+  scene.glowing(@color).with_alpha(scene.cover((offset.length() - @radius).abs() - 0.8) * dash)
 }
