@@ -313,3 +313,10 @@ test "night is dark and blue, with fireflies over the banks" {
   )
   expect mean_of(lit.map(firefly => color_of(tab, firefly.at))).g > 120
 }
+
+test "green weed trails downstream from its bed" {
+  set_time_limit(8m)
+  tab = open_stream()
+  (strands, upstream) = (color_around(tab, vec2(478, 130), 3), color_around(tab, vec2(425, 128), 3))
+  expect strands.g - strands.b > upstream.g - upstream.b + 12
+}

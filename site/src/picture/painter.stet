@@ -4,6 +4,7 @@ import browser
 import gpu
 import graphics { Frame, RenderPass, Texture }
 import shading { black, transparent, vec2 }
+import ./weed
 import ./fireflies
 import ../stream/stream { Stream }
 import ./fish
@@ -24,6 +25,7 @@ pub type Painter {
   scenery: Scenery,
   current: Texture,
   flecks: gpu.Buffer<Fleck>,
+  weed: gpu.Buffer<weed.Link>,
   revision: Int? = none,
   time: F64? = none,
 }
@@ -33,6 +35,7 @@ pub fn Painter.new(canvas: HTMLCanvasElement) -> Painter {
     scenery: Scenery(viewport_of(canvas)),
     current: flow.new_texture(),
     flecks: flow.new_flecks(),
+    weed: weed.plant(),
   }
 }
 
@@ -58,6 +61,7 @@ pub fn Painter.draw(edit self, canvas: HTMLCanvasElement, stream: Stream, follow
   below = frame.render_to_texture(width, height, transparent, (edit pass) => {
     pass.camera = camera
     @draw_bed(edit pass, ripples, scene)
+    weed.draw(edit pass, @weed, @current, scene)
     stones.draw_shadows(edit pass, stream.habitat.obstacles)
     flowers.draw(edit pass, stream, scene)
     marks.draw(edit pass, stream.traces.tracks, scene)

@@ -33,7 +33,7 @@ fn sunlight(hour: F32) -> Rgb {
 }
 
 // The color to draw something in, so that it keeps its hue at any hour and glows in the dark.
-pub fn Scene.glowing(self, color: Rgb) -> Rgb { color.over(@light)  * (1 + @night * 0.2) }
+pub fn Scene.glowing(self, color: Rgb) -> Rgb { color.over(@light) * (1 + @night * 0.2) }
 
 pub fn Scene.cover(self, distance: F32) -> F32 { @viewport.cover(distance) }
 

@@ -110,7 +110,7 @@ fn ring_wave(ring: Ring, at: Vec2) -> Surface {
   behind_front = ring.size * sqrt(ring.age) - (at - ring.at).length()
   strength = smoothstep(0, 1.5, behind_front) * smoothstep(4 + ring.size * 0.35, 0, behind_front)
     * (1 - ring.age).powi(2)
-  crest = sin(behind_front * 1.15) * strength
+  crest = sin(behind_front * 120 / (80 + ring.size)) * strength
   Surface {
     slope: (at - ring.at).normalize_or_zero() * (crest * 0.9),
     caustic: crest * 0.5,
