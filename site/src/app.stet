@@ -9,6 +9,8 @@ import ./page/portrait { PortraitCard }
 import ./page/news { NewsFeed }
 import ./page/controls { Toolbar }
 import ./page/help { Help }
+import ./page/easel
+import ./page/input
 import ./page/session
 
 view Page() {
@@ -19,10 +21,10 @@ view Page() {
       role="img"
       aria-label="A clear stream, seen from above. Trout rest behind stones and an old boot, and dart out for passing insects."
       on.mount={session.show_on(element)}
-      on.pointerdown={session.press(event)}
-      on.pointermove={session.move(event)}
-      on.pointerup={session.release(event)}
-      on.pointercancel={session.cancel()}
+      on.pointerdown={input.press(event)}
+      on.pointermove={input.move(event)}
+      on.pointerup={input.release(event)}
+      on.pointercancel={input.cancel(event)}
     ></canvas>
     <header class="title glass">
       <h1>"Behind the Old Boot"</h1>
@@ -38,7 +40,7 @@ view Page() {
         <PortraitCard trout={trout}/>
       }
     }
-    if session.has_gpu == false {
+    if easel.has_gpu == false {
       <p class="no-gpu glass" role="alert">"This page needs WebGPU."</p>
     }
     <Toolbar>

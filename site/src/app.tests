@@ -11,13 +11,17 @@ with test_tabs
 
 // In a window of this size, a pixel is a centimeter. With reduced motion the page starts paused, so
 // it shows exactly `Stream.opening()`.
-fn open_stream() -> BrowserTab {
-  tab = open_blank_tab()
+fn show_stream(tab: BrowserTab) {
   tab.add_gpu()
   tab.resize(800, 500)
   tab.set_reduced_motion(true)
   tab.visit("/")
   wait(50ms)
+}
+
+fn open_stream() -> BrowserTab {
+  tab = open_blank_tab()
+  show_stream(tab)
   tab
 }
 
@@ -319,4 +323,32 @@ test "green weed trails downstream from its bed" {
   tab = open_stream()
   (strands, upstream) = (color_around(tab, vec2(478, 130), 3), color_around(tab, vec2(425, 128), 3))
   expect strands.g - strands.b > upstream.g - upstream.b + 12
+}
+
+test "the stream is drawn again if the GPU goes and comes back while the tab is hidden" {
+  set_time_limit(8m)
+  tab = open_stream()
+  tab.hide()
+  tab.lose_gpu(missing_for: 1s)
+  wait(5s)
+  tab.show()
+  wait(50ms)
+  expect is_leather(color_around(tab, vec2(230, 14), 3))
+}
+
+test "a second finger doesn't steal what the first is dragging" {
+  set_time_limit(8m)
+  tab = open_blank_tab()
+  tab.add_touch_screen()
+  show_stream(tab)
+  canvas = css("canvas")
+  tab.finger_down(canvas, 230.0, 264.0, finger: 1)
+  tab.finger_down(canvas, 600.0, 380.0, finger: 2)
+  tab.finger_move(canvas, 130.0, 310.0, finger: 1)
+  tab.finger_move(canvas, 620.0, 380.0, finger: 2)
+  tab.finger_up(finger: 2)
+  tab.finger_move(canvas, 60.0, 300.0, finger: 1)
+  tab.finger_up(finger: 1)
+  wait(50ms)
+  expect is_leather(color_around(tab, vec2(60, 50), 3))
 }

@@ -2,7 +2,7 @@
 import widgets/dialog
 import widgets/shortcuts { Command }
 import ./controls
-import ./session
+import ./input
 
 type Action = flies | stone | boot | pause | fast | prices | help
 
@@ -23,9 +23,9 @@ pub fn open() { @is_open = true }
 
 pub fn hear(event: KeyEvent) {
   match @listener.press(event, commands) else return {
-    :flies => session.toss(:flies)
-    :stone => session.toss(:stone)
-    :boot => session.toss(:boot)
+    :flies => input.toss(:flies)
+    :stone => input.toss(:stone)
+    :boot => input.toss(:boot)
     :pause => controls.toggle_pause()
     :fast => controls.toggle_fast()
     :prices => controls.toggle_prices()

@@ -56,6 +56,7 @@ fn Link.color_at(self, uv: Vec2) -> Rgba {
   (along, out) = ((@number + uv.x) / links_a_strand, (uv.y * 2 - 1).abs())
   fronds = noise(vec2(along * 46 - out * 3, @seed * 90))
   width = (0.3 + fronds * 0.7) * smoothstep(1.05, 0.6, along) * smoothstep(-0.2, 0.25, along)
-  color = srgb(0x0b3426).mix(srgb(0x74b25e), (0.15 + along) * @seed.powi(2) + fronds * 0.08) * (1.15 - out * 0.7)
+  color = srgb(0x0b3426).mix(srgb(0x74b25e), (0.15 + along) * @seed.powi(2) + fronds * 0.08)
+    * (1.15 - out * 0.7)
   color.with_alpha(smoothstep(0.1, -0.2, out - width) * 0.9)
 }
