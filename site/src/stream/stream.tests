@@ -94,3 +94,68 @@ test "a flower lasts while its trout stays, and wilts when it goes" {
   expect kept.traces.petals[0].tip == first.tip
   expect not abandoned.traces.petals.any(petal => petal.tip == first.tip)
 }
+
+test "a spate over a bare bed drives every trout away, and they return when it drops" {
+  var stream = Stream.opening()
+  for obstacle in obstacles.opening() { stream.habitat.remove_obstacle(obstacle.id) }
+  stream.habitat.set_level(1.5)
+  stream.run_for(30)
+  expect stream.habitat.tenancy.homes.is_empty()
+
+  stream.habitat.set_level(1)
+  stream.run_for(90)
+  expect stream.habitat.tenancy.homes.size >= 4
+}
+
+// Places are scaled up from bytes, and reach beyond the water on every side.
+type Meddling =
+  | drop(obstacles.Kind, u8, i8)
+  | move(u8, u8, i8)
+  | lift(u8)
+  | flies(u8, i8)
+  | river(u8)
+
+fn meddle(edit stream: Stream, meddling: Meddling) {
+  match meddling {
+    :drop(kind, x, y) => _ = stream.habitat.drop_obstacle(kind, place(x, y))
+    :move(id, x, y) => stream.habitat.move_obstacle(id % 8, place(x, y))
+    :lift(id) => stream.habitat.remove_obstacle(id % 8)
+    :flies(x, y) => stream.scatter(place(x, y), 7)
+    :river(level) => stream.habitat.set_level(0.6 + F32(level % 10) / 10)
+  }
+}
+
+fn place(x: u8, y: i8) -> Vec2 { vec2(F32(x) * 3.5 - 45, F32(y) * 2) }
+
+// This looks at what a watcher would see, and so covers the code that feeds the proved rules.
+fn step_and_check(edit stream: Stream) {
+  (adrift, next_serial) = (stream.ledger.drift.insects.keys(), stream.ledger.drift.next_serial)
+  (meals, eaten) = (Map.of(stream.trout, one => (one.id, one.meals)), stream.ledger.drift.eaten)
+  stream.step()
+  expect stream.ledger.drift.insects.all((serial, _) => serial >= next_serial or adrift.has(serial))
+  expect stream.trout.any(one => one.meals > (meals.get(one.id) else 0))
+    == (stream.ledger.drift.eaten > eaten)
+  for one in stream.trout {
+    expect one.body.spine.all(joint => joint.is_finite()) and channel.to_bank(one.at()) > 0
+    if one.activity is :chasing(chase) {
+      expect chase.petal.length() <= F32(40 + one.length)
+      prey = stream.ledger.drift.insects.get(chase.dart.chance.serial)
+      if prey is some(insect) { expect insect.species.worth > chase.dart.cost }
+    }
+  }
+
+  settled = stream.trout.filter(one => one.is_home(stream.habitat))
+  expect settled.all(one => settled.count(other => (other.at() - one.at()).length() < 70) == 1)
+  expect stream.habitat.tenancy.homes.all((id, _) => stream.trout.any(one => one.id == id))
+}
+
+test "the rules hold in the water, however it's meddled with" (seed: u8, meddlings: [Meddling; 5]) {
+  set_time_limit(8m)
+  var stream = Stream(obstacles.opening(), seed: seed)
+  stream.stock(opening_lengths)
+  stream.is_open = true
+  for meddling in meddlings {
+    meddle(edit stream, meddling)
+    for _ in 0..200 { step_and_check(edit stream) }
+  }
+}
