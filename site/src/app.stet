@@ -3,14 +3,14 @@ import browser
 import icons { Icon }
 import widgets/toasts
 import widgets/tooltips
+import ./page/controls { Toolbar }
+import ./page/easel
+import ./page/help { Help }
+import ./page/input
+import ./page/news { NewsFeed }
+import ./page/portrait { PortraitCard }
 import ./page/prices { Prices }
 import ./page/records { Records }
-import ./page/portrait { PortraitCard }
-import ./page/news { NewsFeed }
-import ./page/controls { Toolbar }
-import ./page/help { Help }
-import ./page/easel
-import ./page/input
 import ./page/session
 
 view Page() {

@@ -1,10 +1,10 @@
 import shading { Vec2, direction, vec2 }
 import test_tabs { BrowserTab, TestColor, css, open_blank_tab, open_tab, wait }
+import ./page/words
 import ./picture/fireflies
 import ./picture/scene { Scene }
-import ./picture/viewport { Viewport }
 import ./picture/thoughts
-import ./page/words
+import ./picture/viewport { Viewport }
 import ./stream/stream { Stream }
 
 with test_tabs

@@ -1,11 +1,11 @@
 // All that the page says about the stream at one moment.
 import fields
 import shading { Vec2 }
-import ../stream/habitat { Habitat }
-import ../stream/lies
 import ../picture/viewport { Viewport }
 import ../rules/ledger { Ledger }
 import ../stream/day { Hour }
+import ../stream/habitat { Habitat }
+import ../stream/lies
 import ../stream/life
 import ../stream/stream { Stream }
 import ../stream/trout { Trout }

@@ -1,8 +1,8 @@
 // Puts what happens in the stream into words.
-import ../stream/trout { Trout }
 import ../stream/day { Hour }
 import ../stream/habitat { Habitat, Setting }
 import ../stream/traces { News }
+import ../stream/trout { Trout }
 
 // There are three names for each badge, so no two trout in the stream share one.
 const names: List<Text> = [

@@ -3,8 +3,8 @@
 import shading {
   Rgb, Rgba, Vec2, Vec3, direction, fract, noise, saturate, sin, smoothstep, srgb, vec2,
 }
-import ./shapes { rough, soft_min, sunward, to_box, to_stroke }
 import ./scene { Scene }
+import ./shapes { rough, soft_min, sunward, to_box, to_stroke }
 
 // The laces run up the instep between these two points.
 const lacing_bottom = vec2(12, 3.5)

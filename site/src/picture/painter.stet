@@ -4,9 +4,8 @@ import browser
 import gpu
 import graphics { Frame, RenderPass, Texture }
 import shading { black, transparent, vec2 }
-import ./weed
-import ./fireflies
 import ../stream/stream { Stream }
+import ./fireflies
 import ./fish
 import ./flies
 import ./flow { Fleck }
@@ -19,6 +18,7 @@ import ./stones
 import ./surface { Surface }
 import ./thoughts
 import ./viewport { Viewport }
+import ./weed
 
 // `revision` and `time` are the stream's, as of the last frame.
 pub type Painter {

@@ -4,8 +4,8 @@ import graphics { RenderPass }
 import shading { Quad, Rgba, Vec2, black, noise, smoothstep, sqrt, srgb, vec2 }
 import ../stream/obstacles { Obstacle }
 import ./boot
-import ./shapes { dice, dome_light, rough, shadow_slant }
 import ./scene { Scene }
+import ./shapes { dice, dome_light, rough, shadow_slant }
 
 pub fn draw(edit pass: RenderPass, standing: [Obstacle], scene: Scene) {
   pass.draw_quads(

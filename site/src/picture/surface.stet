@@ -2,16 +2,16 @@
 // own, whose channels are a Surface's fields, so that ripples from many causes can be added up.
 import gpu
 import graphics { RenderPass, Texture }
-import ../stream/stream { Stream }
-import ./flow
-import ./scene { Scene }
 import shading {
   Quad, Rgb, Rgba, Vec2, exp, fract, noise, rgb, rgba, saturate, sin, smoothstep, sqrt, vec2,
 }
-import ../stream/traces { Ring }
 import ../stream/current { Water }
 import ../stream/obstacles { Obstacle }
+import ../stream/stream { Stream }
+import ../stream/traces { Ring }
 import ./bed
+import ./flow
+import ./scene { Scene }
 import ./shapes { shadow_slant }
 import ./stones
 

@@ -1,12 +1,12 @@
 // The stream as trout find it: what stands in it, how the water runs, and who rests where.
 import shading { Vec2, random }
-import ./traces { Traces }
-import ./channel
 import ../rules/drift { Drift }
 import ../rules/tenancy { Tenancy }
+import ./channel
 import ./current { Current }
 import ./lies { Lie }
 import ./obstacles { Kind, Obstacle }
+import ./traces { Traces }
 
 pub type Setting = behind_boot | behind_stone | by_bank | midstream
 

@@ -1,10 +1,10 @@
 // How trout look for better lies, and what happens when two of them want the same one. A trout
 // only learns how much food a lie really gets by going there.
 import random { Rng }
-import ./life
 import ../rules/tenancy { Outcome }
 import ./habitat { Habitat }
 import ./lies { Lie }
+import ./life
 import ./traces { Traces, Track }
 import ./trout { Memory, Trout, Visit }
 

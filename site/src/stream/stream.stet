@@ -1,16 +1,16 @@
 // The whole world. It knows nothing of the page or the GPU.
 import random { Rng }
 import shading { Vec2 }
-import ./life
-import ./channel
-import ./rivalry
 import ../rules/darts { Length }
 import ../rules/drift { Insect }
 import ../rules/ledger { Ledger }
+import ./channel
 import ./day
 import ./habitat { Habitat }
 import ./insects
+import ./life
 import ./obstacles { Obstacle }
+import ./rivalry
 import ./traces { Traces }
 import ./trout { Trout }
 

@@ -1,9 +1,8 @@
 // The marks that events leave for a watcher to see. Nothing in the stream depends on them.
 import shading { Vec2 }
-import ./trout { Farewell }
 import ./habitat { Habitat, Setting }
-
 import ./petals { Petal }
+import ./trout { Farewell }
 
 pub const petal_seconds: F32 = 100
 const track_seconds: F32 = 14

@@ -1,14 +1,14 @@
 // One trout, and what it does from moment to moment.
 import random { Rng }
 import shading { Vec2, sin, vec2 }
-import ./channel
-import ./foraging { Chase }
-import ./traces { Traces }
 import ../rules/darts { Length }
 import ../rules/ledger { Ledger }
 import ./body { Body }
+import ./channel
+import ./foraging { Chase }
 import ./habitat { Habitat }
 import ./lies
+import ./traces { Traces }
 
 // A trout that's on the move hugs the bed, and feels only this share of the water's speed.
 const shelter_of_bed: F32 = 0.3
