@@ -21,6 +21,7 @@ canvas { position: fixed; inset: 0; width: 100%; height: 100%; max-width: none; 
 
 .help { max-width: min(34rem, calc(100% - 2rem)); }
 .help > * + * { margin-top: 0.75rem; }
+.help p { color: var(--foreground); }
 
 .news { top: 10px; right: 10px; width: 19.5rem; padding: 7px 12px 8px; font-size: 0.82rem; pointer-events: none; }
 .news h2 { margin: 0; font-size: 0.95rem; font-weight: 600; letter-spacing: 0; color: #ffe9b8; }

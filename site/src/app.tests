@@ -352,3 +352,58 @@ test "a second finger doesn't steal what the first is dragging" {
   wait(50ms)
   expect is_leather(color_around(tab, vec2(60, 50), 3))
 }
+
+// How many thin pale lines cross a column of pixels, which runs down from a place.
+fn pale_lines(tab: BrowserTab, top: Vec2) -> Int {
+  reds = List.filled_by(24, k => color_of(tab, top + vec2(0, F32(k))).r)
+  List.filled_by(20, k => reds[k + 2] - max(reds[k], reds[k + 4])).count(rise => rise > 22)
+}
+
+test "flecks streak the fast water beside the boot" {
+  set_time_limit(8m)
+  tab = open_stream()
+  expect List.filled_by(6, k => pale_lines(tab, vec2(200 + F32(k) * 9, 52))).sum() >= 3
+}
+
+// How much the water's paleness varies with the distance from a place, from 32 to 48 cm away. Each
+// distance is averaged around its circle, which evens out the pebbles and flecks.
+fn ringing(tab: BrowserTab, center: Vec2) -> Int {
+  reds = List.filled_by(
+    9,
+    out => mean_of(
+      List.filled_by(16, k => color_of(tab, center + direction(F32(k) * 0.39) * F32(32 + out * 2)))
+    ).r,
+  )
+  (reds.max() else 0) - (reds.min() else 0)
+}
+
+test "a dropped stone makes rings" {
+  set_time_limit(8m)
+  tab = open_stream()
+  expect ringing(tab, vec2(110, 30)) < 15
+  tab.click("Stone")
+  touch(tab, vec2(110, 30))
+  play_for(tab, 800ms)
+  expect ringing(tab, vec2(110, 30)) > 25
+}
+
+test "on a phone the stream runs downward, and a touch lands where it's made" {
+  set_time_limit(8m)
+  tab = open_stream()
+  tab.resize(400, 800)
+  wait(50ms)
+  canvas = css("canvas")
+  expect is_leather(
+    mean_of(List.filled_by(5, k => tab.color_at(canvas, 186.0, 226.0 + F64(k * 2))))
+  )
+  tab.point_at(canvas, 186.0, 230.0)
+  tab.pointer_down()
+  tab.point_at(canvas, 120.0, 130.0)
+  tab.pointer_up()
+  wait(50ms)
+  expect is_leather(
+    mean_of(List.filled_by(5, k => tab.color_at(canvas, 120.0, 126.0 + F64(k * 2))))
+  )
+  bar = tab.bounding_box(css(".toolbar"))
+  expect bar.x >= 0.0 and bar.x + bar.width <= 400.0
+}
