@@ -162,12 +162,14 @@ test "darts draw a flower in each trout's own color" {
   expect blue.b > 130 and blue.b > blue.r + 40
 }
 
-test "the Boot tool drops a boot where the water is touched, and the bank takes it away" {
+test "the Boot tool drops a boot with a dark wake behind it, and the bank takes it away" {
   set_time_limit(8m)
   tab = open_stream()
+  open_water = color_around(tab, vec2(130, 50), 6)
   tab.click("Boot")
   touch(tab, vec2(60, 50))
   expect is_leather(color_around(tab, vec2(60, 50), 3))
+  expect color_around(tab, vec2(130, 50), 6).g < open_water.g - 12
   drag(tab, vec2(60, 50), vec2(60, 230))
   expect is_water(color_around(tab, vec2(60, 50), 8))
 }
@@ -234,8 +236,8 @@ test "touching a trout shows its card, its reach and its verdict on each insect"
     == ["{stream.ledger.reserve(0).with_commas()} energy, {trout.meals} meals"]
 
   circles = thoughts.circles(stream, trout)
-  reach =
-    List.filled_by(40, k => color_of(tab, circles[1].at + direction(F32(k)) * circles[1].radius))
+  home = stream.habitat.home_of(0)?.at else panic("no home")
+  reach = List.filled_by(40, k => color_of(tab, home + direction(F32(k)) * F32(40 + trout.length)))
   expect reach.count(color => color.r > 200 and color.r > color.g + 60) > 10
   wanted = circles.filter(circle => circle.color.g > 0.9 and circle.color.r < 0.2)
   ringed = mean_of(wanted.map(circle => color_of(tab, circle.at + vec2(8, 0))))
