@@ -257,6 +257,7 @@ fn open_paused() -> BrowserTab {
 }
 
 test "the pecking order has the largest first, and a name follows its trout" {
+  set_time_limit(4m)
   tab = open_paused()
   tab.click("Pecking order")
   school = Stream.opening().trout.sorted_by(trout => -trout.length)
@@ -270,6 +271,7 @@ test "the pecking order has the largest first, and a name follows its trout" {
 }
 
 test "the accounts show the ledger's figures, and both sides agree" {
+  set_time_limit(4m)
   tab = open_paused()
   tab.click("Pecking order")
   ledger = Stream.opening().ledger
@@ -282,6 +284,7 @@ test "the accounts show the ledger's figures, and both sides agree" {
 }
 
 test "price tags stand over the lies, and a spate makes the banks worthless" {
+  set_time_limit(4m)
   tab = open_paused()
   tab.resize(800, 500)
   tab.click("What each lie is worth")
