@@ -31,6 +31,28 @@ pub type Drift {
   claim every serial, _ in @insects { serial < @next_serial }
   // All the energy that has arrived is still adrift, or was eaten, or was washed away.
   claim @arrived == @insects.values().sum(worth_of) + @eaten + @washed_away
+  // No method can get around that by forgetting what has gone.
+  claim every method { follows(old self, self) }
+
+// Whatever had gone is still gone, and whatever has left since has joined it. An insect that stays
+// is still of the same species, and one that's new has a number that was never used before.
+pub spec fn follows(earlier: Drift, later: Drift) -> Bool {
+  earlier.next_serial <= later.next_serial
+    and (every serial in earlier.gone { later.gone.has(serial) })
+    and (every serial, insect in earlier.insects {
+      later.insects.get(serial)?.species == insect.species or later.gone.has(serial)
+    })
+    and (every serial, _ in later.insects {
+      earlier.insects.has(serial) or serial >= earlier.next_serial
+    })
+}
+
+// No insect but this one has come, gone or moved.
+pub spec fn differs_only_in(serial: Int, earlier: Drift, later: Drift) -> Bool {
+  every other: Int {
+    other == serial or identical(later.insects.get(other), earlier.insects.get(other))
+  }
+}
 
 pub fn worth_of(insect: Insect) -> Int { insect.species.worth }
 
@@ -42,6 +64,8 @@ pub fn Drift.add(edit self, insect: Insect) {
   claim @insects.size == old @insects.size + 1
   claim @arrived == old @arrived + insect.species.worth
   claim @eaten == old @eaten and @gone == old @gone
+  claim identical(@insects.get(old @next_serial), some(insect))
+  claim differs_only_in(old @next_serial, old self, self)
 
   @insects[@next_serial] = insect
   @next_serial += 1
@@ -49,7 +73,9 @@ pub fn Drift.add(edit self, insect: Insect) {
 }
 
 pub fn Drift.move(edit self, serial: Int, to: Vec2) {
-  claim @eaten == old @eaten and @gone == old @gone
+  claim identical(self, Drift { ..old self, insects: @insects })
+  claim if @insects.get(serial) is some(moved) { identical(moved.at, to) }
+  claim differs_only_in(serial, old self, self)
 
   insect = @insects.get(serial) else return
   @insects[serial] = Insect { species: insect.species, at: to }
@@ -60,9 +86,8 @@ pub fn Drift.eat(edit self, serial: Int) -> Worth? {
   claim result == (old @insects).get(serial)?.species.worth
   claim @eaten == old @eaten + (result else 0)
   claim @gone == if result is none { old @gone } else { old @gone + [serial] }
-  claim every other: Int {
-    other == serial or @insects.has(other) == (old @insects).has(other)
-  }
+  claim identical(self, Drift { ..old self, insects: @insects, eaten: @eaten, gone: @gone })
+  claim differs_only_in(serial, old self, self)
 
   insect = try @insects.swap_remove(serial)
   @gone = proof_only(@gone + [serial])
@@ -72,8 +97,9 @@ pub fn Drift.eat(edit self, serial: Int) -> Worth? {
 
 pub fn Drift.wash_away(edit self, serial: Int) {
   claim not @insects.has(serial)
-  claim @eaten == old @eaten
+  claim @eaten == old @eaten and @arrived == old @arrived
   claim every earlier in old @gone { @gone.has(earlier) }
+  claim differs_only_in(serial, old self, self)
 
   insect = @insects.swap_remove(serial) else return
   @gone = proof_only(@gone + [serial])

@@ -27,3 +27,12 @@ test "a trout that leaves takes its reserve with it" {
   ledger.dismiss(2)
   expect (ledger.brought, ledger.carried_off, ledger.in_trout()) == (800, 300, 500)
 }
+
+test "the trout on either side of one that comes or goes keep what they have" {
+  var ledger = two_trout_and_a_sedge()
+  ledger.admit(4, 70)
+  ledger.admit(3, 20)
+  ledger.dismiss(2)
+  expect [1, 2, 3, 4].map(trout => ledger.reserve(trout)) == [500, 0, 20, 70]
+  expect (ledger.brought, ledger.carried_off) == (890, 300)
+}
