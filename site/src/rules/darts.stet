@@ -23,20 +23,46 @@ pub type Dart { pub readonly chance: Chance, pub readonly length: Length, pub re
   claim @cost == cost_of(@chance, @length)
 
 // In centimeters a second.
-pub fn top_speed(length: Length) -> Int { 50 + 2 * length }
+pub fn top_speed(length: Length) -> Int {
+  claim 110 <= result <= 170
+
+  50 + 2 * length
+}
 
 // How far from its place a trout will go for food, in centimeters.
-pub fn reach(length: Length) -> Int { 40 + length }
+pub fn reach(length: Length) -> Int {
+  claim 70 <= result <= 100
+
+  40 + length
+}
 
 // The energy for the way out and back. It's more for a larger trout, and in faster water.
 pub fn cost_of(chance: Chance, length: Length) -> Int {
   10 + length * chance.distance * (40 + chance.current) / 4000
 }
 
+pub proof fn a_harder_dart_never_costs_less(
+  easy: Chance,
+  hard: Chance,
+  small: Length,
+  large: Length,
+) {
+  require easy.distance <= hard.distance and easy.current <= hard.current and small <= large
+
+  claim cost_of(easy, small) <= cost_of(hard, large)
+}
+
 pub type Verdict = out_of_reach | not_worth_it | worth_chasing
 
 // `reserve` is the energy that the trout has to pay with.
 pub fn judge(chance: Chance, length: Length, reserve: Int) -> Verdict {
+  spec can_reach =
+    chance.distance <= reach(length) and 1000 * chance.distance <= chance.millis * top_speed(length)
+  spec gain = chance.worth - cost_of(chance, length)
+  claim (result == :out_of_reach) == not can_reach
+  claim (result == :worth_chasing)
+    == (can_reach and gain > 0 and cost_of(chance, length) <= reserve)
+
   is_in_time = chance.distance * 1000 <= top_speed(length) * chance.millis
   if not is_in_time or chance.distance > reach(length) { return :out_of_reach }
   cost = cost_of(chance, length)
@@ -59,6 +85,16 @@ pub fn choose(chances: [Chance], length: Length, reserve: Int) -> Dart? {
     every other in chances {
       judge(other, length, reserve) != :worth_chasing
         or rate_of(other, length) <= rate_of(dart.chance, length)
+    }
+  }
+
+  // However the rate is worked out, it never passes over a morsel that's richer and comes no later.
+  // The 10 allows for the rate's rounding.
+  claim if result is some(dart) {
+    every other in chances {
+      judge(other, length, reserve) != :worth_chasing
+        or other.millis > dart.chance.millis
+        or other.worth - cost_of(other, length) <= dart.chance.worth - dart.cost + 10
     }
   }
 

@@ -28,3 +28,17 @@ test "of several morsels it takes the best, and of none it takes none" {
   expect choose([olive, mayfly, olive], 40, 1000)?.chance.serial == 8
   expect choose([], 40, 1000) is none
 }
+
+test "the smallest and the largest trout have their own speed, reach and costs" {
+  expect (top_speed(30), reach(30), top_speed(60), reach(60)) == (110, 70, 170, 100)
+  expect cost_of(Chance { ..olive, distance: 0 }, 60) == 10
+  expect cost_of(Chance { ..olive, distance: 40, current: 0 }, 30) == 22
+  expect cost_of(Chance { ..olive, distance: 40, current: 110 }, 30) == 55
+  expect cost_of(Chance { ..olive, distance: 100, current: 110 }, 60) == 235
+}
+
+test "a quick morsel beats a slightly richer one that's slow, and the first of equals wins" {
+  slow = Chance { ..olive, serial: 8, worth: 130, millis: 900 }
+  expect choose([slow, olive], 40, 1000)?.chance.serial == 7
+  expect choose([Chance { ..olive, serial: 9 }, olive], 40, 1000)?.chance.serial == 9
+}

@@ -7,6 +7,10 @@ pub type Coordinate = Int where -10_000 <= it <= 10_000
 pub data Spot { x: Coordinate, y: Coordinate }
 
 pub fn are_apart(a: Spot, b: Spot) -> Bool {
+  spec across = a.x - b.x
+  spec down = a.y - b.y
+  claim result == (across * across + down * down >= 84 * 84)
+
   (a.x - b.x) * (a.x - b.x) + (a.y - b.y) * (a.y - b.y) >= spacing * spacing
 }
 
@@ -61,6 +65,15 @@ pub fn Tenancy.contest(edit self, trout: Int, lie: Int, length_of: pure fn(Int) 
       or (held == lie and length_of(other) < length_of(trout) and result == :ousted(other))
   }
 
+  // Nobody else gains a lie, and the outcome says what happened.
+  claim every other, held in @homes { other == trout or (old @homes).get(other) == held }
+  claim match result {
+    :no_such_lie => not @lies.has(lie)
+    :settled => @homes.get(trout) == lie and every other, _ in old @homes { @homes.has(other) }
+    :ousted(loser) => (old @homes).get(loser) == lie and not @homes.has(loser)
+    :yielded(holder) => is_defended and @homes.get(holder) == lie
+  }
+
   claim identical(@lies, old @lies)
 
   if not @lies.has(lie) { return :no_such_lie }
@@ -78,9 +91,22 @@ pub fn Tenancy.contest(edit self, trout: Int, lie: Int, length_of: pure fn(Int) 
 
 pub fn Tenancy.vacate(edit self, trout: Int) {
   claim not @homes.has(trout)
-  claim every other, held in old @homes { other == trout or @homes.get(other) == held }
+  claim every other: Int {
+    other == trout or @homes.get(other) == (old @homes).get(other)
+  }
+
+  claim identical(@lies, old @lies)
 
   @homes.swap_remove(trout)
+}
+
+// No two of these lies have the same id, or crowd each other.
+pub spec fn are_distinct(lies: [(Int, Spot)]) -> Bool {
+  every later in 0..lies.size {
+    every earlier in 0..later {
+      lies[earlier].0 != lies[later].0 and are_apart(lies[later].1, lies[earlier].1)
+    }
+  }
 }
 
 // Replaces the lies, after the current has changed. A lie that crowds an earlier one is left out.
@@ -88,6 +114,12 @@ pub fn Tenancy.replace_lies(edit self, proposed: [(Int, Spot)]) {
   // A trout keeps its lie for as long as that exists, and gains none this way.
   claim every trout, lie in old @homes { @homes.has(trout) == @lies.has(lie) }
   claim every trout, lie in @homes { (old @homes).get(trout) == lie }
+
+  // No lie is made up, and if those proposed are distinct, none is left out.
+  claim every lie, spot in @lies { proposed.has((lie, spot)) }
+  claim if are_distinct(proposed) {
+    every (lie, spot) in proposed { @lies.get(lie) == spot }
+  }
 
   var lies = Map<Int, Spot>()
   for (lie, spot) in proposed {
