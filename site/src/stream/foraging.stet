@@ -1,8 +1,8 @@
 // How a trout judges the insects that it sees, and chases the one that it chooses.
 import shading { Vec2 }
 import ../rules/darts { Chance, Dart, Length, Measure, Verdict }
-import ../rules/drift { Drift, Insect }
-import ../rules/ledger { Ledger }
+import ../rules/drift { Drift, Insect, differs_only_in }
+import ../rules/ledger { Ledger, leaves_others_alone }
 import ./habitat { Habitat }
 import ./obstacles
 import ./petals { Petal }
@@ -18,6 +18,12 @@ pub data Meeting { chance: Chance, at: Vec2 }
 
 // The places where a trout at `from` could meet an insect, if that drifts as the current does.
 pub fn foresee(from: Vec2, serial: Int, insect: Insect, habitat: Habitat) -> List<Meeting> {
+  claim every meeting in result {
+    meeting.chance.serial == serial
+      and meeting.chance.worth == insect.species.worth
+      and meeting.chance.distance == measure((meeting.at - from).length())
+  }
+
   var meetings = List<Meeting>(), at = insect.at, before = 0
   for millis in foresight_millis {
     at += habitat.current.velocity(at) * (F32(millis - before) / 1000)
@@ -38,7 +44,11 @@ pub fn foresee(from: Vec2, serial: Int, insect: Insect, habitat: Habitat) -> Lis
 }
 
 // Rounding up means that a trout never thinks a dart is easier than it is.
-fn measure(amount: F32) -> Measure { amount.ceil().to_int_clamped(0, 10_000) }
+fn measure(amount: F32) -> Measure {
+  claim if 0 <= amount <= 10_000 { amount <= F32(result) <= amount + 1.01 }
+
+  amount.ceil().to_int_clamped(0, 10_000)
+}
 
 fn is_open(from: Vec2, to: Vec2, habitat: Habitat) -> Bool {
   [F32(0.5), 0.75, 1].all(part => obstacles.clearance(habitat.obstacles, from.mix(to, part)) > 5)
@@ -59,7 +69,10 @@ pub fn best_verdict(meetings: [Meeting], length: Length, reserve: Int) -> Verdic
   if verdicts.has(:not_worth_it) { :not_worth_it } else { :out_of_reach }
 }
 
-pub data Chase { dart: Dart, petal: Petal }
+// Only `start_chase` can make one of these, so there's no chase that hasn't been paid for.
+pub type Chase { pub readonly dart: Dart, pub readonly petal: Petal }
+  // The petal is as long as the dart that was judged.
+  claim measure(@petal.length()) == @dart.chance.distance
 
 // Chooses among the insects that a trout has noticed, and pays for the dart if there is one.
 pub fn start_chase(
@@ -70,6 +83,21 @@ pub fn start_chase(
   habitat: Habitat,
   edit ledger: Ledger,
 ) -> Chase? {
+  // The trout pays the whole cost under the right heading, or nothing if it stays where it is.
+  claim ledger.reserve(trout) == old ledger.reserve(trout) - (result?.dart.cost else 0)
+  claim ledger.darting == old ledger.darting + (result?.dart.cost else 0)
+  claim identical(ledger.drift, old ledger.drift) and leaves_others_alone(trout, old ledger, ledger)
+
+  // The dart is this trout's, from where it is, and for an insect that's worth more than it costs.
+  claim if result is some(chase) {
+    chase.dart.length == length
+      and chase.petal.trout == trout
+      and identical(chase.petal.root, from)
+      and any (serial, insect) in noticed {
+        serial == chase.dart.chance.serial and insect.species.worth > chase.dart.cost
+      }
+  }
+
   meetings = noticed.flat_map(((serial, insect)) => foresee(from, serial, insect, habitat))
   dart = try darts.choose(meetings.map(meeting => meeting.chance), length, ledger.reserve(trout))
   meeting = try meetings.first_where(meeting => meeting.chance == dart.chance)
@@ -79,9 +107,27 @@ pub fn start_chase(
 
 pub fn Chase.is_over(self) -> Bool { @petal.progress >= 2 }
 
+// How near a trout has to be to eat. The figure is repeated so that a claim can check `gape`.
+pub spec fn is_at_snout(insect: Insect, snout: Vec2) -> Bool { (insect.at - snout).length() < 7.5 }
+
 // Returns true at the moment when the insect is caught. It may have wriggled aside by then, or gone
 // to a quicker trout.
 pub fn Chase.advance(edit self, edit ledger: Ledger, seconds: F32) -> Bool {
+  spec prey = (old ledger).drift.insects.get((old self).dart.chance.serial)
+  claim identical(@dart, old @dart) and @petal.trout == old @petal.trout
+  claim if result {
+    prey is some(insect)
+      and is_at_snout(insect, @petal.snout())
+      and not ledger.drift.insects.has(@dart.chance.serial)
+      and ledger.reserve(@petal.trout) == (old ledger).reserve(@petal.trout) + insect.species.worth
+  } else {
+    identical(ledger, old ledger)
+  }
+
+  claim ledger.drift.arrived == old ledger.drift.arrived
+  claim differs_only_in(@dart.chance.serial, old ledger.drift, ledger.drift)
+  claim leaves_others_alone(@petal.trout, old ledger, ledger)
+
   if @petal.progress >= 1 {
     @petal.progress = min(@petal.progress + seconds / (0.35 + @petal.length() / 110), 2)
     return false
@@ -90,8 +136,8 @@ pub fn Chase.advance(edit self, edit ledger: Ledger, seconds: F32) -> Bool {
   @petal.progress = min(@petal.progress + seconds * 1000 / F32(@dart.chance.millis), 1)
   if @petal.progress < 1 { return false }
   serial = @dart.chance.serial
-  is_there =
-    ledger.drift.insects.get(serial) is some(insect) and (insect.at - @petal.tip).length() < gape
+  is_there = ledger.drift.insects.get(serial) is some(insect)
+    and (insect.at - @petal.snout()).length() < gape
   @petal.is_catch = is_there and ledger.feed(@petal.trout, serial)
   @petal.is_catch
 }

@@ -56,3 +56,21 @@ test "when two trout go for one insect, both pay and only one eats" {
   expect chases.count(chase => chase.petal.is_catch) == 1
   expect ledger.in_trout() == 2340 - chases.sum(chase => chase.dart.cost)
 }
+
+test "a trout takes an insect that has wriggled 7 cm aside, and misses one that's 8 cm away" {
+  (aside, is_caught) = each((F32(7.4), true), (F32(7.6), false))
+  way = each(vec2(1, 0), vec2(-1, 0), vec2(0, 1), vec2(0.6, -0.8))
+  var ledger = ledger_with(:sedge, vec2(260, 40))
+  var chase = chase_from(lie, 0, Habitat([]), edit ledger) else panic("no chase")
+  ledger.move_insect(0, chase.petal.tip + way * aside)
+  for _ in 0..150 { _ = chase.advance(edit ledger, 1.0 / 60.0) }
+  expect chase.is_over() and chase.petal.is_catch == is_caught
+  expect ledger.drift.insects.has(0) != is_caught
+  expect ledger.reserve(0) == 1000 - chase.dart.cost + if is_caught { 200 } else { 0 }
+}
+
+test "a dart's cost is booked as darting" {
+  var ledger = ledger_with(:sedge, vec2(260, 40))
+  chase = chase_from(lie, 0, Habitat([]), edit ledger) else panic("no chase")
+  expect (ledger.swimming, ledger.darting, ledger.growing) == (0, chase.dart.cost, 0)
+}

@@ -2,7 +2,7 @@
 import random { Rng }
 import shading { Vec2, sin, vec2 }
 import ../rules/darts { Length }
-import ../rules/ledger { Ledger }
+import ../rules/ledger { Ledger, leaves_others_alone }
 import ./body { Body }
 import ./channel
 import ./foraging { Chase }
@@ -61,6 +61,36 @@ pub fn Trout.step(
   edit rng: Rng,
   seconds: F32,
 ) {
+  // A trout only ever eats the insect that it's chasing, and only with its snout right there. It
+  // adds none to the drift, and moves none.
+  claim ledger.drift.arrived == old ledger.drift.arrived
+  claim every serial, insect in old ledger.drift.insects {
+    identical(ledger.drift.insects.get(serial), some(insect))
+      or (old @activity is :chasing(chase)
+        and chase.dart.chance.serial == serial
+        and foraging.is_at_snout(insect, @at()))
+  }
+
+  // It touches no other trout's energy, unless it has somehow been handed that trout's chase.
+  claim (old @activity is :chasing(chase) and chase.petal.trout != old @id)
+    or leaves_others_alone(old @id, old ledger, ledger)
+
+  // A new chase is paid for under its own heading, and nothing else is booked there.
+  claim ledger.darting - old ledger.darting
+    == if old @activity is not :chasing(_) and @activity is :chasing(chase) {
+      chase.dart.cost
+    } else {
+      0
+    }
+
+  // A trout only starts a chase for an insect that's in the drift and is worth more than it costs.
+  claim if old @activity is not :chasing(_) and @activity is :chasing(chase) {
+    chase.dart.length == @length
+      and chase.petal.trout == @id
+      and ledger.drift.insects.get(chase.dart.chance.serial) is some(insect)
+      and insect.species.worth > chase.dart.cost
+  }
+
   @age += seconds
   match copy @activity {
     :resting => @rest(habitat, edit ledger, edit rng, seconds)
@@ -74,6 +104,8 @@ pub fn Trout.step(
 }
 
 fn Trout.rest(edit self, habitat: Habitat, edit ledger: Ledger, edit rng: Rng, seconds: F32) {
+  claim leaves_others_alone(old @id, old ledger, ledger)
+
   home = habitat.home_of(@id)?.at else @at()
   @body.swim_to(home + @sway(), habitat.obstacles, seconds)
   if not @is_home(habitat) or not rng.chance(glances * F64(seconds)) { return }
