@@ -12,6 +12,17 @@ import ./page/portrait { PortraitCard }
 import ./page/prices { Prices }
 import ./page/records { Records }
 import ./page/session
+import ./rules/ledger { Ledger }
+import ./stream/foraging { Chase }
+import ./stream/insects
+import ./stream/stream { Stream }
+
+// An insect that was eaten can't come back under a new number, since insects only hatch upstream or
+// are thrown in. Only the current moves one or washes it away, and only a chase ends in a meal.
+claim never uses Ledger.add_insect except [insects.hatch, Stream.scatter]
+claim never uses Ledger.move_insect except [insects.carry]
+claim never uses Ledger.wash_away except [insects.carry]
+claim never uses Ledger.feed except [Chase.advance]
 
 view Page() {
   var shows_records = false

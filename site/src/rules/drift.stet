@@ -34,16 +34,20 @@ pub type Drift {
   // No method can get around that by forgetting what has gone.
   claim every method { follows(old self, self) }
 
+// Each insect was there before, or else has a number that had never been used.
+pub spec fn brings_none_back(earlier: Drift, later: Drift) -> Bool {
+  earlier.next_serial <= later.next_serial and every serial, _ in later.insects {
+    earlier.insects.has(serial) or serial >= earlier.next_serial
+  }
+}
+
 // Whatever had gone is still gone, and whatever has left since has joined it. An insect that stays
-// is still of the same species, and one that's new has a number that was never used before.
+// is still of the same species.
 pub spec fn follows(earlier: Drift, later: Drift) -> Bool {
-  earlier.next_serial <= later.next_serial
+  brings_none_back(earlier, later)
     and (every serial in earlier.gone { later.gone.has(serial) })
     and (every serial, insect in earlier.insects {
       later.insects.get(serial)?.species == insect.species or later.gone.has(serial)
-    })
-    and (every serial, _ in later.insects {
-      earlier.insects.has(serial) or serial >= earlier.next_serial
     })
 }
 

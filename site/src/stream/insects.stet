@@ -2,7 +2,7 @@
 import math { tau }
 import random { Rng }
 import shading { Vec2, direction, vec2 }
-import ../rules/drift { Insect, Species }
+import ../rules/drift { Insect, Species, brings_none_back }
 import ../rules/ledger { Ledger }
 import ./channel
 import ./current { Current }
@@ -33,6 +33,9 @@ pub fn near(center: Vec2, radius: F32, edit rng: Rng) -> Vec2 {
 }
 
 pub fn carry(edit ledger: Ledger, current: Current, time: F64, seconds: F32) {
+  claim brings_none_back(old ledger.drift, ledger.drift)
+  claim ledger.drift.arrived == old ledger.drift.arrived
+
   for (serial, at) in ledger.drift.insects.map((serial, insect) => (serial, insect.at)) {
     moved = at + (current.velocity(at) + struggle(serial, time)) * seconds
     if moved.x > channel.length + channel.margin / 2 {

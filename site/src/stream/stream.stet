@@ -2,7 +2,7 @@
 import random { Rng }
 import shading { Vec2 }
 import ../rules/darts { Length }
-import ../rules/drift { Insect }
+import ../rules/drift { Insect, brings_none_back }
 import ../rules/ledger { Ledger }
 import ./channel
 import ./day
@@ -31,6 +31,8 @@ pub type Stream {
   next_trout: Int = 0,
   rng: Rng,
 }
+  // Nothing that happens in the stream brings back an insect that has gone.
+  claim every pub method { brings_none_back(old @ledger.drift, @ledger.drift) }
 
 // A stream with no trout or insects in it yet, which isn't open.
 pub fn Stream.new(take standing: List<Obstacle>, seed: Int = 1) -> Stream {
@@ -67,6 +69,9 @@ fn Stream.admit(edit self, length: Length, at: Vec2) -> Int {
 pub fn Stream.time(self) -> F64 { F64(@steps) / steps_a_second }
 
 pub fn Stream.step(edit self) {
+  // Left to itself, the stream only gets insects at its very top, which is out of view.
+  claim before Ledger.add_insect(_, insect) { insect.at.x < 0 }
+
   @steps += 1
   @habitat.let_fall(edit @traces, step_seconds)
   insects.hatch(edit @ledger, edit @rng, day.hour_at(@time()), step_seconds)
@@ -74,6 +79,8 @@ pub fn Stream.step(edit self) {
   if @steps % steps_a_review == 0 { @review() }
 
   for edit one in @trout {
+    invariant brings_none_back(old @ledger.drift, @ledger.drift)
+
     one.step(@habitat, edit @ledger, edit @traces, edit @rng, step_seconds)
   }
 
@@ -82,6 +89,8 @@ pub fn Stream.step(edit self) {
 
 // The slower business, which doesn't need every step.
 fn Stream.review(edit self) {
+  claim identical(@ledger.drift, old @ledger.drift)
+
   @habitat.review(@ledger.drift, step_seconds * steps_a_review)
   rivalry.negotiate(edit @trout, edit @habitat, edit @traces, edit @rng)
   for edit one in @trout {
@@ -116,6 +125,8 @@ pub fn Stream.random_place(edit self) -> Vec2 {
 
 // Throws flies around a place. Those that miss the water are never part of the drift.
 pub fn Stream.scatter(edit self, center: Vec2, count: Int) {
+  claim before Ledger.add_insect(_, insect) { insect.species == :bluebottle }
+
   for _ in 0..count {
     at = insects.near(center, 8 + F32(count) * 3, edit @rng)
     is_on_water = obstacles.clearance(@habitat.obstacles, at) > 0

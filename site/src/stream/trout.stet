@@ -2,6 +2,7 @@
 import random { Rng }
 import shading { Vec2, sin, vec2 }
 import ../rules/darts { Length }
+import ../rules/drift { brings_none_back }
 import ../rules/ledger { Ledger, leaves_others_alone }
 import ./body { Body }
 import ./channel
@@ -64,6 +65,7 @@ pub fn Trout.step(
   // A trout only ever eats the insect that it's chasing, and only with its snout right there. It
   // adds none to the drift, and moves none.
   claim ledger.drift.arrived == old ledger.drift.arrived
+  claim brings_none_back(old ledger.drift, ledger.drift)
   claim every serial, insect in old ledger.drift.insects {
     identical(ledger.drift.insects.get(serial), some(insect))
       or (old @activity is :chasing(chase)
