@@ -64,6 +64,10 @@ pub fn in_sight(from: Vec2, drift: Drift) -> List<(Int, Insect)> {
 
 // What a trout makes of an insect, going by the best of its chances to meet it.
 pub fn best_verdict(meetings: [Meeting], length: Length, reserve: Int) -> Verdict {
+  // A watcher is told that it's worth chasing exactly when the trout would dart for it.
+  claim (result == :worth_chasing)
+    == (darts.choose(meetings.map(meeting => meeting.chance), length, reserve) is not none)
+
   verdicts = meetings.map(meeting => darts.judge(meeting.chance, length, reserve))
   if verdicts.has(:worth_chasing) { return :worth_chasing }
   if verdicts.has(:not_worth_it) { :not_worth_it } else { :out_of_reach }

@@ -74,3 +74,80 @@ test "a dart's cost is booked as darting" {
   chase = chase_from(lie, 0, Habitat([]), edit ledger) else panic("no chase")
   expect (ledger.swimming, ledger.darting, ledger.growing) == (0, chase.dart.cost, 0)
 }
+
+// Mayflies all around a place, 10 cm apart, wherever one could float.
+fn mayflies_around(center: Vec2, habitat: Habitat) -> List<Insect> {
+  List
+    .filled_by(441, k => center + vec2(F32(k % 21 - 10), F32(k / 21 - 10)) * 10)
+    .filter(at => obstacles.clearance(habitat.obstacles, at) > 12)
+    .map(at => Insect { species: :mayfly, at })
+}
+
+test "a trout gets to the tip of its dart at the time that it foresaw, to within a step" {
+  var habitat = Habitat([]), times = Set<Int>()
+  for insect in mayflies_around(lie, habitat) {
+    var ledger = ledger_with(insect.species, insect.at), steps = 0
+    var chase = chase_from(lie, 0, habitat, edit ledger) else continue
+    while chase.petal.progress < 1 {
+      _ = chase.advance(edit ledger, 1.0 / 60.0)
+      steps += 1
+    }
+
+    expect 0 <= steps - chase.dart.chance.millis * 60 / 1000 <= 1
+    expect (chase.petal.snout() - chase.petal.tip).length() < 0.01
+    times.add(chase.dart.chance.millis)
+  }
+
+  expect times.size == foresight_millis.size
+}
+
+// Where the current takes something in this time, worked out a millisecond at a time.
+fn drifted(from: Vec2, millis: Int, habitat: Habitat) -> Vec2 {
+  var at = from
+  for _ in 0..millis { at += habitat.current.velocity(at) / 1000 }
+  at
+}
+
+// Each meeting that the largest trout could go for, from a lie.
+fn meetings_from(home: Vec2, habitat: Habitat) -> List<(Insect, Meeting)> {
+  mayflies_around(home, habitat)
+    .flat_map(insect => foresee(home, 0, insect, habitat).map(meeting => (insect, meeting)))
+    .filter(((_, meeting)) => darts.judge(meeting.chance, 60, 1000) == :worth_chasing)
+}
+
+test "a trout foresees where the current takes an insect, nearly enough to catch it" {
+  habitat = Habitat(obstacles.opening())
+  errors = meetings_from(habitat.lies[each(0..6)].at, habitat).map(
+    ((insect, meeting)) => (
+      meeting.at - drifted(insect.at, meeting.chance.millis, habitat)
+    ).length()
+  )
+  expect errors.size > 100 and errors.all(error => error < 7.5)
+  expect errors.count(error => error < 1) * 2 > errors.size
+}
+
+test "a dart is priced by the water on the far half of its way, and not by the lie's" {
+  habitat = Habitat(obstacles.opening())
+  home = habitat.lies[each(0..6)].at
+  var dearer = 0
+  for (_, meeting) in meetings_from(home, habitat) {
+    speeds = List.filled_by(21, k => habitat.current.speed(home.mix(meeting.at, 0.5 + F32(k) / 40)))
+    current = F32(meeting.chance.current)
+    expect speeds.any(speed => speed < current + 0.01) and speeds.any(speed => speed > current - 1)
+    if current > habitat.current.speed(home) + 20 { dearer += 1 }
+  }
+
+  expect dearer > 50
+}
+
+test "from behind the boot, a midge out in the fast water is in reach but too dear" {
+  habitat = Habitat([obstacles.opening()[0]])
+  (home, at) = (vec2(305, 8), vec2(270, 68))
+  expect habitat.current.speed(home) < 10 and habitat.current.speed(at) > 70
+  (species, verdict) =
+    each((Species.midge, Verdict.not_worth_it), (Species.sedge, Verdict.worth_chasing))
+  expect best_verdict(foresee(home, 0, Insect { species, at }, habitat), 40, 1000) == verdict
+
+  var ledger = ledger_with(species, at)
+  expect (chase_from(home, 0, habitat, edit ledger) is none) == (species == :midge)
+}
