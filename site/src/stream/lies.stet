@@ -76,7 +76,7 @@ fn has_room(standing: [Obstacle], at: Vec2) -> Bool {
 }
 
 // A trout sways as it holds, so it feels the water on both sides.
-fn speed_over_body(current: Current, at: Vec2) -> F32 {
+pub fn speed_over_body(current: Current, at: Vec2) -> F32 {
   (
     current.speed(at + vec2(0, -14)) + current.speed(at + vec2(16, 0))
       + current.speed(at + vec2(0, 14))

@@ -178,7 +178,12 @@ fn Trout.pay_for_swimming(edit self, habitat: Habitat, edit ledger: Ledger, seco
 
 // A dart's cost is paid in advance, on top of what the trout would have spent at home.
 fn Trout.speed_through_water(self, habitat: Habitat) -> F32 {
-  is_at_lie = @activity is :chasing(_) or @is_home(habitat)
-  if is_at_lie { return habitat.home_of(@id)?.speed else 0 }
+  home = habitat.home_of(@id)
+  if @activity is :chasing(chase) {
+    // It may have lost its lie since it set out.
+    return home?.speed else lies.speed_over_body(habitat.current, chase.petal.root)
+  }
+
+  if home is some(lie) and @is_home(habitat) { return lie.speed }
   (@body.velocity - habitat.current.velocity(@at())).length() * shelter_of_bed
 }
