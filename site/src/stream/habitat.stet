@@ -23,6 +23,8 @@ pub type Habitat {
   next_lie: Int = 0,
   next_obstacle: Int,
 }
+  // These are the places that trout swim to, so they have to be as far apart as the tenancy's.
+  claim lies.are_spaced(@lies)
 
 pub fn Habitat.new(take standing: List<Obstacle>) -> Habitat {
   next_obstacle = (standing.map(obstacle => obstacle.id).max() else -1) + 1

@@ -33,6 +33,13 @@ pub fn Lie.spot(self) -> Spot {
   Spot { x: @at.x.to_int_clamped(-10_000, 10_000), y: @at.y.to_int_clamped(-10_000, 10_000) }
 }
 
+// No two of these crowd each other.
+pub spec fn are_spaced(lies: [Lie]) -> Bool {
+  every later in 0..lies.size {
+    every earlier in 0..later { tenancy.are_apart(lies[later].spot(), lies[earlier].spot()) }
+  }
+}
+
 // The most promising places that don't crowd each other. Those that are new get ids from `next_id`.
 pub fn survey(
   current: Current,
@@ -40,6 +47,8 @@ pub fn survey(
   known: [Lie],
   edit next_id: Int,
 ) -> List<Lie> {
+  claim are_spaced(result)
+
   var found = List<Lie>()
   for place in candidates(current, standing)
       .sorted_by(lie => -lie.profit(middling_length, lie.promise)) {

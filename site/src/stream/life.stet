@@ -1,7 +1,7 @@
 // How trout come, grow and go.
 import random { Rng }
 import ../rules/darts { Length, longest, shortest }
-import ../rules/ledger { Ledger }
+import ../rules/ledger { Ledger, leaves_others_alone }
 import ./habitat { Habitat }
 import ./traces { Traces }
 import ./trout { Farewell, Trout }
@@ -40,6 +40,17 @@ pub fn newcomer(population: Int, edit rng: Rng, seconds: F32) -> Length? {
 }
 
 pub fn mature(edit trout: Trout, edit habitat: Habitat, edit ledger: Ledger, edit traces: Traces) {
+  // Growth is paid for in full, by the trout that grows and under its own heading.
+  claim ledger.growing - old ledger.growing == (trout.length - old trout.length) * growth_cost
+  claim old ledger.reserve(trout.id) - ledger.reserve(trout.id)
+    == ledger.growing - old ledger.growing
+  claim leaves_others_alone(trout.id, old ledger, ledger)
+
+  // A trout that's at rest with nothing leaves, and gives up its lie.
+  claim if old trout.activity is :resting and ledger.reserve(trout.id) == 0 {
+    trout.activity is :leaving(:hungry) and not habitat.tenancy.homes.has(trout.id)
+  }
+
   if trout.activity is not :resting { return }
   if ledger.reserve(trout.id) > full_reserve(trout.length) and trout.length < longest {
     ledger.spend(trout.id, growth_cost, :growing)

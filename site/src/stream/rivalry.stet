@@ -19,6 +19,13 @@ const loyalty: F32 = 4
 const memory_seconds: F32 = 110
 
 pub fn negotiate(edit school: [Trout], edit habitat: Habitat, edit traces: Traces, edit rng: Rng) {
+  // Every contest goes by the trout's true lengths.
+  claim before conclude(_, _, _, lengths, _) {
+    every id, length in lengths {
+      any trout in old school { trout.id == id and trout.length == length }
+    }
+  }
+
   lengths = Map.of(school, trout => (trout.id, Int(trout.length)))
   for edit trout in school {
     trout.memories.retain((_, memory) => trout.age - memory.age < memory_seconds)
@@ -83,6 +90,13 @@ fn conclude(
   lengths: Map<Int, Int>,
   edit traces: Traces,
 ) {
+  // A visitor can only turn out the holder of the lie that it came to, and only one that's shorter.
+  claim every other, held in old habitat.tenancy.homes {
+    other == trout.id
+      or habitat.tenancy.homes.get(other) == held
+      or (held == visit.lie and lengths[other] < lengths[trout.id])
+  }
+
   home = habitat.home_of(trout.id)
   if not visit.is_done(is_homeless: home is none) { return }
   trout.activity = :resting
