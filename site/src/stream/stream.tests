@@ -1,4 +1,5 @@
 import shading { vec2 }
+import ./audit { Tally, step_and_audit }
 
 test "flies that nobody eats are carried out of the stream" {
   var stream = Stream(obstacles.opening())
@@ -127,35 +128,39 @@ fn meddle(edit stream: Stream, meddling: Meddling) {
 
 fn place(x: u8, y: i8) -> Vec2 { vec2(F32(x) * 3.5 - 45, F32(y) * 2) }
 
-// This looks at what a watcher would see, and so covers the code that feeds the proved rules.
-fn step_and_check(edit stream: Stream) {
-  (adrift, next_serial) = (stream.ledger.drift.insects.keys(), stream.ledger.drift.next_serial)
-  (meals, eaten) = (Map.of(stream.trout, one => (one.id, one.meals)), stream.ledger.drift.eaten)
-  stream.step()
-  expect stream.ledger.drift.insects.all((serial, _) => serial >= next_serial or adrift.has(serial))
-  expect stream.trout.any(one => one.meals > (meals.get(one.id) else 0))
-    == (stream.ledger.drift.eaten > eaten)
-  for one in stream.trout {
-    expect one.body.spine.all(joint => joint.is_finite()) and channel.to_bank(one.at()) > 0
-    if one.activity is :chasing(chase) {
-      expect chase.petal.length() <= F32(40 + one.length)
-      prey = stream.ledger.drift.insects.get(chase.dart.chance.serial)
-      if prey is some(insect) { expect insect.species.worth > chase.dart.cost }
-    }
-  }
-
-  settled = stream.trout.filter(one => one.is_home(stream.habitat))
-  expect settled.all(one => settled.count(other => (other.at() - one.at()).length() < 70) == 1)
-  expect stream.habitat.tenancy.homes.all((id, _) => stream.trout.any(one => one.id == id))
-}
-
-test "the rules hold in the water, however it's meddled with" (seed: u8, meddlings: [Meddling; 5]) {
-  set_time_limit(8m)
-  var stream = Stream(obstacles.opening(), seed: seed)
+fn audit_meddling(seed: u8, meddlings: [Meddling]) {
+  var stream = Stream(obstacles.opening(), seed: seed), tally = Tally {}
   stream.stock(opening_lengths)
   stream.is_open = true
   for meddling in meddlings {
     meddle(edit stream, meddling)
-    for _ in 0..200 { step_and_check(edit stream) }
+    for _ in 0..200 { step_and_audit(edit stream, edit tally) }
   }
+}
+
+test "the rules hold in the water, however it's meddled with" (seed: u8, meddlings: [Meddling; 5]) {
+  set_time_limit(8m)
+  audit_meddling(seed, meddlings)
+}
+
+test "the rules hold when a trout takes a lie and loses it in the same step" {
+  audit_meddling(1, [:move(0, 0, 0), :drop(:boot, 0, -65), :drop(:stone, 0, 0), :lift(0)])
+}
+
+// The generated runs are too short for a trout to starve, spawn or arrive.
+test "the rules hold through a quarter of an hour of upsets, and most darts end in a meal" {
+  set_time_limit(8m)
+  var stream = Stream.opening(), tally = Tally {}
+  upsets = [
+    Meddling.flies(60, 20), :move(0, 150, -20), :river(9), :drop(:boot, 50, 30), :river(0),
+    :lift(3), :river(4), :lift(0), :flies(100, -80), :drop(:stone, 200, 60),
+  ]
+  for upset in upsets {
+    meddle(edit stream, upset)
+    for _ in 0..90 * steps_a_second { step_and_audit(edit stream, edit tally) }
+  }
+
+  expect tally.darts > 1000 and tally.meals * 4 > tally.darts * 3 and tally.meals < tally.darts
+  expect tally.evictions > 10 and tally.arrivals > 10 and tally.departures > 10
+  expect stream.ledger.growing > 0 and stream.ledger.carried_off > 0
 }

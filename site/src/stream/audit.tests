@@ -1,0 +1,182 @@
+// Checks one step of the whole stream against the rules. It goes by what a watcher would see before
+// and after, with figures of its own, and so covers the code that feeds the proved rules.
+import shading { Vec2 }
+import ../rules/ledger { Ledger }
+import ./channel
+import ./foraging { Chase }
+import ./stream { Stream }
+import ./trout { Trout }
+
+// What has happened so far, so that a test can tell that the checks had something to look at.
+pub data Tally {
+  darts: Int = 0,
+  meals: Int = 0,
+  evictions: Int = 0,
+  arrivals: Int = 0,
+  departures: Int = 0,
+}
+
+data Before { trout: Map<Int, Trout>, ledger: Ledger, homes: Map<Int, Int> }
+
+pub fn step_and_audit(edit stream: Stream, edit tally: Tally) {
+  before = Before {
+    trout: Map.of(stream.trout, one => (one.id, one)),
+    ledger: stream.ledger,
+    homes: stream.habitat.tenancy.homes,
+  }
+
+  stream.step()
+  audit_drift(before, stream)
+  audit_darts(before, stream, edit tally)
+  audit_lies(before, stream, edit tally)
+  audit_energy(before, stream, edit tally)
+}
+
+// The chase that this trout began in this step.
+fn new_chase(before: Before, one: Trout) -> Chase? {
+  :chasing(chase) = one.activity else return none
+  if before.trout.get(one.id)?.activity is some(:chasing(_)) { none } else { chase }
+}
+
+// The serial of the insect that this trout ate in this step.
+fn meal_of(before: Before, one: Trout) -> Int? {
+  was = try before.trout.get(one.id)
+  if one.meals == was.meals { return none }
+  :chasing(chase) = was.activity else panic("a meal with no chase")
+  chase.dart.chance.serial
+}
+
+// Where the current alone would have taken an insect in this step.
+fn carried(at: Vec2, stream: Stream) -> Vec2 { at + stream.habitat.current.velocity(at) / 60 }
+
+// Insects come in at the top, go with the current, and leave at the bottom or in a trout's mouth.
+fn audit_drift(before: Before, stream: Stream) {
+  (was, now) = (before.ledger.drift, stream.ledger.drift)
+  for serial, insect in now.insects {
+    earlier = was.insects.get(serial) else {
+      expect serial >= was.next_serial and insect.at.x < -75
+      continue
+    }
+
+    // It can struggle at 9 cm/s, and is kept 12 cm from the banks.
+    astray = insect.at - carried(earlier.at, stream)
+    expect insect.species == earlier.species and astray.x.abs() < 0.16
+    expect astray.y.abs() < 0.16 or channel.to_bank(insect.at).is_near(12, 0.01)
+  }
+
+  var eaten = 0, washed_away = 0
+  for serial, insect in was.insects {
+    if now.insects.has(serial) { continue }
+    last_seen = carried(insect.at, stream)
+    eaters = stream.trout.filter(one => meal_of(before, one) == serial)
+    if eaters.is_empty() {
+      expect last_seen.x > 835
+      washed_away += insect.species.worth
+    } else {
+      expect eaters.size == 1 and (eaters[0].at() - last_seen).length() < 7.7
+      eaten += insect.species.worth
+    }
+  }
+
+  expect (now.eaten - was.eaten, now.washed_away - was.washed_away) == (eaten, washed_away)
+}
+
+// A dart starts from the trout's lie, for an insect that's in sight, and the trout swims it.
+fn audit_darts(before: Before, stream: Stream, edit tally: Tally) {
+  for one in stream.trout {
+    expect one.body.spine.all(joint => joint.is_finite()) and channel.to_bank(one.at()) > 0
+    if meal_of(before, one) is some(serial) {
+      expect before.ledger.drift.insects.has(serial) and not stream.ledger.drift.insects.has(serial)
+      tally.meals += 1
+    }
+
+    :chasing(chase) = one.activity else continue
+    expect chase.petal.trout == one.id and chase.petal.length() <= F32(40 + one.length)
+    expect (one.at() - chase.petal.snout()).length() < 0.01
+    prey = stream.ledger.drift.insects.get(chase.dart.chance.serial)
+    if prey is some(insect) { expect insect.species.worth > chase.dart.cost }
+    if new_chase(before, one) is none { continue }
+    tally.darts += 1
+    home = stream.habitat.home_of(one.id) else panic("a dart from nowhere")
+    expect (chase.petal.root - home.at).length() < 6
+    expect chase.petal.length() * 1000 <= F32((50 + 2 * one.length) * chase.dart.chance.millis)
+    if prey is some(insect) { expect (insect.at - one.at()).length() < 130 }
+  }
+}
+
+fn visited_by(one: Trout) -> Int? { if one.activity is :visiting(visit) { visit.lie } else { none } }
+
+// Lies don't overlap, and one only changes hands when a trout has swum over to it.
+fn audit_lies(before: Before, stream: Stream, edit tally: Tally) {
+  (lies, tenancy) = (stream.habitat.lies, stream.habitat.tenancy)
+  expect lies.map(lie => (lie.id, lie.at.x, lie.at.y))
+    == tenancy.lies.map((id, spot) => (id, F32(spot.x), F32(spot.y)))
+  settled = stream.trout.filter(one => one.is_home(stream.habitat))
+  expect settled.all(one => settled.count(other => (other.at() - one.at()).length() < 70) == 1)
+
+  for id, lie in tenancy.homes {
+    expect stream.trout.any(one => one.id == id and one.activity is not :leaving(_))
+    if before.homes.get(id) == lie { continue }
+    :visiting(visit) = before.trout[id].activity else panic("a lie was taken from afar")
+    expect visit.lie == lie and (visit.watched > 0.9 or visit.traveled > 20)
+  }
+
+  for one in stream.trout {
+    was = before.trout.get(one.id) else continue
+    if one.activity is :visiting(visit) and was.activity is :visiting(earlier) {
+      if visit.watched > earlier.watched {
+        expect stream.habitat.lie(visit.lie) is some(lie) and (lie.at - one.at()).length() < 30
+      }
+    }
+
+    // A trout that hasn't moved or left keeps its lie, unless that's gone or a longer one came.
+    lie = before.homes.get(one.id) else continue
+    if tenancy.homes.has(one.id) or not tenancy.lies.has(lie) { continue }
+    if one.activity is :leaving(:hungry | :spawning) { continue }
+
+    // It may have moved to the lie that it was visiting, and lost that one at once.
+    lost = [lie, visited_by(was) else lie]
+    expect before.trout.any(
+      (_, rival) => rival.length > was.length and visited_by(rival) is some(sought) and lost.has(sought)
+    )
+    tally.evictions += 1
+  }
+}
+
+// Each trout's energy changes by its own meal, dart, growth and swimming, and the accounts agree.
+fn audit_energy(before: Before, stream: Stream, edit tally: Tally) {
+  (was, now) = (before.ledger, stream.ledger)
+  expect now.reserves.keys().sorted() == stream.trout.map(one => one.id)
+  var brought = 0, darting = 0, growing = 0, swimming = 0
+  for one in stream.trout {
+    earlier = before.trout.get(one.id)
+    arriving = if earlier is none { one.length * 40 } else { 0 }
+    meal = meal_of(before, one).map(serial => Int(was.drift.insects[serial].species.worth)) else 0
+    dart = new_chase(before, one)?.dart.cost else 0
+    growth = (one.length - (earlier?.length else one.length)) * 900
+    swum = was.reserve(one.id) + arriving + meal - dart - growth - now.reserve(one.id)
+
+    // For a trout of 42 cm, still water costs 4 a second, and water at 150 cm/s costs 367.
+    size = (F32(one.length) / 42).powi(2)
+    rate = (F32(swum) + one.owed - (earlier?.owed else 0)) * 60 / size
+    expect swum >= 0 and 0 <= one.owed < 1 and rate < 367
+    expect rate > 3.99 or now.reserve(one.id) == 0
+    brought += arriving
+    darting += dart
+    growing += growth
+    swimming += swum
+    if earlier is none { tally.arrivals += 1 }
+  }
+
+  gone = before.trout.values().filter(one => not now.reserves.has(one.id))
+  for one in gone {
+    // A newcomer that finds no room can be sent off and gone in one step.
+    expect one.activity is :leaving(_) or (one.age < 1 and not before.homes.has(one.id))
+    expect not (-80 < one.at().x < 880)
+  }
+
+  expect now.carried_off - was.carried_off == gone.sum(one => was.reserve(one.id))
+  expect (now.brought - was.brought, now.swimming - was.swimming) == (brought, swimming)
+  expect (now.darting - was.darting, now.growing - was.growing) == (darting, growing)
+  tally.departures += gone.size
+}
