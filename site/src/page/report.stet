@@ -41,6 +41,9 @@ pub data Report {
 }
 
 pub fn Report.new(stream: Stream, viewport: Viewport) -> Report {
+  // The two sides of the accounts that a visitor reads always agree.
+  claim result.income.sum(entry => entry.units) == result.outgoings.sum(entry => entry.units)
+
   news = stream.traces.news
   Report {
     hour: day.hour_at(stream.time()),

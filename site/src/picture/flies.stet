@@ -35,6 +35,9 @@ pub fn draw(edit pass: RenderPass, drift: Drift, scene: Scene) {
 }
 
 fn flies_in(drift: Drift) -> List<Fly> {
+  // There's one for each insect that's adrift, where that is, and none for any that has gone.
+  claim identical(result.map(fly => fly.at), drift.insects.values().map(insect => insect.at))
+
   drift.insects.map((serial, insect) => Fly {
     at: insect.at,
     size: size_of(insect.species),

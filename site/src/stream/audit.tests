@@ -104,7 +104,9 @@ fn audit_darts(before: Before, stream: Stream, edit tally: Tally) {
   }
 }
 
-fn visited_by(one: Trout) -> Int? { if one.activity is :visiting(visit) { visit.lie } else { none } }
+fn visited_by(one: Trout) -> Int? {
+  if one.activity is :visiting(visit) { visit.lie } else { none }
+}
 
 // Lies don't overlap, and one only changes hands when a trout has swum over to it.
 fn audit_lies(before: Before, stream: Stream, edit tally: Tally) {
@@ -137,7 +139,9 @@ fn audit_lies(before: Before, stream: Stream, edit tally: Tally) {
     // It may have moved to the lie that it was visiting, and lost that one at once.
     lost = [lie, visited_by(was) else lie]
     expect before.trout.any(
-      (_, rival) => rival.length > was.length and visited_by(rival) is some(sought) and lost.has(sought)
+      (_, rival) => rival.length > was.length
+        and visited_by(rival) is some(sought)
+        and lost.has(sought)
     )
     tally.evictions += 1
   }
