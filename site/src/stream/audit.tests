@@ -90,6 +90,7 @@ fn audit_darts(before: Before, stream: Stream, edit tally: Tally) {
       tally.meals += 1
     }
 
+    if before.trout.get(one.id)?.activity is some(:chasing(earlier)) { audit_pace(earlier, one) }
     :chasing(chase) = one.activity else continue
     expect chase.petal.trout == one.id and chase.petal.length() <= F32(40 + one.length)
     expect (one.at() - chase.petal.snout()).length() < 0.01
@@ -102,6 +103,19 @@ fn audit_darts(before: Before, stream: Stream, edit tally: Tally) {
     expect chase.petal.length() * 1000 <= F32((50 + 2 * one.length) * chase.dart.chance.millis)
     if prey is some(insect) { expect (insect.at - one.at()).length() < 130 }
   }
+}
+
+// A dart that has been paid for goes out at the pace that was foreseen, and only ends at its root.
+fn audit_pace(earlier: Chase, one: Trout) {
+  :chasing(chase) = one.activity else {
+    expect earlier.petal.progress > 1.9 and (one.at() - earlier.petal.root).length() < 0.01
+    return
+  }
+
+  expect chase.dart == earlier.dart and chase.petal.tip == earlier.petal.tip
+  if chase.petal.progress >= 1 { return }
+  millis = (chase.petal.progress - earlier.petal.progress) * F32(chase.dart.chance.millis)
+  expect millis.is_near(1000.0 / 60.0, 0.01)
 }
 
 fn visited_by(one: Trout) -> Int? {
