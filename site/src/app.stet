@@ -12,17 +12,28 @@ import ./page/portrait { PortraitCard }
 import ./page/prices { Prices }
 import ./page/records { Records }
 import ./page/session
+import ./rules/drift { Drift }
 import ./rules/ledger { Ledger }
-import ./stream/foraging { Chase }
+import ./rules/tenancy { Tenancy }
+import ./stream/foraging
 import ./stream/insects
+import ./stream/life
+import ./stream/rivalry
 import ./stream/stream { Stream }
+import ./stream/trout { Trout }
 
 // An insect that was eaten can't come back under a new number, since insects only hatch upstream or
-// are thrown in. Only the current moves one or washes it away, and only a chase ends in a meal.
-claim never uses Ledger.add_insect except [insects.hatch, Stream.scatter]
-claim never uses Ledger.move_insect except [insects.carry]
-claim never uses Ledger.wash_away except [insects.carry]
-claim never uses Ledger.feed except [Chase.advance]
+// are thrown in. Only the current moves one or washes it away, and only a trout's own step eats it.
+claim never uses Drift.add except [insects.hatch, Stream.scatter]
+claim never uses Drift.move except [insects.carry]
+claim never uses Drift.wash_away except [insects.carry]
+claim never uses Drift.eat except [Trout.step]
+
+// Nor does anything go around the functions whose claims cover darts, spending and contests.
+claim never uses foraging.start_chase except [Trout.step]
+claim never uses Ledger.spend except [Trout.step, life.mature]
+claim never uses Tenancy.contest except [rivalry.conclude, Stream.stock]
+claim never uses Tenancy.vacate except [life.send_off]
 
 view Page() {
   var shows_records = false

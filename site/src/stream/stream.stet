@@ -2,7 +2,7 @@
 import random { Rng }
 import shading { Vec2 }
 import ../rules/darts { Length }
-import ../rules/drift { Insect, brings_none_back }
+import ../rules/drift { Drift, Insect, brings_none_back }
 import ../rules/ledger { Ledger }
 import ./channel
 import ./day
@@ -70,7 +70,7 @@ pub fn Stream.time(self) -> F64 { F64(@steps) / steps_a_second }
 
 pub fn Stream.step(edit self) {
   // Left to itself, the stream only gets insects at its very top, which is out of view.
-  claim before Ledger.add_insect(_, insect) { insect.at.x < 0 }
+  claim before Drift.add(_, insect) { insect.at.x < 0 }
 
   @steps += 1
   @habitat.let_fall(edit @traces, step_seconds)
@@ -125,7 +125,7 @@ pub fn Stream.random_place(edit self) -> Vec2 {
 
 // Throws flies around a place. Those that miss the water are never part of the drift.
 pub fn Stream.scatter(edit self, center: Vec2, count: Int) {
-  claim before Ledger.add_insect(_, insect) { insect.species == :bluebottle }
+  claim before Drift.add(_, insect) { insect.species == :bluebottle }
 
   for _ in 0..count {
     at = insects.near(center, 8 + F32(count) * 3, edit @rng)
