@@ -87,6 +87,12 @@ pub fn start_chase(
   habitat: Habitat,
   edit ledger: Ledger,
 ) -> Chase? {
+  // It darts whenever `choose` finds a dart among all that it foresees, and that's the one it
+  // makes.
+  spec foreseen = noticed.flat_map(((serial, insect)) => foresee(from, serial, insect, habitat))
+  claim result?.dart
+    == darts.choose(foreseen.map(meeting => meeting.chance), length, (old ledger).reserve(trout))
+
   // The trout pays the whole cost under the right heading, or nothing if it stays where it is.
   claim ledger.reserve(trout) == old ledger.reserve(trout) - (result?.dart.cost else 0)
   claim ledger.darting == old ledger.darting + (result?.dart.cost else 0)
