@@ -151,3 +151,13 @@ test "from behind the boot, a midge out in the fast water is in reach but too de
   var ledger = ledger_with(species, at)
   expect (chase_from(home, 0, habitat, edit ledger) is none) == (species == :midge)
 }
+
+test "a trout doesn't dart through the stone that it lies behind" {
+  habitat = Habitat(obstacles.opening())
+  var ledger = ledger_with(:mayfly, vec2(20, -118))
+  var chase = chase_from(vec2(120, -88), 0, habitat, edit ledger) else return
+  while not chase.is_over() {
+    _ = chase.advance(edit ledger, 1.0 / 60.0)
+    expect obstacles.clearance(habitat.obstacles, chase.petal.snout()) > 0
+  }
+}
