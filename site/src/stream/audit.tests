@@ -4,6 +4,8 @@ import shading { Vec2 }
 import ../rules/ledger { Ledger }
 import ./channel
 import ./foraging { Chase }
+import ./obstacles
+import ./petals { Petal }
 import ./stream { Stream }
 import ./trout { Trout }
 
@@ -102,6 +104,15 @@ fn audit_darts(before: Before, stream: Stream, edit tally: Tally) {
     expect (chase.petal.root - home.at).length() < 6
     expect chase.petal.length() * 1000 <= F32((50 + 2 * one.length) * chase.dart.chance.millis)
     if prey is some(insect) { expect (insect.at - one.at()).length() < 130 }
+    audit_way(chase.petal, stream)
+  }
+}
+
+// The whole way out and back is in open water as the trout sets out.
+fn audit_way(petal: Petal, stream: Stream) {
+  for k in 0..=200 {
+    snout = Petal { ..petal, progress: F32(k) / 100 }.snout()
+    expect obstacles.clearance(stream.habitat.obstacles, snout) > 0
   }
 }
 
