@@ -50,8 +50,15 @@ fn measure(amount: F32) -> Measure {
   amount.ceil().to_int_clamped(0, 10_000)
 }
 
+// Whether both edges of the petal keep clear of everything. The points that are tried are at most
+// 20 cm apart, and even the smallest stone can't bulge 5 cm between two of them.
 fn is_open(from: Vec2, to: Vec2, habitat: Habitat) -> Bool {
-  [F32(0.5), 0.75, 1].all(part => obstacles.clearance(habitat.obstacles, from.mix(to, part)) > 5)
+  for eighth in 1..16 {
+    petal = Petal { trout: 0, root: from, tip: to, progress: F32(eighth) / 8 }
+    if obstacles.clearance(habitat.obstacles, petal.snout()) <= 5 { return false }
+  }
+
+  true
 }
 
 pub fn in_sight(from: Vec2, drift: Drift) -> List<(Int, Insect)> {

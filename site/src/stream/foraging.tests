@@ -153,11 +153,7 @@ test "from behind the boot, a midge out in the fast water is in reach but too de
 }
 
 test "a trout doesn't dart through the stone that it lies behind" {
-  habitat = Habitat(obstacles.opening())
   var ledger = ledger_with(:mayfly, vec2(20, -118))
-  var chase = chase_from(vec2(120, -88), 0, habitat, edit ledger) else return
-  while not chase.is_over() {
-    _ = chase.advance(edit ledger, 1.0 / 60.0)
-    expect obstacles.clearance(habitat.obstacles, chase.petal.snout()) > 0
-  }
+  expect chase_from(vec2(120, -88), 0, Habitat(obstacles.opening()), edit ledger) is none
+  expect chase_from(vec2(120, -88), 0, Habitat([]), edit ledger) is not none
 }
