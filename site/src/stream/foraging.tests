@@ -157,3 +157,12 @@ test "a trout doesn't dart through the stone that it lies behind" {
   expect chase_from(vec2(120, -88), 0, Habitat(obstacles.opening()), edit ledger) is none
   expect chase_from(vec2(120, -88), 0, Habitat([]), edit ledger) is not none
 }
+
+// Both are in reach, but the one that's farther down would be past 840 cm by then.
+test "a trout doesn't pay to dart for an insect that will have washed away" {
+  (x, is_chased) = each((F32(803), true), (F32(815), false))
+  var ledger = ledger_with(:mayfly, vec2(x, 0))
+  noticed = in_sight(vec2(760, 0), ledger.drift)
+  chase = start_chase(0, 60, vec2(760, 0), noticed, Habitat([]), edit ledger)
+  expect (chase is not none) == is_chased
+}
