@@ -6,6 +6,9 @@ import shading { Vec2, clamp, sin, vec2 }
 pub const length: F32 = 800
 pub const margin: F32 = 80
 
+// An insect that gets this far is washed away.
+pub fn is_past_the_end(at: Vec2) -> Bool { at.x > length + margin / 2 }
+
 pub fn middle(x: F32) -> F32 { sin(x / 140 + 0.9) * 16 }
 
 pub fn half_width(x: F32) -> F32 { 176 + sin(x / 88 + 2) * 10 }

@@ -3,6 +3,7 @@ import shading { Vec2 }
 import ../rules/darts { Chance, Dart, Length, Measure, Verdict }
 import ../rules/drift { Drift, Insect, differs_only_in }
 import ../rules/ledger { Ledger, leaves_others_alone }
+import ./channel
 import ./habitat { Habitat }
 import ./obstacles
 import ./petals { Petal }
@@ -84,6 +85,8 @@ pub fn best_verdict(meetings: [Meeting], length: Length, reserve: Int) -> Verdic
 pub type Chase { pub readonly dart: Dart, pub readonly petal: Petal }
   // The petal is as long as the dart that was judged.
   claim measure(@petal.length()) == @dart.chance.distance
+  // It leads to a place where an insect could still be.
+  claim not channel.is_past_the_end(@petal.tip)
 
 // Chooses among the insects that a trout has noticed, and pays for the dart if there is one.
 pub fn start_chase(

@@ -38,7 +38,7 @@ pub fn carry(edit ledger: Ledger, current: Current, time: F64, seconds: F32) {
 
   for (serial, at) in ledger.drift.insects.map((serial, insect) => (serial, insect.at)) {
     moved = at + (current.velocity(at) + struggle(serial, time)) * seconds
-    if moved.x > channel.length + channel.margin / 2 {
+    if channel.is_past_the_end(moved) {
       ledger.wash_away(serial)
     } else {
       ledger.move_insect(serial, channel.off_the_bank(moved, 12))
