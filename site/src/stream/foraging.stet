@@ -23,12 +23,14 @@ pub fn foresee(from: Vec2, serial: Int, insect: Insect, habitat: Habitat) -> Lis
     meeting.chance.serial == serial
       and meeting.chance.worth == insect.species.worth
       and meeting.chance.distance == measure((meeting.at - from).length())
+      and not channel.is_past_the_end(meeting.at)
   }
 
   var meetings = List<Meeting>(), at = insect.at, before = 0
   for millis in foresight_millis {
     at += habitat.current.velocity(at) * (F32(millis - before) / 1000)
     before = millis
+    if channel.is_past_the_end(at) { break }
     if not is_open(from, at, habitat) { continue }
     chance = Chance {
       serial,
