@@ -70,6 +70,18 @@ test "a trout with nothing left gives up its lie, and drops out of the stream" {
   expect stream.habitat.tenancy.homes.is_empty()
 }
 
+test "a trout that runs out on a trip leaves at once, and turns nobody out" {
+  var stream = Stream([obstacles.opening()[0]])
+  stream.stock([44, 34, 56])
+  while stream.trout[2].activity is not :visiting(_) { stream.step() }
+  stream.ledger.spend(2, 9999, :swimming)
+  stream.run_for(1)
+  is_leaving = stream.trout[2].activity is :leaving(:hungry)
+  stream.run_for(10)
+  expect not stream.traces.news.any(news => news is :ousted(2, _, _))
+  expect is_leaving
+}
+
 test "left alone for half an hour, the stream stays full and keeps changing" {
   set_time_limit(4m)
   var stream = Stream.opening()
