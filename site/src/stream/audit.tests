@@ -165,6 +165,7 @@ fn audit_lies(before: Before, stream: Stream, edit tally: Tally) {
     lost = [lie, visited_by(was) else lie]
     expect before.trout.any(
       (_, rival) => rival.length > was.length
+        and before.ledger.reserve(rival.id) > 0
         and visited_by(rival) is some(sought)
         and lost.has(sought)
     )
@@ -190,6 +191,12 @@ fn audit_energy(before: Before, stream: Stream, edit tally: Tally) {
     rate = (F32(swum) + one.owed - (earlier?.owed else 0)) * 60 / size
     expect swum >= 0 and 0 <= one.owed < 1 and rate < 367
     expect rate > 3.99 or now.reserve(one.id) == 0
+
+    // Five times a second, those that have nothing are sent off, unless they're in mid-dart.
+    if stream.steps % 12 == 0 and was.reserve(one.id) + arriving == 0 {
+      expect one.activity is :leaving(_) or earlier?.activity is some(:chasing(_))
+    }
+
     brought += arriving
     darting += dart
     growing += growth

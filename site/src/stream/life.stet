@@ -46,8 +46,8 @@ pub fn mature(edit trout: Trout, edit habitat: Habitat, edit ledger: Ledger, edi
     == ledger.growing - old ledger.growing
   claim leaves_others_alone(trout.id, old ledger, ledger)
 
-  // A trout that's at rest with nothing leaves, and gives up its lie.
-  claim if old trout.activity is :resting and ledger.reserve(trout.id) == 0 {
+  // A trout with nothing leaves and gives up its lie, unless it's on a dart that it has paid for.
+  claim if old trout.activity is not :chasing(_) | :leaving(_) and ledger.reserve(trout.id) == 0 {
     trout.activity is :leaving(:hungry) and not habitat.tenancy.homes.has(trout.id)
   }
 
