@@ -51,8 +51,9 @@ pub fn mature(edit trout: Trout, edit habitat: Habitat, edit ledger: Ledger, edi
     trout.activity is :leaving(:hungry) and not habitat.tenancy.homes.has(trout.id)
   }
 
-  if trout.activity is not :resting { return }
-  if ledger.reserve(trout.id) > full_reserve(trout.length) and trout.length < longest {
+  if trout.activity is :chasing(_) | :leaving(_) { return }
+  is_full = ledger.reserve(trout.id) > full_reserve(trout.length)
+  if trout.activity is :resting and is_full and trout.length < longest {
     ledger.spend(trout.id, growth_cost, :growing)
     trout.length += 1
   }

@@ -92,9 +92,14 @@ fn Stream.review(edit self) {
   claim identical(@ledger.drift, old @ledger.drift)
 
   @habitat.review(@ledger.drift, step_seconds * steps_a_review)
-  rivalry.negotiate(edit @trout, edit @habitat, edit @traces, edit @rng)
+
+  // Those that are due to leave go first, so that they turn nobody out on their way.
   for edit one in @trout {
     life.mature(edit one, edit @habitat, edit @ledger, edit @traces)
+  }
+
+  rivalry.negotiate(edit @trout, edit @habitat, edit @traces, edit @rng)
+  for one in @trout {
     if one.has_gone() { @ledger.dismiss(one.id) }
   }
 
