@@ -120,6 +120,20 @@ test "a spate over a bare bed drives every trout away, and they return when it d
   expect stream.habitat.tenancy.homes.size >= 4
 }
 
+test "a newcomer that finds no room is seen to drop downstream, as the news says" {
+  var stream = Stream([]), farthest = Map<Int, F32>()
+  stream.habitat.set_level(1.5)
+  stream.is_open = true
+  for _ in 0..120 * steps_a_second {
+    stream.step()
+    for one in stream.trout { farthest[one.id] = one.at().x }
+  }
+
+  gone = farthest.filter((id, _) => not stream.ledger.reserves.has(id))
+  expect stream.traces.news.any(news => news is :left(_, :crowded_out))
+  expect gone.size > 5 and gone.all((_, x) => x > channel.length)
+}
+
 // Places are scaled up from bytes, and reach beyond the water on every side.
 type Meddling =
   | drop(obstacles.Kind, u8, i8)
