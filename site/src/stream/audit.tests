@@ -205,14 +205,15 @@ fn audit_energy(before: Before, stream: Stream, edit tally: Tally) {
   }
 
   gone = before.trout.values().filter(one => not now.reserves.has(one.id))
-  for one in gone {
-    // A newcomer that finds no room can be sent off and gone in one step.
-    expect one.activity is :leaving(_) or (one.age < 1 and not before.homes.has(one.id))
-    expect not (-80 < one.at().x < 880)
-  }
-
+  for one in gone { audit_exit(one) }
   expect now.carried_off - was.carried_off == gone.sum(one => was.reserve(one.id))
   expect (now.brought - was.brought, now.swimming - was.swimming) == (brought, swimming)
   expect (now.darting - was.darting, now.growing - was.growing) == (darting, growing)
   tally.departures += gone.size
+}
+
+// A trout goes the way that the news said, until all of it is out of even the widest view.
+fn audit_exit(one: Trout) {
+  :leaving(farewell) = one.activity else panic("a trout vanished")
+  expect one.body.spine.all(joint => if farewell == :spawning { joint.x < -40 } else { joint.x > 840 })
 }
