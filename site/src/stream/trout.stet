@@ -156,8 +156,11 @@ fn Trout.leave(edit self, farewell: Farewell, habitat: Habitat, seconds: F32) {
 }
 
 pub fn Trout.has_gone(self) -> Bool {
-  is_in_view = -channel.margin - F32(@length) < @at().x < channel.length + channel.margin
-  @activity is :leaving(_) and not is_in_view
+  match @activity {
+    :leaving(:spawning) => @body.spine.all(joint => joint.x < -channel.margin)
+    :leaving(_) => @body.spine.all(joint => joint.x > channel.length + channel.margin)
+    else => false
+  }
 }
 
 pub fn Trout.is_home(self, habitat: Habitat) -> Bool {
