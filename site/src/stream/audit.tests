@@ -215,5 +215,9 @@ fn audit_energy(before: Before, stream: Stream, edit tally: Tally) {
 // A trout goes the way that the news said, until all of it is out of even the widest view.
 fn audit_exit(one: Trout) {
   :leaving(farewell) = one.activity else panic("a trout vanished")
-  expect one.body.spine.all(joint => if farewell == :spawning { joint.x < -40 } else { joint.x > 840 })
+  expect one.body.spine.all(joint => if farewell == :spawning {
+    joint.x < -40
+  } else {
+    joint.x > 840
+  })
 }

@@ -1,6 +1,7 @@
 import shading { vec2 }
+import ../rules/ledger { Ledger }
 import ./habitat { Setting }
-import ./obstacles
+import ./obstacles { Obstacle }
 import ./stream { Stream }
 
 fn setting_of(stream: Stream, trout: Int) -> Setting? {
@@ -31,4 +32,27 @@ test "when the boot is carried off, its trout finds it again" {
   stream.habitat.move_obstacle(0, vec2(480, -40))
   stream.run_for(15)
   expect setting_of(stream, 0) == :behind_boot and stream.trout[0].at().x > 480
+}
+
+test "a newcomer that's held up by dams doesn't win a lie that it hasn't reached" {
+  dams = List.filled_by(14, id => Obstacle {
+    id,
+    kind: :boot,
+    at: vec2(150 + F32(id / 5) * 220, F32(id % 5 - 2) * 70),
+    radius: obstacles.boot_radius,
+  })
+
+  var habitat = Habitat(dams), ledger = Ledger(), traces = Traces {}, rng = random.new(1)
+  lie = copy habitat.lies.first_where(lie => lie.at == vec2(750, 72)) else panic("no lie")
+  var school = [Trout(0, 30, lie.at), Trout(1, 50, vec2(-130, 60))]
+  _ = habitat.tenancy.contest(0, lie.id, _ => 30)
+  school[0].next_trip = 1000
+  school[1].activity = :visiting(Visit { lie: lie.id })
+  while school[1].activity is :visiting(_) {
+    school[1].step(habitat, edit ledger, edit traces, edit rng, 1.0 / 60.0)
+    negotiate(edit school, edit habitat, edit traces, edit rng)
+  }
+
+  expect (school[1].at() - lie.at).length() > 100
+  expect habitat.tenancy.holder(lie.id) == 0
 }
