@@ -145,7 +145,8 @@ fn audit_lies(before: Before, stream: Stream, edit tally: Tally) {
     expect stream.trout.any(one => one.id == id and one.activity is not :leaving(_))
     if before.homes.get(id) == lie { continue }
     :visiting(visit) = before.trout[id].activity else panic("a lie was taken from afar")
-    expect visit.lie == lie and (visit.watched > 0.9 or visit.traveled > 20)
+    expect visit.lie == lie and visit.watched > 0.9
+    expect stream.habitat.lie(lie) is some(won) and (won.at - before.trout[id].at()).length() < 30
   }
 
   for one in stream.trout {

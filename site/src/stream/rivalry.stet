@@ -97,6 +97,10 @@ fn conclude(
       or (held == visit.lie and lengths[other] < lengths[trout.id])
   }
 
+  // No lie changes hands unless the visitor is right beside it.
+  claim identical(habitat.tenancy, old habitat.tenancy)
+    or ((old habitat).lie(visit.lie) is some(sought) and (sought.at - trout.at()).length() < 30)
+
   home = habitat.home_of(trout.id)
   if not visit.is_done(is_homeless: home is none) { return }
   trout.activity = :resting
