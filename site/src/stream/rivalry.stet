@@ -11,6 +11,9 @@ import ./trout { Memory, Trout, Visit }
 // A holder that's this many centimeters longer is plainly too large, even from far away.
 const plainly_larger = 4
 
+// A visitor has to be this near a lie to judge it or contest it, in centimeters.
+const sizing_up: F32 = 30
+
 // In energy a second. A trout will go and look at a lie that seems a little worse than its own, but
 // it only moves to one that's clearly better.
 const curiosity: F32 = 3
@@ -102,9 +105,11 @@ fn conclude(
     or ((old habitat).lie(visit.lie) is some(sought) and (sought.at - trout.at()).length() < 30)
 
   home = habitat.home_of(trout.id)
-  if not visit.is_done(is_homeless: home is none) { return }
-  trout.activity = :resting
+  if visit.is_given_up() { trout.activity = :resting }
   lie = habitat.lie(visit.lie) else return
+  is_beside = (lie.at - trout.at()).length() < sizing_up
+  if not is_beside or not visit.has_seen_enough(is_homeless: home is none) { return }
+  trout.activity = :resting
   trout.memories[lie.id] = Memory { food: lie.food, age: trout.age }
   if home is some(own) {
     if lie.profit(trout.length, lie.food) < own.profit(trout.length, own.food) + loyalty { return }

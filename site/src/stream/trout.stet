@@ -21,10 +21,13 @@ const alertness = 0.55
 // A trip to sample a lie. The times are the seconds spent on the way, and watching the food there.
 pub data Visit { lie: Int, traveled: F32 = 0, watched: F32 = 0 }
 
-// A trout with no lie is in a hurry. One that's held up for long judges from where it is.
-pub fn Visit.is_done(self, is_homeless: Bool) -> Bool {
-  @watched > (if is_homeless { 0.9 } else { 2.2 }) or @traveled > 20
+// A trout with no lie is in a hurry.
+pub fn Visit.has_seen_enough(self, is_homeless: Bool) -> Bool {
+  @watched > if is_homeless { 0.9 } else { 2.2 }
 }
+
+// One that's held up for long thinks again.
+pub fn Visit.is_given_up(self) -> Bool { @traveled > 20 }
 
 // What a trout found at a lie, and its own age at the time.
 pub data Memory { food: F32, age: F32, beaten_by: Int? = none }
