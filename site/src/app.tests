@@ -5,6 +5,7 @@ import ./picture/fireflies
 import ./picture/scene { Scene }
 import ./picture/thoughts
 import ./picture/viewport { Viewport }
+import ./stream/obstacles
 import ./stream/stream { Stream }
 
 with test_tabs
@@ -302,6 +303,18 @@ test "price tags stand over the lies, and a spate makes the banks worthless" {
   tab.click("Play")
   wait(600ms)
   expect tab.count(css(".prices li")) < found.size - 5
+}
+
+test "the price tags follow the boot while the stream is paused" {
+  set_time_limit(4m)
+  tab = open_paused()
+  tab.resize(800, 500)
+  tab.click("What each lie is worth")
+  drag(tab, vec2(235, 8), vec2(235, 240))
+  wait(300ms)
+  bare = Stream(obstacles.opening()[1..]).habitat.lies
+  expect tab.bounding_boxes(css(".prices li")).map(tag => (tag.x + tag.width / 2.0).round())
+    == bare.map(lie => F64(lie.at.x))
 }
 
 test "night is dark and blue, with fireflies over the banks" {
