@@ -41,6 +41,9 @@ pub data Report {
 }
 
 pub fn Report.new(stream: Stream, viewport: Viewport) -> Report {
+  // A visitor is never told about the lies of a current that has since changed.
+  proved require stream.habitat.is_surveyed()
+
   // The two sides of the accounts that a visitor reads always agree.
   claim result.income.sum(entry => entry.units) == result.outgoings.sum(entry => entry.units)
 

@@ -96,9 +96,12 @@ fn Habitat.reflow(edit self) {
   @revision += 1
 }
 
+// Whether the lies were found for the current as it is now.
+pub fn Habitat.is_surveyed(self) -> Bool { @surveyed == @revision }
+
 // This is too much work for every step, and a few times a second is enough.
 pub fn Habitat.review(edit self, drift: Drift, seconds: F32) {
-  if @surveyed != @revision { @survey() }
+  if not @is_surveyed() { @survey() }
   for edit lie in @lies { lie.watch(drift, @current, seconds) }
 }
 
