@@ -211,10 +211,13 @@ test "a trout that loses its lie leaves a line of arrows, and the news says wher
   tab = open_stream()
   expect tab.texts(css(".news h2")) == ["Morning: olives are hatching"]
   drag(tab, vec2(235, 8), vec2(235, 240))
+  tab.set_gpu_drawing(false)
+  wait(300ms)
   play_for(tab, 6s)
 
   var stream = Stream.opening()
   stream.habitat.remove_obstacle(0)
+  stream.habitat.survey()
   stream.run_for(6)
   tracks = stream.traces.tracks.filter(track => track.trout == 0)
   arrows = mean_of(tracks.map(track => color_of(tab, track.at + track.heading * 1.5)))

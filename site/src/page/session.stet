@@ -39,6 +39,8 @@ task play {
     }
 
     if now >= next_report {
+      // A paused stream doesn't find its lies again by itself.
+      stream.habitat.survey()
       (@report, next_report) = (Report(stream, window_viewport()), now + report_millis)
     }
 

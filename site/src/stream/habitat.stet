@@ -101,11 +101,15 @@ pub fn Habitat.is_surveyed(self) -> Bool { @surveyed == @revision }
 
 // This is too much work for every step, and a few times a second is enough.
 pub fn Habitat.review(edit self, drift: Drift, seconds: F32) {
-  if not @is_surveyed() { @survey() }
+  @survey()
   for edit lie in @lies { lie.watch(drift, @current, seconds) }
 }
 
-fn Habitat.survey(edit self) {
+// Finds the lies again, if the current has changed.
+pub fn Habitat.survey(edit self) {
+  claim @is_surveyed()
+
+  if @is_surveyed() { return }
   @lies = lies.survey(@current, @obstacles, @lies, edit @next_lie)
   @tenancy.replace_lies(@lies.map(lie => (lie.id, lie.spot())))
   @surveyed = @revision

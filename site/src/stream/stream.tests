@@ -160,6 +160,9 @@ fn audit_meddling(seed: u8, meddlings: [Meddling]) {
   stream.is_open = true
   for meddling in meddlings {
     meddle(edit stream, meddling)
+
+    // The page may have the lies found again before the stream gets around to it.
+    if seed % 2 == 0 { stream.habitat.survey() }
     for _ in 0..200 { step_and_audit(edit stream, edit tally) }
   }
 }
