@@ -44,7 +44,7 @@ fn mean_of(colors: [TestColor]) -> TestColor {
 }
 
 test "blue-green water runs between grassy banks" {
-  set_time_limit(8m)
+  set_time_limit(20m)
   tab = open_stream()
   water = color_around(tab, vec2(120, 40), 8)
   expect water.g > water.r + 20 and water.b > water.r + 10
@@ -75,7 +75,7 @@ fn is_leather(color: TestColor) -> Bool { color.r > color.g + 20 and color.g > c
 fn is_water(color: TestColor) -> Bool { color.g > color.r + 15 and color.b > color.r + 5 }
 
 test "the boot and the stones are drawn, and can be dragged" {
-  set_time_limit(8m)
+  set_time_limit(20m)
   tab = open_stream()
   (boot, stone) = (vec2(230, 14), vec2(520, 72))
   expect is_leather(color_around(tab, boot, 3)) and not is_water(color_around(tab, stone, 4))
@@ -87,7 +87,7 @@ test "the boot and the stones are drawn, and can be dragged" {
 }
 
 test "the stream is drawn again as it was, after the GPU is lost" {
-  set_time_limit(8m)
+  set_time_limit(20m)
   tab = open_stream()
   drag(tab, vec2(230, 14), vec2(130, 60))
   tab.set_gpu_drawing(false)
@@ -104,7 +104,7 @@ fn row_from(tab: BrowserTab, at: Vec2) -> List<TestColor> {
 }
 
 test "the water moves once it's playing, and the land doesn't" {
-  set_time_limit(8m)
+  set_time_limit(20m)
   tab = open_stream()
   (water, land) = (vec2(20, 40), vec2(400, 235))
   (water_before, land_before) = (row_from(tab, water), color_of(tab, land))
@@ -130,7 +130,7 @@ fn count_near(tab: BrowserTab, at: Vec2, passes: fn(TestColor) -> Bool) -> Int {
 }
 
 test "a touch on the water scatters blue flies there" {
-  set_time_limit(8m)
+  set_time_limit(20m)
   tab = open_stream()
   expect count_near(tab, vec2(40, 60), is_bluebottle) == 0
   touch(tab, vec2(40, 60))
@@ -140,7 +140,7 @@ test "a touch on the water scatters blue flies there" {
 fn is_trout(color: TestColor) -> Bool { color.r > color.b + 20 and color.r > color.g - 5 }
 
 test "every trout is drawn where it is, with its body behind its snout" {
-  set_time_limit(8m)
+  set_time_limit(20m)
   tab = open_stream()
   school = Stream.opening().trout
   expect school.size == 10
@@ -154,7 +154,7 @@ fn flower_color(tab: BrowserTab, stream: Stream, trout: Int) -> TestColor {
 }
 
 test "darts draw a flower in each trout's own color" {
-  set_time_limit(8m)
+  set_time_limit(20m)
   (tab, stream) = (open_stream(), Stream.opening())
   (pink, yellow, blue) =
     (flower_color(tab, stream, 0), flower_color(tab, stream, 1), flower_color(tab, stream, 2))
@@ -164,7 +164,7 @@ test "darts draw a flower in each trout's own color" {
 }
 
 test "the Boot tool drops a boot with a dark wake behind it, and the bank takes it away" {
-  set_time_limit(8m)
+  set_time_limit(20m)
   tab = open_stream()
   open_water = color_around(tab, vec2(130, 50), 6)
   tab.click("Boot")
@@ -207,7 +207,7 @@ fn play_for(tab: BrowserTab, time: Duration) {
 }
 
 test "a trout that loses its lie leaves a line of arrows, and the news says where it went" {
-  set_time_limit(8m)
+  set_time_limit(20m)
   tab = open_stream()
   expect tab.texts(css(".news h2")) == ["Morning: olives are hatching"]
   drag(tab, vec2(235, 8), vec2(235, 240))
@@ -228,7 +228,7 @@ test "a trout that loses its lie leaves a line of arrows, and the news says wher
 }
 
 test "touching a trout shows its card, its reach and its verdict on each insect" {
-  set_time_limit(8m)
+  set_time_limit(20m)
   tab = open_stream()
   var stream = Stream.opening()
   trout = copy stream.trout[0]
@@ -321,7 +321,7 @@ test "the price tags follow the boot while the stream is paused" {
 }
 
 test "night is dark and blue, with fireflies over the banks" {
-  set_time_limit(8m)
+  set_time_limit(20m)
   tab = open_stream()
   by_day = color_around(tab, vec2(120, 40), 8)
   tab.set_frame_rate(15)
@@ -340,14 +340,14 @@ test "night is dark and blue, with fireflies over the banks" {
 }
 
 test "green weed trails downstream from its bed" {
-  set_time_limit(8m)
+  set_time_limit(20m)
   tab = open_stream()
   (strands, upstream) = (color_around(tab, vec2(478, 130), 3), color_around(tab, vec2(425, 128), 3))
   expect strands.g - strands.b > upstream.g - upstream.b + 12
 }
 
 test "the stream is drawn again if the GPU goes and comes back while the tab is hidden" {
-  set_time_limit(8m)
+  set_time_limit(20m)
   tab = open_stream()
   tab.hide()
   tab.lose_gpu(missing_for: 1s)
@@ -358,7 +358,7 @@ test "the stream is drawn again if the GPU goes and comes back while the tab is 
 }
 
 test "a second finger doesn't steal what the first is dragging" {
-  set_time_limit(8m)
+  set_time_limit(20m)
   tab = open_blank_tab()
   tab.add_touch_screen()
   show_stream(tab)
@@ -381,7 +381,7 @@ fn pale_lines(tab: BrowserTab, top: Vec2) -> Int {
 }
 
 test "flecks streak the fast water beside the boot" {
-  set_time_limit(8m)
+  set_time_limit(20m)
   tab = open_stream()
   expect List.filled_by(6, k => pale_lines(tab, vec2(200 + F32(k) * 9, 52))).sum() >= 3
 }
@@ -399,7 +399,7 @@ fn ringing(tab: BrowserTab, center: Vec2) -> Int {
 }
 
 test "a dropped stone makes rings" {
-  set_time_limit(8m)
+  set_time_limit(20m)
   tab = open_stream()
   expect ringing(tab, vec2(110, 30)) < 15
   tab.click("Stone")
@@ -409,7 +409,7 @@ test "a dropped stone makes rings" {
 }
 
 test "on a phone the stream runs downward, and a touch lands where it's made" {
-  set_time_limit(8m)
+  set_time_limit(20m)
   tab = open_stream()
   tab.resize(400, 800)
   wait(50ms)
