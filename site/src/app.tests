@@ -428,3 +428,15 @@ test "on a phone the stream runs downward, and a touch lands where it's made" {
   bar = tab.bounding_box(css(".toolbar"))
   expect bar.x >= 0.0 and bar.x + bar.width <= 400.0
 }
+
+test "a very wide window still shows the lies by both banks" {
+  set_time_limit(4m)
+  tab = open_paused()
+  tab.resize(1280, 340)
+  tab.click("What each lie is worth")
+  wait(300ms)
+
+  // A tag stands half its height above its lie.
+  lies = tab.bounding_boxes(css(".prices li")).map(tag => tag.y + tag.height * 1.5)
+  expect lies.size > 15 and lies.all(y => 0.0 < y < 340.0)
+}
