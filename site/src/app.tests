@@ -440,3 +440,25 @@ test "a very wide window still shows the lies by both banks" {
   lies = tab.bounding_boxes(css(".prices li")).map(tag => tag.y + tag.height * 1.5)
   expect lies.size > 15 and lies.all(y => 0.0 < y < 340.0)
 }
+
+test "a window of any shape shows the whole stream, with each price at its lie" {
+  set_time_limit(4m)
+  (tab, best) = (open_paused(), Stream.opening().habitat.lies[0].at)
+  tab.click("What each lie is worth")
+  sides = [280, 390, 700, 900, 1600, 3800]
+  for width in sides {
+    for height in sides {
+      tab.resize(width, height)
+      wait(300ms)
+      box = tab.bounding_box(css("canvas"))
+      expect box.x >= 0.0 and box.x + box.width <= F64(width)
+      expect box.y >= 0.0 and box.y + box.height <= F64(height)
+      viewport = Viewport(F32(box.width), F32(box.height))
+      expect viewport.camera.size.x >= 800 and viewport.camera.size.y > 389
+
+      (tag, place) = (tab.bounding_boxes(css(".prices li"))[0], viewport.in_window(best))
+      expect (tag.x + tag.width / 2.0).is_near(box.x + F64(place.x) * box.width, 1.5)
+      expect (tag.y + tag.height * 1.5).is_near(box.y + F64(place.y) * box.height, 1.5)
+    }
+  }
+}
