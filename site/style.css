@@ -3,7 +3,10 @@
 
 :root { --font-heading: "Iowan Old Style", "Palatino Linotype", Palatino, Georgia, serif; --font-size: 14px; }
 html, body { margin: 0; height: 100%; overflow: hidden; background: #0c2a2b; }
-canvas { position: fixed; inset: 0; width: 100%; height: 100%; max-width: none; touch-action: none; cursor: crosshair; }
+canvas { touch-action: none; cursor: crosshair; }
+
+/* There's only so much stream, so in a longer window than this the banks would be cut off. */
+canvas, .prices { position: fixed; inset: 0; width: 100%; height: 100%; max-width: 225dvh; max-height: 225dvw; margin: auto; }
 
 .glass { position: fixed; border-radius: 14px; color: #eef6ee; background: rgb(8 26 26 / 0.82); box-shadow: 0 2px 14px rgb(0 0 0 / 0.35); }
 .no-gpu { inset: 50% auto auto 50%; translate: -50% -50%; padding: 1rem 1.5rem; }
@@ -67,7 +70,7 @@ canvas { position: fixed; inset: 0; width: 100%; height: 100%; max-width: none; 
 .accounts .total { margin-bottom: 0.25rem; border-bottom: 1px solid var(--border); }
 .accounts .total > * { font-weight: 600; color: #ffe9b8; }
 
-.prices { position: fixed; inset: 0; margin: 0; padding: 0; list-style: none; pointer-events: none; }
+.prices { padding: 0; list-style: none; pointer-events: none; }
 .prices li { position: absolute; margin: 0; padding: 0 0.5em; translate: -50% -150%; border: 1.5px solid var(--tag); border-radius: 1em; font-weight: 700; color: #10231f; background: var(--tag); --tag: #ffe2a0; }
 .prices .loss { --tag: #ff9a8c; }
 .prices .vacant { font-weight: 400; color: var(--tag); background: rgb(8 26 26 / 0.75); }

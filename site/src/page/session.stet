@@ -41,7 +41,7 @@ task play {
     if now >= next_report {
       // A paused stream doesn't find its lies again by itself.
       stream.habitat.survey()
-      (@report, next_report) = (Report(stream, window_viewport()), now + report_millis)
+      (@report, next_report) = (Report(stream, viewport_of(canvas)), now + report_millis)
     }
 
     easel.paint(canvas, stream)
@@ -63,7 +63,6 @@ fn answer(reply: Reply) {
   }
 }
 
-fn window_viewport() -> Viewport {
-  (width, height) = Window.size()
-  Viewport(F32(width), F32(height))
+fn viewport_of(canvas: HTMLCanvasElement) -> Viewport {
+  Viewport(F32(canvas.client_width), F32(canvas.client_height))
 }
