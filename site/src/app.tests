@@ -462,3 +462,29 @@ test "a window of any shape shows the whole stream, with each price at its lie" 
     }
   }
 }
+
+fn press_times(tab: BrowserTab, key: Str, times: Int) {
+  for _ in 0..times { tab.press(key) }
+}
+
+test "the keyboard alone can make room in a full stream" {
+  set_time_limit(4m)
+  tab = open_paused()
+  tab.resize(800, 500)
+  press_times(tab, "s", 9)
+
+  // The crosshair starts in the middle, and the boot is at 235.
+  tab.press("tab")
+  press_times(tab, "left", 10)
+  tab.key_down("space")
+  press_times(tab, "down", 25)
+  tab.key_up("space")
+
+  full = "The stream is full. Drag something out onto the bank first."
+  tab.press("s")
+  wait(50ms)
+  expect not tab.is_visible(full)
+  tab.press("s")
+  wait(50ms)
+  expect tab.is_visible(full)
+}
