@@ -488,3 +488,58 @@ test "the keyboard alone can make room in a full stream" {
   wait(50ms)
   expect tab.is_visible(full)
 }
+
+// One press of an arrow moves the crosshair a fiftieth of the way across the picture.
+data Stroke { tool: Str, from: (Int, Int), to: (Int, Int) }
+
+fn stroke_by_pointer(tab: BrowserTab, stroke: Stroke) {
+  box = tab.bounding_box(css("canvas"))
+  (across, down) = (box.width / 50.0, box.height / 50.0)
+  tab.point_at(css("canvas"), F64(stroke.from.0) * across, F64(stroke.from.1) * down)
+  tab.pointer_down()
+  tab.point_at(css("canvas"), F64(stroke.to.0) * across, F64(stroke.to.1) * down)
+  tab.pointer_up()
+}
+
+fn steer(tab: BrowserTab, from: (Int, Int), to: (Int, Int)) {
+  press_times(tab, if to.0 < from.0 { "left" } else { "right" }, (to.0 - from.0).abs())
+  press_times(tab, if to.1 < from.1 { "up" } else { "down" }, (to.1 - from.1).abs())
+}
+
+fn stroke_by_keys(tab: BrowserTab, stroke: Stroke) {
+  tab.focus(css("canvas"))
+  steer(tab, (25, 25), stroke.from)
+  tab.key_down("space")
+  steer(tab, stroke.from, stroke.to)
+  tab.key_up("space")
+}
+
+// The prices, the trout that's followed and the accounts, after a visitor has done something.
+fn outcome_of(size: (Int, Int), tool: Str, act: fn(BrowserTab)) -> List<Text> {
+  tab = open_paused()
+  tab.resize(size.0, size.1)
+  tab.click("What each lie is worth")
+  tab.click(tool)
+  act(tab)
+  wait(300ms)
+  shown = tab.texts(css(".prices li, .portrait h2"))
+  tab.click("Pecking order")
+  accounts = tab.texts(css(".accounts dd"))
+  tab.close()
+  shown + accounts
+}
+
+test "whatever the pointer does to the stream, the keys do alike" {
+  set_time_limit(10m)
+  (size, stroke) = each(
+    ((800, 500), Stroke { tool: "Flies", from: (15, 26), to: (9, 31) }),   // Moves the boot.
+    ((800, 500), Stroke { tool: "Flies", from: (32, 32), to: (45, 48) }),  // Takes a stone out.
+    ((800, 500), Stroke { tool: "Flies", from: (8, 30), to: (8, 30) }),    // Scatters flies.
+    ((800, 500), Stroke { tool: "Flies", from: (20, 26), to: (20, 26) }),  // Touches a trout.
+    ((800, 500), Stroke { tool: "Stone", from: (20, 15), to: (20, 15) }),
+    ((500, 800), Stroke { tool: "Boot", from: (20, 8), to: (17, 10) }),
+  )
+  by_pointer = outcome_of(size, stroke.tool, tab => stroke_by_pointer(tab, stroke))
+  expect by_pointer != outcome_of(size, stroke.tool, _ => {})
+  expect outcome_of(size, stroke.tool, tab => stroke_by_keys(tab, stroke)) == by_pointer
+}
