@@ -6,7 +6,12 @@ html, body { margin: 0; height: 100%; overflow: hidden; background: #0c2a2b; }
 canvas { touch-action: none; cursor: crosshair; }
 
 /* There's only so much stream, so in a longer window than this the banks would be cut off. */
-canvas, .prices { position: fixed; inset: 0; width: 100%; height: 100%; max-width: 225dvh; max-height: 225dvw; margin: auto; }
+canvas, .crosshair, .prices { position: fixed; inset: 0; width: 100%; height: 100%; max-width: 225dvh; max-height: 225dvw; margin: auto; }
+
+.crosshair { z-index: 1; pointer-events: none; }
+canvas:not(:focus-visible) + .crosshair { display: none; }
+.crosshair span { position: absolute; display: flex; translate: -50% -50%; color: #fff; filter: drop-shadow(0 0 2px #000); }
+.crosshair svg { width: 2rem; height: 2rem; }
 
 .glass { position: fixed; border-radius: 14px; color: #eef6ee; background: rgb(8 26 26 / 0.82); box-shadow: 0 2px 14px rgb(0 0 0 / 0.35); }
 .no-gpu { inset: 50% auto auto 50%; translate: -50% -50%; padding: 1rem 1.5rem; }

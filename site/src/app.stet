@@ -40,14 +40,23 @@ view Page() {
 
   <main class="dark" on.keydown={help.hear(event)}>
     <canvas
-      role="img"
-      aria-label="A clear stream, seen from above. Trout rest behind stones and an old boot, and dart out for passing insects."
-      on.mount={session.show_on(element)}
+      role="application"
+      tabindex="0"
+      aria-label="A clear stream, seen from above. Trout rest behind stones and an old boot, and dart out for passing insects. The arrow keys move a crosshair, and the space bar presses there."
+      on.mount={easel.show_on(element)}
       on.pointerdown={input.press(event)}
       on.pointermove={input.move(event)}
       on.pointerup={input.release(event)}
       on.pointercancel={input.cancel(event)}
+      on.keydown={input.key_down(event)}
+      on.keyup={input.key_up(event)}
+      on.blur={input.lose_focus()}
     ></canvas>
+    <div class="crosshair">
+      <span style.left="{input.crosshair.x * 100}%" style.top="{input.crosshair.y * 100}%">
+        <Icon name={icons.crosshair}/>
+      </span>
+    </div>
     <header class="title glass">
       <h1>"Behind the Old Boot"</h1>
       <p>"Drag the boot. Touch the water, or a trout."</p>

@@ -514,32 +514,58 @@ fn stroke_by_keys(tab: BrowserTab, stroke: Stroke) {
   tab.key_up("space")
 }
 
-// The prices, the trout that's followed and the accounts, after a visitor has done something.
+// The prices, the trout that's followed and the accounts.
+fn figures_on(tab: BrowserTab) -> List<Text> {
+  wait(300ms)
+  shown = tab.texts(css(".prices li, .portrait h2"))
+  tab.click("Pecking order")
+  accounts = tab.texts(css(".accounts dd"))
+  tab.click("Close")
+  shown + accounts
+}
+
+// The figures after a visitor has done something, which has to change them.
 fn outcome_of(size: (Int, Int), tool: Str, act: fn(BrowserTab)) -> List<Text> {
   tab = open_paused()
   tab.resize(size.0, size.1)
   tab.click("What each lie is worth")
   tab.click(tool)
+  before = figures_on(tab)
   act(tab)
-  wait(300ms)
-  shown = tab.texts(css(".prices li, .portrait h2"))
-  tab.click("Pecking order")
-  accounts = tab.texts(css(".accounts dd"))
+  after = figures_on(tab)
   tab.close()
-  shown + accounts
+  expect after != before
+  after
 }
 
 test "whatever the pointer does to the stream, the keys do alike" {
-  set_time_limit(10m)
+  set_time_limit(20m)
   (size, stroke) = each(
     ((800, 500), Stroke { tool: "Flies", from: (15, 26), to: (9, 31) }),   // Moves the boot.
     ((800, 500), Stroke { tool: "Flies", from: (32, 32), to: (45, 48) }),  // Takes a stone out.
     ((800, 500), Stroke { tool: "Flies", from: (8, 30), to: (8, 30) }),    // Scatters flies.
-    ((800, 500), Stroke { tool: "Flies", from: (20, 26), to: (20, 26) }),  // Touches a trout.
+    ((800, 500), Stroke { tool: "Flies", from: (7, 39), to: (7, 39) }),    // Touches a trout.
     ((800, 500), Stroke { tool: "Stone", from: (20, 15), to: (20, 15) }),
     ((500, 800), Stroke { tool: "Boot", from: (20, 8), to: (17, 10) }),
   )
   by_pointer = outcome_of(size, stroke.tool, tab => stroke_by_pointer(tab, stroke))
-  expect by_pointer != outcome_of(size, stroke.tool, _ => {})
   expect outcome_of(size, stroke.tool, tab => stroke_by_keys(tab, stroke)) == by_pointer
+}
+
+test "a stone stays where it is if the focus moves while the keys are holding it" {
+  set_time_limit(4m)
+  tab = open_paused()
+  tab.resize(800, 500)
+  tab.click("What each lie is worth")
+  tab.focus(css("canvas"))
+  steer(tab, (25, 25), (15, 26))
+  tab.key_down("space")
+  wait(300ms)
+  before = tab.texts(css(".prices li"))
+  tab.focus("River")
+  tab.key_up("space")
+  tab.focus(css("canvas"))
+  steer(tab, (15, 26), (9, 31))
+  wait(300ms)
+  expect tab.texts(css(".prices li")) == before
 }

@@ -3,13 +3,24 @@ import browser
 import gpu
 import graphics
 import ../picture/painter { Painter }
+import ../picture/viewport { Viewport }
 import ../stream/stream { Stream }
 import ./controls
 
 // This is none while the page is finding out.
 pub var has_gpu: Bool? = none
 
+pub var screen: HTMLCanvasElement? = none
+
 var painter: Painter? = none
+
+pub fn show_on(canvas: HTMLCanvasElement) { @screen = canvas }
+
+// This is in the page's pixels, which may differ from those that are drawn.
+pub fn viewport() -> Viewport {
+  canvas = @screen else panic("the canvas isn't on the page yet")
+  Viewport(F32(canvas.client_width), F32(canvas.client_height))
+}
 
 // A browser may take its GPU away, as after a long sleep, and then have none for a while. The
 // painter is dropped here and not at the next frame, since a hidden tab has no frames.

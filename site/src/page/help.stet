@@ -49,6 +49,9 @@ pub view Help() {
       <p>
         "The price tags show the energy that a middling trout would gain each second in each lie. The dark ones are vacant."
       </p>
+      <p>
+        "With a keyboard, tab to the stream. The arrows move a crosshair, and the space bar touches the water there. Hold it down to drag."
+      </p>
       <shortcuts.Sheet commands={commands}/>
       <button class="primary" on.click={@is_open = false}>"Back to the water"</button>
     </dialog.Dialog>

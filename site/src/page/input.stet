@@ -1,40 +1,86 @@
-// Turns the pointer's events into gestures, which wait here for the next frame.
+// Turns the pointer's events and the keys into gestures, which wait here for the next frame.
 import shading { Vec2, vec2 }
 import ../picture/viewport { Viewport }
 import ./controls
+import ./easel
 import ./hand { Gesture, Tool }
+
+type Presser = pointer(id: Int) | keys
+
+// An arrow key moves the crosshair across the picture in this many steps.
+const crosshair_steps = 50
 
 var gestures: List<Gesture> = []
 
-// The pointer that is pressed. Other fingers are ignored until it is let go.
-var pressed: Int? = none
+// Whatever is pressed. Other fingers and keys are ignored until it is let go.
+var pressed: Presser? = none
+
+// Where the keys point, from (0, 0) at the top left of the picture to (1, 1).
+pub var crosshair = vec2(0.5, 0.5)
 
 pub fn take_gestures() -> List<Gesture> { replace(edit @gestures, []) }
 
 pub fn press(event: PointerEvent) {
   if event.button != 0 or (event.touch and @pressed is not none) { return }
-  @pressed = event.id
-  @gestures.push(:press(controls.tool, place_of(event)))
+  begin(:pointer(event.id), place_of(event))
+}
+
+pub fn move(event: PointerEvent) { drag(:pointer(event.id), place_of(event)) }
+
+pub fn release(event: PointerEvent) { finish(:pointer(event.id), :release(place_of(event))) }
+
+pub fn cancel(event: PointerEvent) { finish(:pointer(event.id), :cancel) }
+
+// The arrows move the crosshair, and the space bar is its button.
+pub fn key_down(event: KeyEvent) {
+  if event.ctrl or event.alt or event.meta { return }
+  match event.key {
+    "ArrowLeft" => steer(vec2(-1, 0))
+    "ArrowRight" => steer(vec2(1, 0))
+    "ArrowUp" => steer(vec2(0, -1))
+    "ArrowDown" => steer(vec2(0, 1))
+    " " => if @pressed is none and not event.repeat { begin(:keys, aim()) }
+    else => return
+  }
+
+  event.prevent_default()
+}
+
+pub fn key_up(event: KeyEvent) {
+  if event.key == " " { finish(:keys, :release(aim())) }
+}
+
+// A key that's let go after the focus has moved is never reported.
+pub fn lose_focus() { finish(:keys, :cancel) }
+
+pub fn toss(tool: Tool) { @gestures.push(:toss(tool)) }
+
+fn steer(way: Vec2) {
+  @crosshair = (@crosshair * crosshair_steps + way).map(
+    steps => steps.round().clamp(0, crosshair_steps) / crosshair_steps
+  )
+  drag(:keys, aim())
+}
+
+fn begin(presser: Presser, at: Vec2) {
+  @pressed = presser
+  @gestures.push(:press(controls.tool, at))
 }
 
 // Moving an obstacle is a lot of work, so only the last of a frame's moves is kept.
-pub fn move(event: PointerEvent) {
-  if @pressed != event.id { return }
+fn drag(presser: Presser, to: Vec2) {
+  if @pressed != presser { return }
   if @gestures.last() is some(:move(_)) { _ = @gestures.pop() }
-  @gestures.push(:move(place_of(event)))
+  @gestures.push(:move(to))
 }
 
-pub fn release(event: PointerEvent) { finish(event, :release(place_of(event))) }
-
-pub fn cancel(event: PointerEvent) { finish(event, :cancel) }
-
-fn finish(event: PointerEvent, gesture: Gesture) {
-  if @pressed != event.id { return }
+fn finish(presser: Presser, gesture: Gesture) {
+  if @pressed != presser { return }
   @pressed = none
   @gestures.push(gesture)
 }
 
-pub fn toss(tool: Tool) { @gestures.push(:toss(tool)) }
+fn aim() -> Vec2 { easel.viewport().place_at(@crosshair) }
 
 fn place_of(event: PointerEvent) -> Vec2 {
   size = vec2(F32(max(event.width, 1.0)), F32(max(event.height, 1.0)))

@@ -1,8 +1,6 @@
 // Runs the stream. On each frame it passes on what the visitor has done, moves the stream on, and
 // has it drawn. The stream belongs to this task alone, and the views read a report on it.
-import browser
 import widgets/toasts
-import ../picture/viewport { Viewport }
 import ../stream/stream { Stream, steps_a_second }
 import ./controls
 import ./easel
@@ -17,12 +15,8 @@ const report_millis = 250.0
 
 pub var report: Report? = none
 
-var screen: HTMLCanvasElement? = none
-
-pub fn show_on(canvas: HTMLCanvasElement) { @screen = canvas }
-
 task play {
-  run while @screen is some(canvas)
+  run while easel.screen is some(canvas)
 
   var stream = Stream.opening(), hand = Hand()
   var last_frame = await Window.next_frame(), unspent = step_millis / 4, next_report = 0.0
@@ -41,7 +35,7 @@ task play {
     if now >= next_report {
       // A paused stream doesn't find its lies again by itself.
       stream.habitat.survey()
-      (@report, next_report) = (Report(stream, viewport_of(canvas)), now + report_millis)
+      (@report, next_report) = (Report(stream, easel.viewport()), now + report_millis)
     }
 
     easel.paint(canvas, stream)
@@ -61,8 +55,4 @@ fn answer(reply: Reply) {
     :stream_is_full => toasts.show("The stream is full. Drag something out onto the bank first.")
     :touched_trout(trout) => controls.follow(if controls.followed == trout { none } else { trout })
   }
-}
-
-fn viewport_of(canvas: HTMLCanvasElement) -> Viewport {
-  Viewport(F32(canvas.client_width), F32(canvas.client_height))
 }
