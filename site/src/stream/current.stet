@@ -20,6 +20,7 @@ const open_speed: F32 = 52
 pub data Water { velocity: Vec2, churn: F32 }
 
 pub type Current { pub readonly cells: List<Water> }
+  claim @cells.size == columns * rows
 
 // `level` scales every speed, and is 1 when the river is neither low nor in spate.
 pub fn Current.new(obstacles: [Obstacle], level: F32 = 1) -> Current {

@@ -19,6 +19,8 @@ pub data Meeting { chance: Chance, at: Vec2 }
 
 // The places where a trout at `from` could meet an insect, if that drifts as the current does.
 pub fn foresee(from: Vec2, serial: Int, insect: Insect, habitat: Habitat) -> List<Meeting> {
+  claim never panics
+  claim terminates
   claim every meeting in result {
     meeting.chance.serial == serial
       and meeting.chance.worth == insect.species.worth
