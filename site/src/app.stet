@@ -16,6 +16,7 @@ import ./rules/drift { Drift }
 import ./rules/ledger { Ledger }
 import ./rules/tenancy { Tenancy }
 import ./stream/foraging
+import ./stream/habitat { Habitat }
 import ./stream/insects
 import ./stream/life
 import ./stream/rivalry
@@ -34,6 +35,11 @@ claim never uses foraging.start_chase except [Trout.step]
 claim never uses Ledger.spend except [Trout.step, life.mature]
 claim never uses Tenancy.contest except [rivalry.conclude, Stream.stock]
 claim never uses Tenancy.vacate except [life.send_off]
+claim never uses Tenancy.replace_lies except [Habitat.survey]
+
+// The accounts would still agree if a trout were topped up or robbed as if it had come or gone.
+claim never uses Ledger.admit except [Stream.admit]
+claim never uses Ledger.dismiss except [Stream.review]
 
 view Page() {
   var shows_records = false

@@ -69,8 +69,9 @@ fn Stream.admit(edit self, length: Length, at: Vec2) -> Int {
 pub fn Stream.time(self) -> F64 { F64(@steps) / steps_a_second }
 
 pub fn Stream.step(edit self) {
-  // Left to itself, the stream only gets insects at its very top, which is out of view.
-  claim before Drift.add(_, insect) { insect.at.x < 0 }
+  // Left to itself, the stream only gets insects at its very top, which is above even the widest
+  // view.
+  claim before Drift.add(_, insect) { insect.at.x < -40 }
 
   @steps += 1
   @habitat.let_fall(edit @traces, step_seconds)
