@@ -176,6 +176,10 @@ test "the rules hold when a trout takes a lie and loses it in the same step" {
   audit_meddling(1, [:move(0, 0, 0), :drop(:boot, 0, -65), :drop(:stone, 0, 0), :lift(0)])
 }
 
+test "the rules hold when a stone has just been dropped on a trout's snout" {
+  audit_meddling(29, [:move(37, 0, 0), :lift(116), :drop(:stone, 107, 67)])
+}
+
 // The generated runs are too short for a trout to starve, spawn or arrive.
 test "the rules hold through a quarter of an hour of upsets, and most darts end in a meal" {
   set_time_limit(8m)
