@@ -58,7 +58,7 @@ fn measure(amount: F32) -> Measure {
 // Whether both edges of the petal keep clear of everything. The points that are tried are at most
 // 20 cm apart, and even the smallest stone can't bulge 5 cm between two of them.
 fn is_open(from: Vec2, to: Vec2, habitat: Habitat) -> Bool {
-  for eighth in 1..16 {
+  for eighth in 0..16 {
     petal = Petal { trout: 0, root: from, tip: to, progress: F32(eighth) / 8 }
     if obstacles.clearance(habitat.obstacles, petal.snout()) <= 5 { return false }
   }
