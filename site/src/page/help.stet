@@ -47,7 +47,7 @@ pub view Help() {
         "Drag a stone or a boot to move its wake, or drag it onto the bank to take it out. Touch a trout to see what it's thinking."
       </p>
       <p>
-        "The price tags show the energy that a middling trout would gain each second in each lie. The dark ones are vacant."
+        "The price tags estimate the energy that a middling trout would gain each second in each lie. The dark ones are vacant."
       </p>
       <p>
         "With a keyboard, tab to the stream. The arrows move a crosshair, and the space bar touches the water there. Hold it down to drag."
