@@ -102,7 +102,9 @@ fn conclude(
 
   // No lie changes hands unless the visitor is right beside it.
   claim identical(habitat.tenancy, old habitat.tenancy)
-    or ((old habitat).lie(visit.lie) is some(sought) and (sought.at - trout.at()).length() < 30)
+    or (habitat.tenancy.homes.get(trout.id) == visit.lie
+      and (old habitat).lie(visit.lie) is some(sought)
+      and (sought.at - trout.at()).length() < 30)
 
   home = habitat.home_of(trout.id)
   if visit.is_given_up() { trout.activity = :resting }
