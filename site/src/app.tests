@@ -282,7 +282,7 @@ test "the accounts show the ledger's figures, and both sides agree" {
   total = ledger.drift.arrived + ledger.brought
   figures = [
     total, ledger.drift.arrived, 16_240, total, ledger.drift.adrift(), ledger.drift.washed_away,
-    ledger.in_trout(), ledger.swimming, ledger.darting, ledger.growing, 0,
+    ledger.in_trout(), ledger.swimming, ledger.darting, ledger.growing, 0, 0, 0,
   ]
   expect tab.texts(css(".accounts dd")) == figures.map(units => units.with_commas())
 }

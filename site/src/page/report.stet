@@ -82,7 +82,9 @@ fn outgoings_of(ledger: Ledger) -> List<Entry> {
     Entry { label: "Spent swimming", units: ledger.swimming },
     Entry { label: "Spent darting", units: ledger.darting },
     Entry { label: "Spent growing", units: ledger.growing },
+    Entry { label: "Fighting the line", units: ledger.fighting },
     Entry { label: "Left with trout", units: ledger.carried_off },
+    Entry { label: "Kept by the angler", units: ledger.kept },
   ]
 }
 

@@ -14,10 +14,13 @@ test "each figure in the accounts stands beside its own label" {
   ledger.spend(0, 30, :darting)
   ledger.spend(0, 900, :growing)
   ledger.dismiss(1)
+  ledger.admit(2, 250)
+  ledger.spend(2, 80, :fighting)
+  ledger.keep(2)
   expect (income_of(ledger) + outgoings_of(ledger)).map(entry => "{entry.label}: {entry.units}")
     == [
-      "As insects: 520", "With new trout: 1500", "Still adrift: 60", "Washed away: 120",
+      "As insects: 520", "With new trout: 1750", "Still adrift: 60", "Washed away: 120",
       "In the trout: 403", "Spent swimming: 7", "Spent darting: 30", "Spent growing: 900",
-      "Left with trout: 500",
+      "Fighting the line: 80", "Left with trout: 500", "Kept by the angler: 170",
     ]
 }

@@ -3,10 +3,10 @@
 import shading { Vec2 }
 import ./drift { Drift, Insect }
 
-pub type Expense = swimming | darting | growing
+pub type Expense = swimming | darting | growing | fighting
 
 // `reserves` has each trout's energy, by its id. `brought` came in the bodies of new trout, and
-// `carried_off` went in the bodies of those that left.
+// `carried_off` went in the bodies of those that left. `kept` went in those that the angler kept.
 pub type Ledger {
   pub readonly drift: Drift = Drift(),
   pub readonly reserves: Map<Int, Int> = Map(),
@@ -15,6 +15,8 @@ pub type Ledger {
   pub readonly swimming: Int = 0,
   pub readonly darting: Int = 0,
   pub readonly growing: Int = 0,
+  pub readonly fighting: Int = 0,
+  pub readonly kept: Int = 0,
 }
   // No energy is ever created or lost.
   claim @drift.arrived + @brought
@@ -24,7 +26,9 @@ pub type Ledger {
       + @swimming
       + @darting
       + @growing
+      + @fighting
       + @carried_off
+      + @kept
   // No trout is ever in debt.
   claim every _, reserve in @reserves { reserve >= 0 }
   // No method brings back an insect that has gone, as one could by starting a new drift.
@@ -90,6 +94,15 @@ pub fn Ledger.dismiss(edit self, trout: Int) {
   @carried_off += @reserves.swap_remove(trout) else 0
 }
 
+pub fn Ledger.keep(edit self, trout: Int) {
+  claim not @reserves.has(trout)
+  claim @kept == old @kept + old @reserve(trout)
+  claim identical(self, Ledger { ..old self, reserves: @reserves, kept: @kept })
+  claim leaves_others_alone(trout, old self, self)
+
+  @kept += @reserves.swap_remove(trout) else 0
+}
+
 // Returns false if the insect has already gone.
 pub fn Ledger.feed(edit self, trout: Int, serial: Int) -> Bool {
   spec worth = (old @drift).insects.get(serial)?.species.worth else 0
@@ -117,8 +130,9 @@ pub fn Ledger.spend(edit self, trout: Int, amount: Size, expense: Expense) {
   claim @swimming - old @swimming == if expense == :swimming { due } else { 0 }
   claim @darting - old @darting == if expense == :darting { due } else { 0 }
   claim @growing - old @growing == if expense == :growing { due } else { 0 }
+  claim @fighting - old @fighting == if expense == :fighting { due } else { 0 }
   claim identical(@drift, old @drift) and @brought == old @brought
-  claim @carried_off == old @carried_off
+  claim @carried_off == old @carried_off and @kept == old @kept
 
   reserve = @reserves.get(trout) else return
   paid = min(amount, reserve)
@@ -127,5 +141,6 @@ pub fn Ledger.spend(edit self, trout: Int, amount: Size, expense: Expense) {
     :swimming => @swimming += paid
     :darting => @darting += paid
     :growing => @growing += paid
+    :fighting => @fighting += paid
   }
 }

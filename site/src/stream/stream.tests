@@ -95,6 +95,17 @@ test "left alone for half an hour, the stream stays full and keeps changing" {
   expect stream.trout.all(one => one.id >= opening_lengths.size)
 }
 
+// These figures are from before there was a rod. Any other use of the dice would change them.
+test "until someone casts, the stream runs as it always has" {
+  set_time_limit(4m)
+  var stream = Stream.opening()
+  stream.run_for(300)
+  ledger = stream.ledger
+  expect (ledger.drift.arrived, ledger.drift.eaten, ledger.in_trout()) == (167_820, 150_400, 17_718)
+  expect (ledger.swimming, ledger.darting, ledger.growing) == (47_582, 81_180, 30_600)
+  expect stream.trout.map(one => one.id) == [0, 1, 2, 3, 4, 5, 6, 7, 11, 22, 23, 25]
+}
+
 test "a flower lasts while its trout stays, and wilts when it goes" {
   var kept = Stream([obstacles.opening()[0]])
   kept.stock([56])
