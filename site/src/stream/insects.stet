@@ -37,13 +37,17 @@ pub fn carry(edit ledger: Ledger, current: Current, time: F64, seconds: F32) {
   claim ledger.drift.arrived == old ledger.drift.arrived
 
   for (serial, at) in ledger.drift.insects.map((serial, insect) => (serial, insect.at)) {
-    moved = at + (current.velocity(at) + struggle(serial, time)) * seconds
-    if channel.is_past_the_end(moved) {
-      ledger.wash_away(serial)
-    } else {
-      ledger.move_insect(serial, channel.off_the_bank(moved, 12))
+    match carried(at, serial, current, time, seconds) {
+      some(moved) => ledger.move_insect(serial, moved)
+      none => ledger.wash_away(serial)
     }
   }
+}
+
+// Where something that floats will be after this step, or none if it's washed away.
+pub fn carried(at: Vec2, serial: Int, current: Current, time: F64, seconds: F32) -> Vec2? {
+  moved = at + (current.velocity(at) + struggle(serial, time)) * seconds
+  if channel.is_past_the_end(moved) { none } else { channel.off_the_bank(moved, 12) }
 }
 
 // An insect's own efforts, which no trout can foresee, and a breeze that clears out the eddies.

@@ -4,6 +4,9 @@ import shading { Vec2 }
 import ../rules/darts { Length }
 import ../rules/drift { Drift, Insect, brings_none_back }
 import ../rules/ledger { Ledger }
+import ../rules/patterns { Pattern }
+import ../rules/rod { Rod }
+import ./angling
 import ./channel
 import ./day
 import ./habitat { Habitat }
@@ -27,6 +30,7 @@ pub type Stream {
   pub readonly ledger: Ledger = Ledger(),
   pub readonly trout: List<Trout> = [],
   pub readonly traces: Traces = Traces {},
+  pub readonly rod: Rod = Rod(),
   is_open: Bool = false,
   next_trout: Int = 0,
   rng: Rng,
@@ -77,6 +81,7 @@ pub fn Stream.step(edit self) {
   @habitat.let_fall(edit @traces, step_seconds)
   insects.hatch(edit @ledger, edit @rng, day.hour_at(@time()), step_seconds)
   insects.carry(edit @ledger, @habitat.current, @time(), step_seconds)
+  angling.carry_fly(edit @rod, @habitat, @time(), step_seconds)
   if @steps % steps_a_review == 0 { @review() }
 
   for edit one in @trout {
@@ -141,3 +146,11 @@ pub fn Stream.scatter(edit self, center: Vec2, count: Int) {
     }
   }
 }
+
+pub fn Stream.cast(edit self, pattern: Pattern, at: Vec2) {
+  claim identical(@ledger, old @ledger)
+
+  angling.cast(edit @rod, pattern, at, @trout, edit @traces)
+}
+
+pub fn Stream.withdraw(edit self) { @rod.withdraw() }
