@@ -14,6 +14,7 @@ import ./page/records { Records }
 import ./page/session
 import ./rules/drift { Drift }
 import ./rules/ledger { Ledger }
+import ./rules/rod { Rod }
 import ./rules/tenancy { Tenancy }
 import ./stream/foraging
 import ./stream/habitat { Habitat }
@@ -29,6 +30,9 @@ claim never uses Drift.add except [insects.hatch, Stream.scatter]
 claim never uses Drift.move except [insects.carry]
 claim never uses Drift.wash_away except [insects.carry]
 claim never uses Drift.eat except [Trout.step]
+
+// The angler's fly only goes to a trout in that trout's own step.
+claim never uses Rod.give_to except [Trout.step]
 
 // Nor does anything go around the functions whose claims cover darts, spending and contests.
 claim never uses foraging.start_chase except [Trout.step]

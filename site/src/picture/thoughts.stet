@@ -40,8 +40,8 @@ pub fn circles(stream: Stream, trout: Trout) -> List<Circle> {
     dashes: 44,
   })
 
-  for (serial, insect) in foraging.in_sight(home.at, stream.ledger.drift) {
-    meetings = foraging.foresee(home.at, serial, insect, stream.habitat)
+  for (prey, insect) in foraging.in_sight(home.at, stream.ledger.drift) {
+    meetings = foraging.foresee(home.at, prey, insect, stream.habitat)
     verdict = foraging.best_verdict(meetings, trout.length, stream.ledger.reserve(trout.id))
     found.push(Circle {
       at: insect.at,

@@ -10,9 +10,13 @@ pub type Length = Int where shortest <= it <= longest
 
 pub type Measure = Int where 0 <= it <= 10_000
 
-// A meeting that a trout foresees. In `millis` milliseconds, the insect should be `distance`
-// centimeters away, in a current of `current` centimeters a second.
-pub data Chance { serial: Int, worth: Worth, distance: Measure, millis: Measure, current: Measure }
+// A real insect, or the angler's fly.
+pub type Prey = insect(serial: Int) | fly(cast: Int)
+
+// A meeting that a trout foresees. In `millis` milliseconds, the prey should be `distance`
+// centimeters away, in a current of `current` centimeters a second. `worth` is what it seems to be
+// worth.
+pub data Chance { prey: Prey, worth: Worth, distance: Measure, millis: Measure, current: Measure }
 
 pub type Dart { pub readonly chance: Chance, pub readonly length: Length, pub readonly cost: Int }
   // The trout can be there by the time that the insect is, without leaving its reach.

@@ -1,9 +1,9 @@
 // A trout of 40 cm swims at 130 cm/s and reaches 80 cm. This dart costs it 10 + 50 * 100 / 100.
-const olive = Chance { serial: 7, worth: 120, distance: 50, millis: 500, current: 60 }
+const olive = Chance { prey: :insect(7), worth: 120, distance: 50, millis: 500, current: 60 }
 
 test "a trout chases a morsel that it can reach and profit by" {
   dart = choose([olive], 40, 1000) else panic("no dart")
-  expect (dart.chance.serial, dart.cost) == (7, 60)
+  expect (dart.chance.prey, dart.cost) == (:insect(7), 60)
 }
 
 test "it lets go what it would be late for, or what's too far away" {
@@ -24,8 +24,8 @@ test "a trout doesn't start a dart that it can't pay for" {
 }
 
 test "of several morsels it takes the best, and of none it takes none" {
-  mayfly = Chance { ..olive, serial: 8, worth: 340, distance: 70, millis: 700 }
-  expect choose([olive, mayfly, olive], 40, 1000)?.chance.serial == 8
+  mayfly = Chance { ..olive, prey: :insect(8), worth: 340, distance: 70, millis: 700 }
+  expect choose([olive, mayfly, olive], 40, 1000)?.chance.prey == :insect(8)
   expect choose([], 40, 1000) is none
 }
 
@@ -38,7 +38,7 @@ test "the smallest and the largest trout have their own speed, reach and costs" 
 }
 
 test "a quick morsel beats a slightly richer one that's slow, and the first of equals wins" {
-  slow = Chance { ..olive, serial: 8, worth: 130, millis: 900 }
-  expect choose([slow, olive], 40, 1000)?.chance.serial == 7
-  expect choose([Chance { ..olive, serial: 9 }, olive], 40, 1000)?.chance.serial == 9
+  slow = Chance { ..olive, prey: :insect(8), worth: 130, millis: 900 }
+  expect choose([slow, olive], 40, 1000)?.chance.prey == :insect(7)
+  expect choose([Chance { ..olive, prey: :insect(9) }, olive], 40, 1000)?.chance.prey == :insect(9)
 }

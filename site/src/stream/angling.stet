@@ -13,6 +13,7 @@ const too_near: F32 = 30
 
 // A cast at the bank only withdraws the last one.
 pub fn cast(edit rod: Rod, pattern: Pattern, at: Vec2, school: [Trout], edit traces: Traces) {
+  if rod.trout() is not none { return }
   rod.withdraw()
   if channel.to_bank(at) < 0 { return }
   startled = school.filter(trout => (trout.at() - at).length() <= too_near)

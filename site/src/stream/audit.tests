@@ -1,6 +1,7 @@
 // Checks one step of the whole stream against the rules. It goes by what a watcher would see before
 // and after, with figures of its own, and so covers the code that feeds the proved rules.
 import shading { Vec2 }
+import ../rules/drift { Insect }
 import ../rules/ledger { Ledger }
 import ./channel
 import ./foraging { Chase }
@@ -45,7 +46,19 @@ fn meal_of(before: Before, one: Trout) -> Int? {
   was = try before.trout.get(one.id)
   if one.meals == was.meals { return none }
   :chasing(chase) = was.activity else panic("a meal with no chase")
-  chase.dart.chance.serial
+  :insect(serial) = chase.dart.chance.prey else panic("a meal of feathers")
+  serial
+}
+
+// What a dart is for, or what that seems to be, unless it has gone.
+fn prey_of(chase: Chase, stream: Stream) -> Insect? {
+  match chase.dart.chance.prey {
+    :insect(serial) => stream.ledger.drift.insects.get(serial)
+    :fly(cast) => {
+      fly = try stream.rod.fly()
+      if fly.cast == cast { Insect { species: fly.pattern.imitates, at: fly.at } } else { none }
+    }
+  }
 }
 
 // Where the current alone would have taken an insect in this step.
@@ -96,7 +109,7 @@ fn audit_darts(before: Before, stream: Stream, edit tally: Tally) {
     :chasing(chase) = one.activity else continue
     expect chase.petal.trout == one.id and chase.petal.length() <= F32(40 + one.length)
     expect (one.at() - chase.petal.snout()).length() < 0.01
-    prey = stream.ledger.drift.insects.get(chase.dart.chance.serial)
+    prey = prey_of(chase, stream)
     if prey is some(insect) { expect insect.species.worth > chase.dart.cost }
     if new_chase(before, one) is none { continue }
     tally.darts += 1

@@ -1,8 +1,9 @@
 // How a trout judges the insects that it sees, and chases the one that it chooses.
 import shading { Vec2 }
-import ../rules/darts { Chance, Dart, Length, Measure, Verdict }
+import ../rules/darts { Chance, Dart, Length, Measure, Prey, Verdict }
 import ../rules/drift { Drift, Insect, differs_only_in }
 import ../rules/ledger { Ledger, leaves_others_alone }
+import ../rules/rod { Fly, Rod }
 import ./channel
 import ./habitat { Habitat }
 import ./obstacles
@@ -18,11 +19,11 @@ const foresight_millis: [Measure; _] = [150, 300, 450, 600, 750, 900]
 pub data Meeting { chance: Chance, at: Vec2 }
 
 // The places where a trout at `from` could meet an insect, if that drifts as the current does.
-pub fn foresee(from: Vec2, serial: Int, insect: Insect, habitat: Habitat) -> List<Meeting> {
+pub fn foresee(from: Vec2, prey: Prey, insect: Insect, habitat: Habitat) -> List<Meeting> {
   claim never panics
   claim terminates
   claim every meeting in result {
-    meeting.chance.serial == serial
+    meeting.chance.prey == prey
       and meeting.chance.worth == insect.species.worth
       and meeting.chance.distance == measure((meeting.at - from).length())
       and not channel.is_past_the_end(meeting.at)
@@ -35,7 +36,7 @@ pub fn foresee(from: Vec2, serial: Int, insect: Insect, habitat: Habitat) -> Lis
     if channel.is_past_the_end(at) { break }
     if not is_open(from, at, habitat) { continue }
     chance = Chance {
-      serial,
+      prey,
       worth: insect.species.worth,
       distance: measure((at - from).length()),
       millis,
@@ -66,12 +67,19 @@ fn is_open(from: Vec2, to: Vec2, habitat: Habitat) -> Bool {
   true
 }
 
-pub fn in_sight(from: Vec2, drift: Drift) -> List<(Int, Insect)> {
-  drift.insects.filter_map((serial, insect) => if (insect.at - from).length() < sight {
-    (serial, insect)
+// The insects that can be seen from a place. The angler's fly passes for the one that it imitates.
+pub fn in_sight(from: Vec2, drift: Drift, fly: Fly? = none) -> List<(Prey, Insect)> {
+  var seen = drift.insects.filter_map((serial, insect) => if (insect.at - from).length() < sight {
+    (Prey.insect(serial), insect)
   } else {
     none
   })
+
+  if fly is some(lure) and (lure.at - from).length() < sight {
+    seen.push((:fly(lure.cast), Insect { species: lure.pattern.imitates, at: lure.at }))
+  }
+
+  seen
 }
 
 // What a trout makes of an insect, going by the best of its chances to meet it.
@@ -97,13 +105,13 @@ pub fn start_chase(
   trout: Int,
   length: Length,
   from: Vec2,
-  noticed: [(Int, Insect)],
+  noticed: [(Prey, Insect)],
   habitat: Habitat,
   edit ledger: Ledger,
 ) -> Chase? {
   // It darts whenever `choose` finds a dart among all that it foresees, and that's the one it
   // makes.
-  spec foreseen = noticed.flat_map(((serial, insect)) => foresee(from, serial, insect, habitat))
+  spec foreseen = noticed.flat_map(((prey, insect)) => foresee(from, prey, insect, habitat))
   claim result?.dart
     == darts.choose(foreseen.map(meeting => meeting.chance), length, (old ledger).reserve(trout))
 
@@ -117,12 +125,12 @@ pub fn start_chase(
     chase.dart.length == length
       and chase.petal.trout == trout
       and identical(chase.petal.root, from)
-      and any (serial, insect) in noticed {
-        serial == chase.dart.chance.serial and insect.species.worth > chase.dart.cost
+      and any (prey, insect) in noticed {
+        prey == chase.dart.chance.prey and insect.species.worth > chase.dart.cost
       }
   }
 
-  meetings = noticed.flat_map(((serial, insect)) => foresee(from, serial, insect, habitat))
+  meetings = noticed.flat_map(((prey, insect)) => foresee(from, prey, insect, habitat))
   dart = try darts.choose(meetings.map(meeting => meeting.chance), length, ledger.reserve(trout))
   meeting = try meetings.first_where(meeting => meeting.chance == dart.chance)
   ledger.spend(trout, dart.cost, :darting)
@@ -132,24 +140,39 @@ pub fn start_chase(
 pub fn Chase.is_over(self) -> Bool { @petal.progress >= 2 }
 
 // How near a trout has to be to eat. The figure is repeated so that a claim can check `gape`.
-pub spec fn is_at_snout(insect: Insect, snout: Vec2) -> Bool { (insect.at - snout).length() < 7.5 }
+pub spec fn is_at_snout(at: Vec2, snout: Vec2) -> Bool { (at - snout).length() < 7.5 }
 
-// Returns true at the moment when the insect is caught. It may have wriggled aside by then, or gone
-// to a quicker trout.
-pub fn Chase.advance(edit self, edit ledger: Ledger, seconds: F32) -> Bool {
-  spec prey = (old ledger).drift.insects.get((old self).dart.chance.serial)
+// The fly has gone to the trout that was chasing that very cast, and had its snout right there.
+pub spec fn is_fair_take(chase: Chase, snout: Vec2, earlier: Rod, later: Rod) -> Bool {
+  earlier.stage is :drifting(fly)
+    and chase.dart.chance.prey == :fly(fly.cast)
+    and is_at_snout(fly.at, snout)
+    and later.stage is :taken(trout, pattern, 0)
+    and trout == chase.petal.trout
+    and pattern == fly.pattern
+}
+
+// Returns true at the moment when the prey is caught. It may have wriggled aside by then, or gone
+// to a quicker trout, or been withdrawn.
+pub fn Chase.advance(edit self, edit ledger: Ledger, edit rod: Rod, seconds: F32) -> Bool {
   claim identical(@dart, old @dart) and @petal.trout == old @petal.trout
-  claim if result {
-    prey is some(insect)
-      and is_at_snout(insect, @petal.snout())
-      and not ledger.drift.insects.has(@dart.chance.serial)
+  claim if result and @dart.chance.prey is :insect(serial) {
+    (old ledger).drift.insects.get(serial) is some(insect)
+      and is_at_snout(insect.at, @petal.snout())
+      and not ledger.drift.insects.has(serial)
       and ledger.reserve(@petal.trout) == (old ledger).reserve(@petal.trout) + insect.species.worth
+      and differs_only_in(serial, old ledger.drift, ledger.drift)
   } else {
     identical(ledger, old ledger)
   }
 
+  claim if result and @dart.chance.prey is :fly(_) {
+    is_fair_take(self, @petal.snout(), old rod, rod)
+  } else {
+    identical(rod, old rod)
+  }
+
   claim ledger.drift.arrived == old ledger.drift.arrived
-  claim differs_only_in(@dart.chance.serial, old ledger.drift, ledger.drift)
   claim leaves_others_alone(@petal.trout, old ledger, ledger)
 
   if @petal.progress >= 1 {
@@ -159,9 +182,18 @@ pub fn Chase.advance(edit self, edit ledger: Ledger, seconds: F32) -> Bool {
 
   @petal.progress = min(@petal.progress + seconds * 1000 / F32(@dart.chance.millis), 1)
   if @petal.progress < 1 { return false }
-  serial = @dart.chance.serial
-  is_there = ledger.drift.insects.get(serial) is some(insect)
-    and (insect.at - @petal.snout()).length() < gape
-  @petal.is_catch = is_there and ledger.feed(@petal.trout, serial)
+  match @dart.chance.prey {
+    :insect(serial) => {
+      is_there = ledger.drift.insects.get(serial) is some(insect) and @can_bite(insect.at)
+      @petal.is_catch = is_there and ledger.feed(@petal.trout, serial)
+    }
+    :fly(cast) => {
+      @petal.is_catch = rod.fly() is some(fly) and fly.cast == cast and @can_bite(fly.at)
+      if @petal.is_catch { rod.give_to(@petal.trout) }
+    }
+  }
+
   @petal.is_catch
 }
+
+fn Chase.can_bite(self, at: Vec2) -> Bool { (at - @petal.snout()).length() < gape }

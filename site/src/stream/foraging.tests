@@ -1,5 +1,6 @@
 import shading { vec2 }
 import ../rules/drift { Species }
+import ./angling
 import ./insects
 
 const lie = vec2(300, 0)
@@ -16,10 +17,15 @@ fn chase_from(from: Vec2, trout: Int, habitat: Habitat, edit ledger: Ledger) -> 
   start_chase(trout, 40, from, in_sight(from, ledger.drift), habitat, edit ledger)
 }
 
+fn advance(edit chase: Chase, edit ledger: Ledger) {
+  var rod = Rod()
+  _ = chase.advance(edit ledger, edit rod, 1.0 / 60.0)
+}
+
 fn play_out(edit chases: [Chase], habitat: Habitat, edit ledger: Ledger) {
   for _ in 0..150 {
     insects.carry(edit ledger, habitat.current, 0.0, 1.0 / 60.0)
-    for edit chase in chases { _ = chase.advance(edit ledger, 1.0 / 60.0) }
+    for edit chase in chases { advance(edit chase, edit ledger) }
   }
 }
 
@@ -57,13 +63,32 @@ test "when two trout go for one insect, both pay and only one eats" {
   expect ledger.in_trout() == 2340 - chases.sum(chase => chase.dart.cost)
 }
 
+test "when two trout dart for one fly, both pay, and the first to reach it takes it" {
+  var habitat = Habitat([]), ledger = ledger_with(:midge, vec2(700, 0)), rod = Rod()
+  rod.cast(:mayfly, vec2(270, 42), [])
+  var chases = List<Chase>()
+  for trout, from in [vec2(300, 110), lie] {
+    noticed = in_sight(from, ledger.drift, fly: rod.fly())
+    chases.push(start_chase(trout, 40, from, noticed, habitat, edit ledger) else panic("no chase"))
+  }
+
+  expect chases[1].dart.chance.millis < chases[0].dart.chance.millis
+  for _ in 0..80 {
+    angling.carry_fly(edit rod, habitat, 0.0, 1.0 / 60.0)
+    for edit chase in chases { _ = chase.advance(edit ledger, edit rod, 1.0 / 60.0) }
+  }
+
+  expect rod.trout() == 1 and chases.map(chase => chase.petal.is_catch) == [false, true]
+  expect [0, 1].map(trout => ledger.reserve(trout)) == chases.map(chase => 1000 - chase.dart.cost)
+}
+
 test "a trout takes an insect that has wriggled 7 cm aside, and misses one that's 8 cm away" {
   (aside, is_caught) = each((F32(7.4), true), (F32(7.6), false))
   way = each(vec2(1, 0), vec2(-1, 0), vec2(0, 1), vec2(0.6, -0.8))
   var ledger = ledger_with(:sedge, vec2(260, 40))
   var chase = chase_from(lie, 0, Habitat([]), edit ledger) else panic("no chase")
   ledger.move_insect(0, chase.petal.tip + way * aside)
-  for _ in 0..150 { _ = chase.advance(edit ledger, 1.0 / 60.0) }
+  for _ in 0..150 { advance(edit chase, edit ledger) }
   expect chase.is_over() and chase.petal.is_catch == is_caught
   expect ledger.drift.insects.has(0) != is_caught
   expect ledger.reserve(0) == 1000 - chase.dart.cost + if is_caught { 200 } else { 0 }
@@ -89,7 +114,7 @@ test "a trout gets to the tip of its dart at the time that it foresaw, to within
     var ledger = ledger_with(insect.species, insect.at), steps = 0
     var chase = chase_from(lie, 0, habitat, edit ledger) else continue
     while chase.petal.progress < 1 {
-      _ = chase.advance(edit ledger, 1.0 / 60.0)
+      advance(edit chase, edit ledger)
       steps += 1
     }
 
@@ -111,7 +136,9 @@ fn drifted(from: Vec2, millis: Int, habitat: Habitat) -> Vec2 {
 // Each meeting that the largest trout could go for, from a lie.
 fn meetings_from(home: Vec2, habitat: Habitat) -> List<(Insect, Meeting)> {
   mayflies_around(home, habitat)
-    .flat_map(insect => foresee(home, 0, insect, habitat).map(meeting => (insect, meeting)))
+    .flat_map(
+      insect => foresee(home, :insect(0), insect, habitat).map(meeting => (insect, meeting))
+    )
     .filter(((_, meeting)) => darts.judge(meeting.chance, 60, 1000) == :worth_chasing)
 }
 
@@ -146,7 +173,8 @@ test "from behind the boot, a midge out in the fast water is in reach but too de
   expect habitat.current.speed(home) < 10 and habitat.current.speed(at) > 70
   (species, verdict) =
     each((Species.midge, Verdict.not_worth_it), (Species.sedge, Verdict.worth_chasing))
-  expect best_verdict(foresee(home, 0, Insect { species, at }, habitat), 40, 1000) == verdict
+  expect best_verdict(foresee(home, :insect(0), Insect { species, at }, habitat), 40, 1000)
+    == verdict
 
   var ledger = ledger_with(species, at)
   expect (chase_from(home, 0, habitat, edit ledger) is none) == (species == :midge)

@@ -1,5 +1,6 @@
 import shading { vec2 }
 import ../rules/ledger { Ledger }
+import ../rules/rod { Rod }
 import ./habitat { Setting }
 import ./obstacles { Obstacle }
 import ./stream { Stream }
@@ -42,14 +43,18 @@ test "a newcomer that's held up by dams doesn't win a lie that it hasn't reached
     radius: obstacles.boot_radius,
   })
 
-  var habitat = Habitat(dams), ledger = Ledger(), traces = Traces {}, rng = random.new(1)
+  var habitat = Habitat(dams)
+  var ledger = Ledger()
+  var rod = Rod()
+  var traces = Traces {}
+  var rng = random.new(1)
   lie = copy habitat.lies.first_where(lie => lie.at == vec2(750, 72)) else panic("no lie")
   var school = [Trout(0, 30, lie.at), Trout(1, 50, vec2(-130, 60))]
   _ = habitat.tenancy.contest(0, lie.id, _ => 30)
   school[0].next_trip = 1000
   school[1].activity = :visiting(Visit { lie: lie.id })
   while school[1].activity is :visiting(_) {
-    school[1].step(habitat, edit ledger, edit traces, edit rng, 1.0 / 60.0)
+    school[1].step(habitat, :olive, edit ledger, edit rod, edit traces, edit rng, 1.0 / 60.0)
     negotiate(edit school, edit habitat, edit traces, edit rng)
   }
 

@@ -79,15 +79,17 @@ pub fn Stream.step(edit self) {
 
   @steps += 1
   @habitat.let_fall(edit @traces, step_seconds)
-  insects.hatch(edit @ledger, edit @rng, day.hour_at(@time()), step_seconds)
+  hour = day.hour_at(@time())
+  insects.hatch(edit @ledger, edit @rng, hour, step_seconds)
   insects.carry(edit @ledger, @habitat.current, @time(), step_seconds)
   angling.carry_fly(edit @rod, @habitat, @time(), step_seconds)
+  @rod.wait()
   if @steps % steps_a_review == 0 { @review() }
 
   for edit one in @trout {
     invariant brings_none_back(old @ledger.drift, @ledger.drift)
 
-    one.step(@habitat, edit @ledger, edit @traces, edit @rng, step_seconds)
+    one.step(@habitat, hour.hatch, edit @ledger, edit @rod, edit @traces, edit @rng, step_seconds)
   }
 
   @traces.fade(@habitat, step_seconds)

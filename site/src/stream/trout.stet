@@ -2,8 +2,10 @@
 import random { Rng }
 import shading { Vec2, sin, vec2 }
 import ../rules/darts { Length }
-import ../rules/drift { brings_none_back }
+import ../rules/drift { Species, brings_none_back }
 import ../rules/ledger { Ledger, leaves_others_alone }
+import ../rules/patterns { Pattern, Refusal }
+import ../rules/rod { Fly, Rod }
 import ./body { Body }
 import ./channel
 import ./foraging { Chase }
@@ -38,13 +40,14 @@ pub type Activity = resting | chasing(Chase) | visiting(Visit) | leaving(Farewel
 
 // The ledger only deals in whole units, so `owed` is the part of a unit that hasn't been paid yet.
 // `age` is how many seconds it has been in the stream, and `next_trip` is the age at which it will
-// next think of sampling another lie.
+// next think of sampling another lie. `hooked_by` has the patterns that it has learned to refuse.
 pub data Trout {
   id: Int,
   length: Length,
   body: Body,
   activity: Activity = :resting,
   memories: Map<Int, Memory> = Map(),
+  hooked_by: List<Pattern> = [],
   next_trip: F32 = 8,
   meals: Int = 0,
   age: F32 = 0,
@@ -57,10 +60,17 @@ pub fn Trout.new(id: Int, length: Length, at: Vec2) -> Trout {
 
 pub fn Trout.at(self) -> Vec2 { @body.snout() }
 
+// Why it won't chase this fly, if it won't.
+pub fn Trout.refusal(self, fly: Fly, hatching: Species) -> Refusal? {
+  patterns.refusal(fly.pattern, fly.startled.has(@id), @hooked_by, @length, hatching)
+}
+
 pub fn Trout.step(
   edit self,
   habitat: Habitat,
+  hatching: Species,
   edit ledger: Ledger,
+  edit rod: Rod,
   edit traces: Traces,
   edit rng: Rng,
   seconds: F32,
@@ -72,8 +82,17 @@ pub fn Trout.step(
   claim every serial, insect in old ledger.drift.insects {
     identical(ledger.drift.insects.get(serial), some(insect))
       or (old @activity is :chasing(chase)
-        and chase.dart.chance.serial == serial
-        and foraging.is_at_snout(insect, @at()))
+        and chase.dart.chance.prey == :insect(serial)
+        and foraging.is_at_snout(insect.at, @at()))
+  }
+
+  // It takes the angler's fly on the same terms, and does nothing else to the rod.
+  claim identical(rod, old rod)
+    or (old @activity is :chasing(chase) and foraging.is_fair_take(chase, @at(), old rod, rod))
+
+  // A dart for the fly gains it nothing.
+  claim if old @activity is :chasing(chase) and chase.dart.chance.prey is :fly(_) {
+    identical(ledger.drift, old ledger.drift) and ledger.reserve(@id) <= (old ledger).reserve(@id)
   }
 
   // It touches no other trout's energy, unless it has somehow been handed that trout's chase.
@@ -88,18 +107,23 @@ pub fn Trout.step(
       0
     }
 
-  // A trout only starts a chase for an insect that's in the drift and is worth more than it costs.
+  // A trout only starts a chase for an insect that's in the drift and is worth more than it costs,
+  // or for a fly that imitates such an insect and that it has no reason to refuse.
   claim if old @activity is not :chasing(_) and @activity is :chasing(chase) {
-    chase.dart.length == @length
-      and chase.petal.trout == @id
-      and ledger.drift.insects.get(chase.dart.chance.serial) is some(insect)
-      and insect.species.worth > chase.dart.cost
+    chase.dart.length == @length and chase.petal.trout == @id and match chase.dart.chance.prey {
+      :insect(serial) =>
+        ledger.drift.insects.get(serial) is some(insect) and insect.species.worth > chase.dart.cost
+      :fly(cast) => rod.stage is :drifting(fly)
+        and fly.cast == cast
+        and fly.pattern.imitates.worth > chase.dart.cost
+        and @refusal(fly, hatching) is none
+    }
   }
 
   @age += seconds
   match copy @activity {
-    :resting => @rest(habitat, edit ledger, edit rng, seconds)
-    :chasing(chase) => @chase(chase, edit ledger, edit traces, seconds)
+    :resting => @rest(habitat, @tempting(rod, hatching), edit ledger, edit rng, seconds)
+    :chasing(chase) => @chase(chase, edit ledger, edit rod, edit traces, seconds)
     :visiting(visit) => @visit(visit, habitat, seconds)
     :leaving(farewell) => @leave(farewell, habitat, seconds)
   }
@@ -108,13 +132,26 @@ pub fn Trout.step(
   @pay_for_swimming(habitat, edit ledger, seconds)
 }
 
-fn Trout.rest(edit self, habitat: Habitat, edit ledger: Ledger, edit rng: Rng, seconds: F32) {
+// The angler's fly, if there's one that would fool it.
+fn Trout.tempting(self, rod: Rod, hatching: Species) -> Fly? {
+  fly = try rod.fly()
+  if @refusal(fly, hatching) is none { fly } else { none }
+}
+
+fn Trout.rest(
+  edit self,
+  habitat: Habitat,
+  fly: Fly?,
+  edit ledger: Ledger,
+  edit rng: Rng,
+  seconds: F32,
+) {
   claim leaves_others_alone(old @id, old ledger, ledger)
 
   home = habitat.home_of(@id)?.at else @at()
   @body.swim_to(home + @sway(), habitat.obstacles, seconds)
   if not @is_home(habitat) or not rng.chance(glances * F64(seconds)) { return }
-  var noticed = foraging.in_sight(@at(), ledger.drift)
+  var noticed = foraging.in_sight(@at(), ledger.drift, fly: fly)
   noticed.retain(_ => rng.chance(alertness))
   if foraging.start_chase(@id, @length, @at(), noticed, habitat, edit ledger) is some(chase) {
     @activity = :chasing(chase)
@@ -125,17 +162,24 @@ fn Trout.chase(
   edit self,
   take chase: Chase,
   edit ledger: Ledger,
+  edit rod: Rod,
   edit traces: Traces,
   seconds: F32,
 ) {
-  if chase.advance(edit ledger, seconds) {
-    @meals += 1
+  if chase.advance(edit ledger, edit rod, seconds) {
     traces.splash(chase.petal.tip, F32(@length) * 0.55)
+    match chase.dart.chance.prey {
+      :insect(_) => @meals += 1
+      :fly(_) => traces.splash(chase.petal.tip, 90)
+    }
   }
 
   @body.lead_to(chase.petal.snout(), seconds)
-  if chase.is_over() { traces.petals.push(chase.petal) }
-  @activity = if chase.is_over() { :resting } else { :chasing(chase) }
+
+  // It starts nothing else with the fly in its mouth.
+  is_done = chase.is_over() and rod.trout() != @id
+  if is_done { traces.petals.push(chase.petal) }
+  @activity = if is_done { :resting } else { :chasing(chase) }
 }
 
 // A visitor draws up alongside the lie, where it and the holder can size each other up.

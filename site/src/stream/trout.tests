@@ -7,7 +7,14 @@ const plenty = 100_000
 
 // One trout of 42 cm in a stream where nothing hatches. It uses 4 units a second in still water,
 // and the square of its speed through the water, divided by 62, on top of that.
-data Tank { trout: Trout, habitat: Habitat, ledger: Ledger, traces: Traces, rng: Rng }
+data Tank {
+  trout: Trout,
+  habitat: Habitat,
+  ledger: Ledger,
+  rod: Rod = Rod(),
+  traces: Traces,
+  rng: Rng,
+}
 
 fn Tank.new(take habitat: Habitat, at: Vec2) -> Tank {
   var ledger = Ledger()
@@ -24,7 +31,7 @@ fn Tank.at_home(take habitat: Habitat, rank: Int) -> Tank {
 
 fn Tank.step(edit self) {
   insects.carry(edit @ledger, @habitat.current, 0.0, step_seconds)
-  @trout.step(@habitat, edit @ledger, edit @traces, edit @rng, step_seconds)
+  @trout.step(@habitat, :olive, edit @ledger, edit @rod, edit @traces, edit @rng, step_seconds)
 }
 
 // Returns what the trout paid for swimming meanwhile.
