@@ -16,6 +16,7 @@ import ./rules/drift { Drift }
 import ./rules/ledger { Ledger }
 import ./rules/rod { Rod }
 import ./rules/tenancy { Tenancy }
+import ./stream/angling
 import ./stream/foraging
 import ./stream/habitat { Habitat }
 import ./stream/insects
@@ -31,19 +32,21 @@ claim never uses Drift.move except [insects.carry]
 claim never uses Drift.wash_away except [insects.carry]
 claim never uses Drift.eat except [Trout.step]
 
-// The angler's fly only goes to a trout in that trout's own step.
+// The angler's fly only goes to a trout in that trout's own step, and only a strike hooks it.
 claim never uses Rod.give_to except [Trout.step]
+claim never uses Rod.strike except [Stream.strike]
 
 // Nor does anything go around the functions whose claims cover darts, spending and contests.
 claim never uses foraging.start_chase except [Trout.step]
-claim never uses Ledger.spend except [Trout.step, life.mature]
+claim never uses Ledger.spend except [Trout.step, life.mature, angling.play]
 claim never uses Tenancy.contest except [rivalry.conclude, Stream.stock]
-claim never uses Tenancy.vacate except [life.send_off]
+claim never uses Tenancy.vacate except [life.send_off, angling.strike]
 claim never uses Tenancy.replace_lies except [Habitat.survey]
 
 // The accounts would still agree if a trout were topped up or robbed as if it had come or gone.
 claim never uses Ledger.admit except [Stream.admit]
 claim never uses Ledger.dismiss except [Stream.review]
+claim never uses Ledger.keep except [Stream.keep]
 
 view Page() {
   var shows_records = false

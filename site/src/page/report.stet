@@ -97,6 +97,6 @@ fn Portrait.new(trout: Trout, stream: Stream) -> Portrait {
     full_reserve: life.full_reserve(trout.length),
     meals: trout.meals,
     address: words.address_of(trout, stream.habitat),
-    doing: words.doing_of(trout, stream.habitat),
+    doing: words.doing_of(trout, stream.habitat, stream.rod),
   }
 }

@@ -1,4 +1,5 @@
 // Puts what happens in the stream into words.
+import ../rules/rod { Rod }
 import ../stream/day { Hour }
 import ../stream/habitat { Habitat, Setting }
 import ../stream/traces { News }
@@ -40,6 +41,11 @@ pub fn story_of(news: News) -> Story {
     :left(trout, :hungry) => (trout, "goes hungry, and drops downstream.")
     :left(trout, :crowded_out) => (trout, "finds no room, and drops downstream.")
     :left(trout, :spawning) => (trout, "heads upstream to spawn.")
+    :hooked(trout, pattern) => (trout, "is hooked on the {pattern.name} pattern.")
+    :escaped(trout, :broke_line) => (trout, "breaks the line, and gets away.")
+    :escaped(trout, :threw_hook) => (trout, "throws the hook, and gets away.")
+    :released(trout) => (trout, "is released from the net.")
+    :kept(trout) => (trout, "is kept by the angler.")
   }
 
   Story { trout, text: "{name_of(trout)} {rest}" }
@@ -51,10 +57,15 @@ pub fn address_of(trout: Trout, habitat: Habitat) -> Text {
   place_of(habitat.setting_of(home.at))
 }
 
-pub fn doing_of(trout: Trout, habitat: Habitat) -> Text {
+pub fn doing_of(trout: Trout, habitat: Habitat, rod: Rod) -> Text {
   match trout.activity {
+    :hooked(_) if rod.stage is :netted(_, _) => "Lying in the net."
+    :hooked(_) => "Fighting the line."
+    :chasing(_) if rod.trout() == trout.id => "Mouthing the angler's fly."
     :resting | :visiting(_) if habitat.home_of(trout.id) is none => "Looking for somewhere to rest."
     :resting => "Holding a lie {address_of(trout, habitat)}, and watching the current."
+    :chasing(chase) if chase.dart.chance.prey is :fly(_) =>
+      "Spending {chase.dart.cost} on a dart, for a fly that seems worth {chase.dart.chance.worth}."
     :chasing(chase) =>
       "Spending {chase.dart.cost} on a dart, for an insect worth {chase.dart.chance.worth}."
     :visiting(_) => "Trying another lie, to see if it's better."

@@ -16,7 +16,7 @@ pub const most_luck = 30
 pub type Luck = Int where 0 <= it <= most_luck
 
 // A step of holding wins this much line while the trout rests. In a run, a step wins or loses 1.
-pub const reeling = 8
+const reeling = 8
 
 pub type Escape = broke_line | threw_hook
 pub type Ending = landed | escaped(Escape)
@@ -48,8 +48,12 @@ pub fn Fight.hold(edit self, is_held: Bool) {
   if is_held { @slack = 0 }
 }
 
-// What the trout should have paid by now: its length each second, rounded down.
-pub fn Fight.cost(self) -> Int { @length * @steps / 60 }
+// What the next step costs the trout. These add up to its length each second, rounded down.
+pub fn Fight.due(self) -> Size {
+  claim @length * @steps / 60 + result == @length * (@steps + 1) / 60
+
+  (@length * @steps % 60 + @length) / 60
+}
 
 pub fn Fight.step(edit self, has_energy: Bool, luck: Luck) -> Ending? {
   claim @steps == old @steps + 1 and @length == old @length and @is_held == old @is_held

@@ -1,11 +1,15 @@
 // What the rod does in the water.
+import random { Rng }
 import shading { Vec2 }
+import ../rules/fight { most_luck }
+import ../rules/ledger { Ledger, leaves_others_alone }
 import ../rules/patterns { Pattern }
-import ../rules/rod { Rod }
+import ../rules/rod { Rod, time_in_net }
 import ./channel
 import ./habitat { Habitat }
 import ./insects
-import ./traces { Traces }
+import ./struggle { Struggle }
+import ./traces { Landing, Traces }
 import ./trout { Trout }
 
 // A cast that lands this near a trout's snout startles it, in centimeters.
@@ -27,4 +31,75 @@ pub fn carry_fly(edit rod: Rod, habitat: Habitat, time: F64, seconds: F32) {
     some(moved) => rod.move_fly(moved)
     none => rod.withdraw()
   }
+}
+
+// Hooks this trout, if it has just taken the fly.
+pub fn strike(edit rod: Rod, edit trout: Trout, edit habitat: Habitat, edit traces: Traces) {
+  :taken(taker, pattern, _) = copy rod.stage else return
+  if taker != trout.id { return }
+  :chasing(chase) = copy trout.activity else panic("a trout's dart lasts while it has the fly")
+
+  // It may have lost its lie since it set out.
+  setting = habitat.setting_of(habitat.home_of(trout.id)?.at else chase.petal.root)
+  rod.strike(trout.length)
+  habitat.tenancy.vacate(trout.id)
+  trout.hooked_by.push(pattern)
+  trout.activity = :hooked(Struggle { pattern, setting })
+  traces.petals.push(chase.petal)
+  traces.splash(trout.at(), 64)
+  traces.tell(:hooked(trout.id, pattern))
+}
+
+// One step for this trout, if it's on the line or in the net.
+pub fn play(
+  edit rod: Rod,
+  edit trout: Trout,
+  edit ledger: Ledger,
+  edit traces: Traces,
+  edit rng: Rng,
+) {
+  // On the line it pays what's due, or all that it has, under its own heading. In the net it's
+  // free.
+  spec due = if old rod.stage is :playing(_, fight) and old trout.activity is :hooked(_) {
+    fight.due()
+  } else {
+    0
+  }
+
+  spec paid = min(due, (old ledger).reserve(old trout.id))
+  claim ledger.reserve(trout.id) == (old ledger).reserve(trout.id) - paid
+  claim ledger.fighting == old ledger.fighting + paid
+  claim identical(ledger.drift, old ledger.drift)
+    and leaves_others_alone(trout.id, old ledger, ledger)
+
+  :hooked(struggle) = copy trout.activity else return
+  if rod.stage is :netted(_, waited) and waited >= time_in_net {
+    release(edit rod, edit trout, edit traces)
+  }
+
+  :playing(_, fight) = copy rod.stage else return
+  ledger.spend(trout.id, fight.due(), :fighting)
+  match rod.play(ledger.reserve(trout.id) > 0, rng.between(0, most_luck)) else return {
+    :landed => traces.record(Landing {
+      trout: trout.id,
+      length: trout.length,
+      pattern: struggle.pattern,
+      setting: struggle.setting,
+    })
+    :escaped(escape) => {
+      trout.activity = :resting
+      traces.splash(trout.at(), 64)
+      traces.tell(:escaped(trout.id, escape))
+    }
+  }
+}
+
+// Lets this trout go, if it's in the net. With no lie, it will soon look for one.
+pub fn release(edit rod: Rod, edit trout: Trout, edit traces: Traces) {
+  :netted(netted, _) = copy rod.stage else return
+  if netted != trout.id { return }
+  rod.empty_net()
+  trout.activity = :resting
+  traces.landings[0].fate = :released
+  traces.tell(:released(trout.id))
 }

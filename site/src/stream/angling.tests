@@ -1,8 +1,9 @@
 import shading { vec2 }
 import ../rules/darts { Length }
+import ../rules/fight { Escape }
 import ./foraging { Chase }
 import ./obstacles
-import ./stream { Stream }
+import ./stream { Stream, leave_with }
 
 test "a fly drifts just as an insect does, and is withdrawn where that would be washed away" {
   var stream = Stream(obstacles.opening())
@@ -144,4 +145,141 @@ test "a dart misses if the angler casts again, even right at its tip" {
   }
 
   expect stream.rod.stage is :drifting(_) and undisturbed.rod.trout() == 0
+}
+
+test "a strike hooks the trout 1.4 seconds after the take, and not 1.6" {
+  (steps, is_hooked) = each((84, true), (96, false))
+  var stream = stocked([40])
+  get_a_take(edit stream, :olive)
+  run_steps(edit stream, steps)
+  stream.strike()
+  expect (stream.rod.captive() == 0) == is_hooked
+  expect stream.habitat.tenancy.homes.has(0) != is_hooked
+  expect stream.traces.news.has(:hooked(0, :olive)) == is_hooked
+}
+
+test "another trout moves up into the lie of one that's on the line" {
+  var stream = stocked([40, 36])
+  get_a_take(edit stream, :olive)
+  expect stream.rod.trout() == 0
+  stream.strike()
+  land(edit stream)
+  stream.run_for(19)
+  expect stream.rod.captive() == 0
+  expect stream.habitat.tenancy.holder(stream.habitat.lies[0].id) == 1
+}
+
+// Holds while the trout rests, and gives line while it runs.
+pub fn land(edit stream: Stream) {
+  while stream.rod.stage is :playing(_, fight) {
+    stream.hold_line(not fight.is_running)
+    stream.step()
+  }
+
+  expect stream.rod.stage is :netted(_, 0)
+}
+
+// A trout of 40 cm from behind the boot, which has this much energy as it's hooked on an olive.
+fn hooked_with(reserve: Int) -> Stream {
+  var stream = stocked([40])
+  get_a_take(edit stream, :olive)
+  leave_with(edit stream, 0, reserve)
+  stream.strike()
+  stream
+}
+
+test "a trout that gets away isn't listed, finds a lie, and only refuses that pattern" {
+  var stream = hooked_with(1000)
+  (is_held, escape) = each((true, Escape.broke_line), (false, Escape.threw_hook))
+  stream.hold_line(is_held)
+  while stream.rod.captive() is not none { stream.step() }
+  expect stream.traces.news.last() == :escaped(0, escape) and stream.traces.landings.is_empty()
+  expect stream.habitat.home_of(0) is none
+
+  stream.run_for(10)
+  expect stream.trout[0].is_home(stream.habitat) or stream.trout[0].activity is :chasing(_)
+  var olives = 0
+  stream.cast(:olive, seam)
+  expect stream.rod.fly().map(fly => stream.trout[0].refusal(fly, :olive))
+    == some(some(:hooked_before))
+  expect not cast_until(edit stream, :olive, seam, now => {
+    if now.trout[0].activity is :chasing(chase) and chase.dart.chance.worth == 120 { olives += 1 }
+    dart_for_fly(now.trout[0]) is not none
+  })
+
+  expect olives > 0 and is_chased(edit stream, :sedge)
+}
+
+// The last of the line is held back until 12 seconds are up. It's won in the step after that.
+fn landed_after_12_seconds() -> Stream {
+  var stream = hooked_with(1000)
+  while stream.rod.stage is :playing(_, fight) {
+    is_due = fight.line >= 720 - fight.steps
+    stream.hold_line(
+      if fight.is_running { is_due and fight.strain < 55 } else { is_due or fight.line > 8 }
+    )
+    stream.step()
+    if stream.rod.stage is :netted(_, _) { expect fight.steps == 720 }
+  }
+
+  expect (stream.ledger.reserve(0), stream.ledger.fighting) == (520, 480)
+  stream
+}
+
+test "a trout that's kept is gone, and takes what the fight left it" {
+  var stream = landed_after_12_seconds()
+  stream.run_for(19)
+  stream.keep()
+  expect stream.ledger.kept == 520 and stream.trout.is_empty() and stream.rod.stage is :idle
+  expect stream.traces.landings
+    == [Landing { trout: 0, length: 40, pattern: :olive, setting: :behind_boot, fate: :kept }]
+  expect stream.traces.news.last() == :kept(0)
+}
+
+test "a trout that's released, or left for 20 seconds, is the same trout" {
+  var stream = landed_after_12_seconds()
+  run_steps(edit stream, 1199)
+  expect stream.rod.captive() == 0 and stream.traces.landings[0].fate == :in_net
+  if each(true, false) { stream.release() } else { stream.step() }
+  stream.keep()
+  expect stream.rod.stage is :idle and stream.traces.news.last() == :released(0)
+  expect (stream.trout[0].id, stream.trout[0].length, stream.ledger.reserve(0)) == (0, 40, 520)
+  expect stream.traces.landings.map(landing => landing.fate) == [:released]
+  stream.run_for(10)
+  expect stream.habitat.home_of(0) is not none
+}
+
+test "a trout with nothing left stays on the line, and only goes hungry once it's released" {
+  var stream = hooked_with(100)
+  stream.hold_line(false)
+  run_steps(edit stream, 149)
+  expect stream.ledger.reserve(0) == 1 and stream.rod.stage is :playing(0, run) and run.is_running
+  stream.hold_line(true)
+  stream.step()
+  while stream.rod.stage is :playing(_, fight) {
+    expect not fight.is_running and (stream.ledger.reserve(0), stream.ledger.fighting) == (0, 100)
+    stream.step()
+  }
+
+  stream.run_for(5)
+  expect stream.rod.stage is :netted(0, _)
+  stream.release()
+  stream.run_for(15)
+  expect stream.traces.news.last() == :left(0, :hungry) and stream.trout.is_empty()
+}
+
+test "a trout on the line can't be kept or released" {
+  var stream = hooked_with(1000)
+  stream.keep()
+  stream.release()
+  expect stream.rod.stage is :playing(0, _) and stream.trout[0].activity is :hooked(_)
+}
+
+test "the last 20 landings are listed, newest first" {
+  var traces = Traces {}
+  for trout in 0..23 {
+    traces.record(Landing { trout, length: 40, pattern: :midge, setting: :by_bank })
+  }
+
+  expect traces.landings.map(landing => landing.trout) == List.filled_by(20, k => 22 - k)
 }

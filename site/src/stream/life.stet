@@ -46,12 +46,19 @@ pub fn mature(edit trout: Trout, edit habitat: Habitat, edit ledger: Ledger, edi
     == ledger.growing - old ledger.growing
   claim leaves_others_alone(trout.id, old ledger, ledger)
 
-  // A trout with nothing leaves and gives up its lie, unless it's on a dart that it has paid for.
-  claim if old trout.activity is not :chasing(_) | :leaving(_) and ledger.reserve(trout.id) == 0 {
+  // One on the line or in the net neither grows nor leaves.
+  claim if old trout.activity is :hooked(_) {
+    identical(trout, old trout) and identical(ledger, old ledger)
+  }
+
+  // A trout with nothing leaves and gives up its lie, unless it's on a dart that it has paid for,
+  // or the angler has it.
+  claim if old trout.activity is not :chasing(_) | :leaving(_) | :hooked(_)
+      and ledger.reserve(trout.id) == 0 {
     trout.activity is :leaving(:hungry) and not habitat.tenancy.homes.has(trout.id)
   }
 
-  if trout.activity is :chasing(_) | :leaving(_) { return }
+  if trout.activity is :chasing(_) | :leaving(_) | :hooked(_) { return }
   is_full = ledger.reserve(trout.id) > full_reserve(trout.length)
   if trout.activity is :resting and is_full and trout.length < longest {
     ledger.spend(trout.id, growth_cost, :growing)

@@ -3,7 +3,7 @@ import random { Rng }
 import shading { Vec2 }
 import ../rules/darts { Length }
 import ../rules/drift { Drift, Insect, brings_none_back }
-import ../rules/ledger { Ledger }
+import ../rules/ledger { Ledger, leaves_others_alone }
 import ../rules/patterns { Pattern }
 import ../rules/rod { Rod }
 import ./angling
@@ -90,6 +90,7 @@ pub fn Stream.step(edit self) {
     invariant brings_none_back(old @ledger.drift, @ledger.drift)
 
     one.step(@habitat, hour.hatch, edit @ledger, edit @rod, edit @traces, edit @rng, step_seconds)
+    angling.play(edit @rod, edit one, edit @ledger, edit @traces, edit @rng)
   }
 
   @traces.fade(@habitat, step_seconds)
@@ -156,3 +157,38 @@ pub fn Stream.cast(edit self, pattern: Pattern, at: Vec2) {
 }
 
 pub fn Stream.withdraw(edit self) { @rod.withdraw() }
+
+pub fn Stream.strike(edit self) {
+  claim identical(@ledger, old @ledger)
+
+  for edit one in @trout {
+    angling.strike(edit @rod, edit one, edit @habitat, edit @traces)
+  }
+}
+
+pub fn Stream.hold_line(edit self, is_held: Bool) { @rod.hold(is_held) }
+
+pub fn Stream.release(edit self) {
+  claim identical(@ledger, old @ledger)
+
+  for edit one in @trout { angling.release(edit @rod, edit one, edit @traces) }
+}
+
+pub fn Stream.keep(edit self) {
+  // Only a trout in the net can be kept. It goes for good, with just the energy that it had.
+  claim if old @rod.stage is :netted(id, _) {
+    @trout.all(one => one.id != id)
+      and not @ledger.reserves.has(id)
+      and @ledger.kept == old @ledger.kept + (old @ledger).reserve(id)
+      and leaves_others_alone(id, old @ledger, @ledger)
+  } else {
+    identical(self, old self)
+  }
+
+  :netted(id, _) = copy @rod.stage else return
+  @rod.empty_net()
+  @trout.retain(one => one.id != id)
+  @ledger.keep(id)
+  @traces.landings[0].fate = :kept
+  @traces.tell(:kept(id))
+}

@@ -37,6 +37,10 @@ fn run_without_growth(edit stream: Stream, seconds: Int) {
   }
 }
 
+pub fn leave_with(edit stream: Stream, trout: Int, reserve: Int) {
+  stream.ledger.spend(trout, stream.ledger.reserve(trout) - reserve, :swimming)
+}
+
 test "a trout upstream takes its share first" {
   boot = obstacles.opening()[0]
   var shared = Stream([boot])

@@ -1,5 +1,7 @@
 // The marks that events leave for a watcher to see. Nothing in the stream depends on them.
 import shading { Vec2 }
+import ../rules/fight { Escape }
+import ../rules/patterns { Pattern }
 import ./habitat { Habitat, Setting }
 import ./petals { Petal }
 import ./trout { Farewell }
@@ -7,6 +9,7 @@ import ./trout { Farewell }
 pub const petal_seconds: F32 = 100
 const track_seconds: F32 = 14
 const most_news = 30
+const most_landings = 20
 
 // A ring spreads when something breaks the surface. `size` is the radius that it will reach, and
 // `age` runs from 0 to 1.
@@ -21,18 +24,39 @@ pub type News =
   | yielded(trout: Int, holder: Int, setting: Setting)
   | arrived(trout: Int, length: Int)
   | left(trout: Int, farewell: Farewell)
+  | hooked(trout: Int, pattern: Pattern)
+  | escaped(trout: Int, escape: Escape)
+  | released(trout: Int)
+  | kept(trout: Int)
 
-// `news` has the latest events, with the newest last.
+pub type Fate = in_net | released | kept
+
+// A trout that was landed. `setting` is where its lie was.
+pub data Landing {
+  trout: Int,
+  length: Int,
+  pattern: Pattern,
+  setting: Setting,
+  fate: Fate = :in_net,
+}
+
+// `news` has the latest events, with the newest last. `landings` has the newest first.
 pub data Traces {
   rings: List<Ring> = [],
   petals: List<Petal> = [],
   tracks: List<Track> = [],
   news: List<News> = [],
+  landings: List<Landing> = [],
 }
 
 pub fn Traces.tell(edit self, news: News) {
   @news.push(news)
   if @news.size > most_news { _ = @news.remove(0) }
+}
+
+pub fn Traces.record(edit self, landing: Landing) {
+  @landings.insert(0, landing)
+  if @landings.size > most_landings { _ = @landings.pop() }
 }
 
 pub fn Traces.splash(edit self, at: Vec2, size: F32) { @rings.push(Ring { at, size }) }

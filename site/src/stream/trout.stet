@@ -11,6 +11,7 @@ import ./channel
 import ./foraging { Chase }
 import ./habitat { Habitat }
 import ./lies
+import ./struggle { Struggle }
 import ./traces { Traces }
 
 // A trout that's on the move hugs the bed, and feels only this share of the water's speed.
@@ -36,7 +37,13 @@ pub data Memory { food: F32, age: F32, beaten_by: Int? = none }
 
 pub type Farewell = hungry | crowded_out | spawning
 
-pub type Activity = resting | chasing(Chase) | visiting(Visit) | leaving(Farewell)
+// A trout that's `hooked` is on the line or in the net.
+pub type Activity =
+  | resting
+  | chasing(Chase)
+  | visiting(Visit)
+  | leaving(Farewell)
+  | hooked(Struggle)
 
 // The ledger only deals in whole units, so `owed` is the part of a unit that hasn't been paid yet.
 // `age` is how many seconds it has been in the stream, and `next_trip` is the age at which it will
@@ -126,6 +133,7 @@ pub fn Trout.step(
     :chasing(chase) => @chase(chase, edit ledger, edit rod, edit traces, seconds)
     :visiting(visit) => @visit(visit, habitat, seconds)
     :leaving(farewell) => @leave(farewell, habitat, seconds)
+    :hooked(_) => return  // It's moved and charged by `angling.play`.
   }
 
   @body.trail(F32(@length), habitat.current.velocity(@body.middle()), seconds)
