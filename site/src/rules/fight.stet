@@ -55,6 +55,11 @@ pub fn Fight.due(self) -> Size {
   (@length * @steps % 60 + @length) / 60
 }
 
+// How much line a step of holding wins.
+pub fn Fight.gain(self) -> Int {
+  if @is_running { 1 } else { reeling }
+}
+
 pub fn Fight.step(edit self, has_energy: Bool, luck: Luck) -> Ending? {
   claim @steps == old @steps + 1 and @length == old @length and @is_held == old @is_held
   claim has_energy or not @is_running
@@ -79,8 +84,8 @@ pub fn Fight.step(edit self, has_energy: Bool, luck: Luck) -> Ending? {
   @steps += 1
   @left -= 1
   if @is_held {
+    @line -= @gain()
     @slack = 0
-    @line -= if @is_running { 1 } else { reeling }
     if @is_running { @strain += 1 }
   } else {
     @slack += 1

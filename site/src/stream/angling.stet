@@ -8,6 +8,7 @@ import ../rules/rod { Rod, time_in_net }
 import ./channel
 import ./habitat { Habitat }
 import ./insects
+import ./pool { Pool }
 import ./struggle { Struggle }
 import ./traces { Landing, Traces }
 import ./trout { Trout }
@@ -41,10 +42,11 @@ pub fn strike(edit rod: Rod, edit trout: Trout, edit habitat: Habitat, edit trac
 
   // It may have lost its lie since it set out.
   setting = habitat.setting_of(habitat.home_of(trout.id)?.at else chase.petal.root)
+  pool = Frozen.of(Pool(habitat.obstacles, trout.at()))
   rod.strike(trout.length)
   habitat.tenancy.vacate(trout.id)
   trout.hooked_by.push(pattern)
-  trout.activity = :hooked(Struggle { pattern, setting })
+  trout.activity = :hooked(Struggle { pattern, setting, pool })
   traces.petals.push(chase.petal)
   traces.splash(trout.at(), 64)
   traces.tell(:hooked(trout.id, pattern))
@@ -54,9 +56,11 @@ pub fn strike(edit rod: Rod, edit trout: Trout, edit habitat: Habitat, edit trac
 pub fn play(
   edit rod: Rod,
   edit trout: Trout,
+  habitat: Habitat,
   edit ledger: Ledger,
   edit traces: Traces,
   edit rng: Rng,
+  seconds: F32,
 ) {
   // On the line it pays what's due, or all that it has, under its own heading. In the net it's
   // free.
@@ -72,12 +76,17 @@ pub fn play(
   claim identical(ledger.drift, old ledger.drift)
     and leaves_others_alone(trout.id, old ledger, ledger)
 
-  :hooked(struggle) = copy trout.activity else return
-  if rod.stage is :netted(_, waited) and waited >= time_in_net {
-    release(edit rod, edit trout, edit traces)
+  :hooked(before) = copy trout.activity else return
+  var struggle = before
+  if copy rod.stage is :netted(_, waited) {
+    struggle.lie_in_net(edit trout.body, trout.length, habitat, seconds)
+    if waited >= time_in_net { release(edit rod, edit trout, edit traces) }
   }
 
   :playing(_, fight) = copy rod.stage else return
+  struggle.fight(edit trout.body, fight, habitat, seconds)
+  trout.activity = :hooked(struggle)
+  if fight.is_running and fight.steps % 8 == 0 { traces.splash(trout.body.middle(), 34) }
   ledger.spend(trout.id, fight.due(), :fighting)
   match rod.play(ledger.reserve(trout.id) > 0, rng.between(0, most_luck)) else return {
     :landed => traces.record(Landing {

@@ -3,7 +3,9 @@
 import shading { Vec2 }
 import ../rules/drift { Insect }
 import ../rules/ledger { Ledger }
+import ../rules/rod { Rod }
 import ./channel
+import ./day
 import ./foraging { Chase }
 import ./obstacles
 import ./petals { Petal }
@@ -17,15 +19,17 @@ pub data Tally {
   evictions: Int = 0,
   arrivals: Int = 0,
   departures: Int = 0,
+  takes: Int = 0,
 }
 
-data Before { trout: Map<Int, Trout>, ledger: Ledger, homes: Map<Int, Int> }
+data Before { trout: Map<Int, Trout>, ledger: Ledger, homes: Map<Int, Int>, rod: Rod }
 
 pub fn step_and_audit(edit stream: Stream, edit tally: Tally) {
   before = Before {
     trout: Map.of(stream.trout, one => (one.id, one)),
     ledger: stream.ledger,
     homes: stream.habitat.tenancy.homes,
+    rod: stream.rod,
   }
 
   stream.step()
@@ -33,6 +37,7 @@ pub fn step_and_audit(edit stream: Stream, edit tally: Tally) {
   audit_darts(before, stream, edit tally)
   audit_lies(before, stream, edit tally)
   audit_energy(before, stream, edit tally)
+  audit_rod(before, stream, edit tally)
 }
 
 // The chase that this trout began in this step.
@@ -191,9 +196,14 @@ fn audit_lies(before: Before, stream: Stream, edit tally: Tally) {
 fn audit_energy(before: Before, stream: Stream, edit tally: Tally) {
   (was, now) = (before.ledger, stream.ledger)
   expect now.reserves.keys().sorted() == stream.trout.map(one => one.id)
-  var brought = 0, darting = 0, growing = 0, swimming = 0
+  var brought = 0, darting = 0, fighting = 0, growing = 0, swimming = 0
   for one in stream.trout {
     earlier = before.trout.get(one.id)
+    if earlier?.activity is some(:hooked(_)) {
+      fighting += audit_captive(before, one, now)
+      continue
+    }
+
     arriving = if earlier is none { one.length * 40 } else { 0 }
     meal = meal_of(before, one).map(serial => Int(was.drift.insects[serial].species.worth)) else 0
     dart = new_chase(before, one)?.dart.cost else 0
@@ -223,7 +233,64 @@ fn audit_energy(before: Before, stream: Stream, edit tally: Tally) {
   expect now.carried_off - was.carried_off == gone.sum(one => was.reserve(one.id))
   expect (now.brought - was.brought, now.swimming - was.swimming) == (brought, swimming)
   expect (now.darting - was.darting, now.growing - was.growing) == (darting, growing)
+  expect (now.fighting - was.fighting, now.kept) == (fighting, was.kept)
   tally.departures += gone.size
+}
+
+// A trout on the line pays its length each second and nothing else, and one in the net pays
+// nothing. Returns what it paid.
+fn audit_captive(before: Before, one: Trout, now: Ledger) -> Int {
+  (was, had) = (before.trout[one.id], before.ledger.reserve(one.id))
+  expect (one.length, one.meals, one.owed) == (was.length, was.meals, was.owed)
+  expect one.activity is :hooked(_) | :resting
+  due = if before.rod.stage is :playing(_, fight) {
+    one.length * (fight.steps + 1) / 60 - one.length * fight.steps / 60
+  } else {
+    0
+  }
+
+  expect now.reserve(one.id) == max(had - due, 0)
+  had - now.reserve(one.id)
+}
+
+// The fly goes to a trout that was fooled by it and swam to it. Just the one on the rod is hooked,
+// and that one has no lie.
+fn audit_rod(before: Before, stream: Stream, edit tally: Tally) {
+  hooked = stream.trout.filter(one => one.activity is :hooked(_))
+  expect hooked.size <= 1 and hooked.first()?.id == stream.rod.captive()
+  for one in hooked {
+    expect before.rod.captive() == one.id and not stream.habitat.tenancy.homes.has(one.id)
+    audit_struggle(before.trout[one.id], one, stream)
+  }
+
+  for one in stream.trout {
+    if new_chase(before, one)?.dart.chance.prey is not some(:fly(_)) { continue }
+    fly = before.rod.fly() else panic("a dart for no fly")
+    expect not fly.startled.has(one.id) and not one.hooked_by.has(fly.pattern)
+    expect one.length < 45 or fly.pattern.name == day.hour_at(stream.time()).hatch.name
+  }
+
+  taker = stream.trout.first_where(one => one.id == stream.rod.trout()) else return
+  if before.rod.trout() == taker.id { return }
+  fly = before.rod.fly() else panic("a take with no fly")
+  expect before.trout[taker.id].activity is :chasing(chase)
+    and chase.dart.chance.prey == :fly(fly.cast)
+  expect (taker.at() - channel.off_the_bank(carried(fly.at, stream), 12)).length() < 7.7
+  tally.takes += 1
+}
+
+fn is_in_the_open(at: Vec2, stream: Stream) -> Bool {
+  obstacles.clearance(stream.habitat.obstacles, at) > 0 and 0 < at.x < 800
+}
+
+// It never jumps. After a second to get there, all of it is in view and clear of the stones.
+fn audit_struggle(was: Trout, one: Trout, stream: Stream) {
+  expect (one.at() - was.at()).length() < 5
+  if stream.rod.stage is :playing(_, fight) and fight.steps < 60 { return }
+  expect one.body.spine.all(joint => is_in_the_open(joint, stream))
+  if stream.rod.stage is :netted(_, _) and one.activity is :hooked(struggle) {
+    expect (one.at() - struggle.pool.berth).length() < 10
+  }
 }
 
 // A trout goes the way that the news said, until all of it is out of even the widest view.

@@ -87,3 +87,28 @@ pub fn Body.trail(edit self, length: F32, water: Vec2, seconds: F32) {
   @effort = mix(@effort, min((@velocity - water).length() / 130, 1), seconds * 8)
   @stroke = (@stroke + (5 + @effort * 21) * seconds).floor_mod(tau)
 }
+
+// Where the snout gets to by a move, if that's turned aside from whatever it would strike.
+pub fn Body.clear_step(self, move: Vec2, standing: [Obstacle]) -> Vec2 {
+  clear_of(standing, @snout(), move) else @snout() + move
+}
+
+// Bends the body around whatever it has trailed into.
+pub fn Body.keep_clear(edit self, standing: [Obstacle]) {
+  trailed = copy @spine
+  for k in 1..joint_count {
+    link = trailed[k] - trailed[k - 1]
+    @spine[k] = clear_of(standing, @spine[k - 1], link) else @spine[k - 1] + link
+  }
+}
+
+// The end of a move that's turned as little as it has to be, to stay in open water and in view.
+fn clear_of(standing: [Obstacle], from: Vec2, move: Vec2) -> Vec2? {
+  for k in 0..=32 {
+    to = from
+      + move.rotate(direction(F32((k + 1) / 2) * (if k % 2 == 0 { tau } else { -tau }) / 32))
+    if obstacles.clearance(standing, to) > 4 and 0 < to.x < channel.length { return to }
+  }
+
+  none
+}

@@ -80,6 +80,11 @@ fn cells_around(at: Vec2) -> List<Int> {
   cells
 }
 
+pub fn Pool.is_open(self, at: Vec2) -> Bool {
+  cells_around(at).min_by(cell => (center_of(cell) - at).length()) is some(cell)
+    and @swims[cell] is not none
+}
+
 // `toward` is the next place to make for, and `distance` is the whole swim to the berth.
 pub data Way { toward: Vec2, distance: F32 }
 

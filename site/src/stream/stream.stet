@@ -90,7 +90,7 @@ pub fn Stream.step(edit self) {
     invariant brings_none_back(old @ledger.drift, @ledger.drift)
 
     one.step(@habitat, hour.hatch, edit @ledger, edit @rod, edit @traces, edit @rng, step_seconds)
-    angling.play(edit @rod, edit one, edit @ledger, edit @traces, edit @rng)
+    angling.play(edit @rod, edit one, @habitat, edit @ledger, edit @traces, edit @rng, step_seconds)
   }
 
   @traces.fade(@habitat, step_seconds)

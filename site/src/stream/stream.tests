@@ -1,5 +1,6 @@
 import shading { vec2 }
 import ./audit { Tally, step_and_audit }
+import ./pool { dam }
 
 test "flies that nobody eats are carried out of the stream" {
   var stream = Stream(obstacles.opening())
@@ -211,4 +212,89 @@ test "the rules hold through a quarter of an hour of upsets, and most darts end 
   expect tally.darts > 1000 and tally.meals * 4 > tally.darts * 3 and tally.meals < tally.darts
   expect tally.evictions > 10 and tally.arrivals > 10 and tally.departures > 10
   expect stream.ledger.growing > 0 and stream.ledger.carried_off > 0
+}
+
+// How an angler plays a trout.
+type Style = well | by_force | not_at_all | erratically
+
+// `patience` is how many steps pass before the strike, and before the net is emptied.
+data Outing {
+  meddling: Meddling,
+  pattern: Pattern,
+  mark: u8,
+  style: Style,
+  patience: u8,
+  keeps: Bool,
+}
+
+fn holds(style: Style, is_running: Bool, steps: Int) -> Bool {
+  match style {
+    :well => not is_running
+    :by_force => true
+    :not_at_all => false
+    :erratically => steps % 70 < 30
+  }
+}
+
+// Casts above one of the trout a few times, and sees any take through to its end.
+fn fish(edit stream: Stream, outing: Outing, edit tally: Tally) {
+  for steps in 0..600 {
+    if stream.rod.trout() is not none or stream.trout.is_empty() { break }
+    if steps % 120 == 0 {
+      mark = stream.trout[outing.mark % stream.trout.size].at()
+      stream.cast(outing.pattern, mark + vec2(-70, F32(40).copysign(-mark.y)))
+    }
+
+    step_and_audit(edit stream, edit tally)
+  }
+
+  while stream.rod.trout() is not none {
+    match copy stream.rod.stage {
+      :taken(_, _, waited) if waited >= outing.patience % 100 => stream.strike()
+      :playing(_, fight) => stream.hold_line(holds(outing.style, fight.is_running, fight.steps))
+      :netted(_, waited) if waited >= outing.patience => if outing.keeps {
+        stream.keep()
+      } else {
+        stream.release()
+      }
+      else => {}
+    }
+
+    step_and_audit(edit stream, edit tally)
+  }
+}
+
+fn audit_outings(edit stream: Stream, outings: [Outing]) -> Tally {
+  var tally = Tally {}
+  stream.stock(opening_lengths)
+  stream.is_open = true
+  for outing in outings {
+    meddle(edit stream, outing.meddling)
+    fish(edit stream, outing, edit tally)
+  }
+
+  tally
+}
+
+test "the rules hold however it's fished" (seed: u8, outings: [Outing; 2]) {
+  set_time_limit(8m)
+  var stream = Stream(obstacles.opening(), seed: seed)
+  _ = audit_outings(edit stream, outings)
+}
+
+test "the rules hold through a long day's fishing, in open water and among dams" {
+  set_time_limit(8m)
+  var stream =
+    Stream(each(obstacles.opening(), dam(300, 5) + dam(560, 6), dam(130, 6) + dam(700, 6)))
+  outings = List.filled_by(60, k => Outing {
+    meddling: :river(u8(2 + k % 4)),
+    pattern: Pattern.all[1 + k % 3],
+    mark: u8(k),
+    style: Style.all[max(k % 7 - 3, 0)],
+    patience: u8(k * 37 % 256),
+    keeps: k % 5 == 0,
+  })
+
+  expect audit_outings(edit stream, outings).takes > 30
+  expect stream.traces.landings.size > 15 and stream.ledger.kept > 0
 }
