@@ -1,5 +1,6 @@
 // What the pointer does to the stream.
 import shading { Vec2 }
+import ../rules/patterns { Pattern }
 import ../stream/channel
 import ../stream/obstacles { Kind }
 import ../stream/stream { Stream }
@@ -9,10 +10,18 @@ const handful = 7
 // A drag across the water lets a fly fall after each this many centimeters.
 const sowing_gap: F32 = 16
 
-pub type Tool = flies | stone | boot
+pub type Tool = flies | stone | boot | rod(Pattern)
 
-// `toss` is for the keyboard, and uses a tool at a random place.
-pub type Gesture = press(Tool, Vec2) | move(Vec2) | release(Vec2) | cancel | toss(Tool)
+// `toss` is for the keyboard, and uses a tool at a random place. The last three come from buttons.
+pub type Gesture =
+  | press(Tool, Vec2)
+  | move(Vec2)
+  | release(Vec2)
+  | cancel
+  | toss(Tool)
+  | change_tool
+  | release_trout
+  | keep_trout
 
 // Something that the page should hear about.
 pub type Reply = stream_is_full | touched_trout(Int)
@@ -26,6 +35,12 @@ pub type Hand { grip: Grip = :empty }
 pub fn Hand.new() -> Hand { Hand {} }
 
 pub fn Hand.apply(edit self, gesture: Gesture, edit stream: Stream) -> Reply? {
+  if stream.rod.trout() is not none {
+    @grip = :empty
+    play(gesture, edit stream)
+    return none
+  }
+
   match gesture {
     :press(tool, at) => return @press(tool, at, edit stream)
     :toss(tool) => {
@@ -36,9 +51,32 @@ pub fn Hand.apply(edit self, gesture: Gesture, edit stream: Stream) -> Reply? {
     :move(at) => @move(at, edit stream)
     :release(at) => @release(at, edit stream)
     :cancel => @grip = :empty
+    :change_tool => stream.withdraw()
+    :release_trout | :keep_trout => {}
   }
 
   none
+}
+
+// While a trout has the fly, a touch anywhere is on the line.
+fn play(gesture: Gesture, edit stream: Stream) {
+  // The way to the net relies on the stones staying where they are.
+  claim identical(stream.habitat.obstacles, old stream.habitat.obstacles)
+
+  match gesture {
+    :press(_, _) => {
+      stream.strike()
+      stream.hold_line(true)
+    }
+    :release(_) | :cancel => stream.hold_line(false)
+    :release_trout => stream.release()
+    :keep_trout => stream.keep()
+    :toss(:flies) => {
+      at = stream.random_place()
+      stream.scatter(at, handful)
+    }
+    :toss(_) | :move(_) | :change_tool => {}
+  }
 }
 
 fn Hand.press(edit self, tool: Tool, at: Vec2, edit stream: Stream) -> Reply? {
@@ -58,6 +96,10 @@ fn Hand.use_tool(edit self, tool: Tool, at: Vec2, edit stream: Stream) -> Reply?
     :flies => {
       stream.scatter(at, handful)
       @grip = :sowing(at)
+      none
+    }
+    :rod(pattern) => {
+      stream.cast(pattern, at)
       none
     }
   }
