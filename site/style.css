@@ -3,7 +3,7 @@
 
 :root { --font-heading: "Iowan Old Style", "Palatino Linotype", Palatino, Georgia, serif; --font-size: 14px; }
 html, body { margin: 0; height: 100%; overflow: hidden; background: #0c2a2b; }
-canvas { touch-action: none; cursor: crosshair; }
+canvas { touch-action: none; cursor: crosshair; -webkit-user-select: none; user-select: none; -webkit-touch-callout: none; }
 
 /* There's only so much stream, so in a longer window than this the banks would be cut off. */
 canvas, .crosshair, .prices { position: fixed; inset: 0; width: 100%; height: 100%; max-width: 225dvh; max-height: 225dvw; margin: auto; }
@@ -25,6 +25,17 @@ canvas:not(:focus-visible) + .crosshair { display: none; }
 .toolbar .river { gap: 8px; }
 .toolbar .river input { width: 84px; }
 .toolbar [aria-pressed="true"] { color: #10231f; background: #ffe2a0; }
+.patterns button { flex-direction: column; justify-content: center; gap: 0; min-width: 4.4rem; padding-block: 0; line-height: 1.05; }
+.patterns small { font-size: 0.68rem; color: #bdf26e; }
+.patterns [aria-pressed="true"] small { color: inherit; }
+
+.toolbar .bout { gap: 8px; width: min(20.5rem, 100%); min-height: 2.3rem; padding-inline: 6px; border-radius: 9px; }
+.bout p { flex: 1; margin: 0; font-weight: 600; line-height: 1.15; color: #ffe9b8; }
+.bout p small { display: block; font-weight: 400; color: #c3d8cf; }
+.bout label { display: block; width: 7.5rem; font-size: 0.78rem; font-weight: 400; color: inherit; }
+.bout progress { display: block; width: 100%; height: 0.7rem; accent-color: #ff5a4a; --primary: #ff5a4a; }
+.bout.running { background: #7a3d00; box-shadow: 0 0 0 2px #ffb02e; }
+.strike { position: fixed; top: 11%; left: 50%; translate: -50% 0; margin: 0; padding: 0.1em 0.6em; border-radius: 14px; font: 700 2.6rem var(--font-heading); color: #10231f; background: #ffd23c; box-shadow: 0 2px 24px rgb(0 0 0 / 0.6); pointer-events: none; }
 .toasts { --toasts-inset: auto 1rem 5rem auto; }
 
 .help { max-width: min(34rem, calc(100% - 2rem)); }
@@ -61,8 +72,16 @@ canvas:not(:focus-visible) + .crosshair { display: none; }
 .legend .chase::before { border-color: #62ff7a; }
 .legend .costly::before { border-color: #ff5a4a; }
 .legend .far::before { border-color: #a8b8c0; border-style: dotted; }
-@media (max-width: 1120px) { .portrait { bottom: 66px; } }
-@media (max-width: 640px) { .portrait { bottom: 110px; } }
+
+/* The card keeps above the toolbar, which wraps sooner when it has the patterns in it. */
+@media (max-width: 1280px) { .portrait { bottom: 66px; } }
+@media (max-width: 1500px) { main:has(.patterns) .portrait { bottom: 66px; } }
+@media (max-width: 980px) { main:has(.patterns) .portrait { bottom: 110px; } }
+@media (max-width: 700px) { .portrait { bottom: 110px; } }
+@media (max-width: 640px) { main:has(.patterns) .portrait { bottom: 144px; } }
+
+/* In a smaller window than this, it could hide the fight. */
+@media (max-width: 1600px) { main:has(.bout) .portrait { display: none; } }
 
 .records { width: min(30rem, 100%); }
 .records::backdrop { background: rgb(0 0 0 / 0.15); backdrop-filter: none; }

@@ -53,6 +53,7 @@ view Page() {
 
   <main class="dark" on.keydown={help.hear(event)}>
     <canvas
+      id="stream"
       role="application"
       tabindex="0"
       aria-label="A clear stream, seen from above. Trout rest behind stones and an old boot, and dart out for passing insects. The arrow keys move a crosshair, and the space bar presses there."
@@ -61,6 +62,7 @@ view Page() {
       on.pointermove={input.move(event)}
       on.pointerup={input.release(event)}
       on.pointercancel={input.cancel(event)}
+      on.contextmenu={if session.bout is not none { event.prevent_default() }}
       on.keydown={input.key_down(event)}
       on.keyup={input.key_up(event)}
       on.blur={input.lose_focus()}
@@ -87,7 +89,8 @@ view Page() {
     if easel.has_gpu == false {
       <p class="no-gpu glass" role="alert">"This page needs WebGPU."</p>
     }
-    <Toolbar>
+    if session.bout is some(:taken(_)) { <p class="strike" role="alert">"Strike!"</p> }
+    <Toolbar bout={session.bout} hatching={session.report?.hour.hatch}>
       <button
         class="ghost icon"
         aria-label="Pecking order"

@@ -1,8 +1,16 @@
 // The visitor's settings, and the bar along the bottom that changes them.
 import icons { Icon }
+import ../rules/drift { Species }
+import ../rules/patterns { Pattern }
+import ./bout { Bout, BoutPanel }
 import ./hand { Tool }
+import ./input
 
 pub var tool = Tool.flies
+
+// The rod keeps its pattern while another tool is chosen.
+var pattern = Pattern.olive
+
 pub var river_percent = 100
 
 // Someone who has asked for less motion gets a still picture, until they press Play.
@@ -24,19 +32,22 @@ pub fn toggle_pause() { @is_paused = not @is_paused }
 
 pub fn toggle_fast() { @is_fast = not @is_fast }
 
-pub view Toolbar(children: view()) {
+pub fn end_fast_forward() { @is_fast = false }
+
+fn choose(choice: Tool) {
+  if choice == @tool { return }
+  @tool = choice
+  if choice is :rod(chosen) { @pattern = chosen }
+  input.change_tool()
+}
+
+pub view Toolbar(bout: Bout?, hatching: Species?, children: view()) {
   <div class="toolbar glass">
-    <div class="group" role="group" aria-label="What a touch does">
-      <ToolButton choice={:flies} label="Flies" tip="Touch the water to scatter flies">
-        <Icon name={icons.bug}/>
-      </ToolButton>
-      <ToolButton choice={:stone} label="Stone" tip="Touch the water to drop a stone">
-        <Icon name={icons.mountain}/>
-      </ToolButton>
-      <ToolButton choice={:boot} label="Boot" tip="Touch the water to drop a boot">
-        <Icon name={icons.footprints}/>
-      </ToolButton>
-    </div>
+    if bout is some(under_way) {
+      <BoutPanel bout={under_way}/>
+    } else {
+      <Tools hatching={hatching}/>
+    }
     <label class="group river" data-tip="From low water to a spate">
       <Icon name={icons.waves_horizontal}/>
       <input
@@ -70,8 +81,41 @@ pub view Toolbar(children: view()) {
   </div>
 }
 
+view Tools(hatching: Species?) {
+  <div class="group" role="group" aria-label="What a touch does">
+    <ToolButton choice={:flies} label="Flies" tip="Touch the water to scatter flies">
+      <Icon name={icons.bug}/>
+    </ToolButton>
+    <ToolButton choice={:stone} label="Stone" tip="Touch the water to drop a stone">
+      <Icon name={icons.mountain}/>
+    </ToolButton>
+    <ToolButton choice={:boot} label="Boot" tip="Touch the water to drop a boot">
+      <Icon name={icons.footprints}/>
+    </ToolButton>
+    <ToolButton choice={:rod(@pattern)} label="Rod" tip="Touch the water to cast">
+      <Icon name={icons.fishing_rod}/>
+    </ToolButton>
+  </div>
+  if @tool is :rod(_) {
+    <div class="group patterns" role="group" aria-label="Pattern">
+      for choice in Pattern.all {
+        <button
+          class="ghost"
+          aria-label={choice.title}
+          aria-description={if choice.imitates == hatching { "Hatching now" } else { none }}
+          aria-pressed={@pattern == choice}
+          on.click={choose(:rod(choice))}
+        >
+          {choice.title}
+          if choice.imitates == hatching { <small>"hatching"</small> }
+        </button>
+      }
+    </div>
+  }
+}
+
 view ToolButton(choice: Tool, label: Str, tip: Str, children: view()) {
-  <button class="ghost" aria-pressed={@tool == choice} data-tip={tip} on.click={@tool = choice}>
+  <button class="ghost" aria-pressed={@tool == choice} data-tip={tip} on.click={choose(choice)}>
     children() {label}
   </button>
 }

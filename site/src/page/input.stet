@@ -55,6 +55,20 @@ pub fn lose_focus() { finish(:keys, :cancel) }
 
 pub fn toss(tool: Tool) { @gestures.push(:toss(tool)) }
 
+pub fn change_tool() { @gestures.push(:change_tool) }
+
+// The button that was pressed is about to go, and the next cast needs the focus.
+pub fn empty_net(gesture: Gesture) {
+  @gestures.push(gesture)
+  Window.focus("stream")
+}
+
+// Whatever was pressed before a take mustn't be in the way of the strike.
+pub fn make_ready_to_strike() {
+  if @pressed is some(presser) { finish(presser, :cancel) }
+  Window.focus("stream")
+}
+
 fn steer(way: Vec2) {
   @crosshair = (@crosshair * crosshair_steps + way).map(
     steps => steps.round().clamp(0, crosshair_steps) / crosshair_steps

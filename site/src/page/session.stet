@@ -2,6 +2,7 @@
 // has it drawn. The stream belongs to this task alone, and the views read a report on it.
 import widgets/toasts
 import ../stream/stream { Stream, steps_a_second }
+import ./bout { Bout, bout_in }
 import ./controls
 import ./easel
 import ./hand { Hand, Reply }
@@ -14,6 +15,9 @@ const step_millis = 1000.0 / steps_a_second
 const report_millis = 250.0
 
 pub var report: Report? = none
+
+// This can't wait for the next report, since the visitor has to react to it.
+pub var bout: Bout? = none
 
 task play {
   run while easel.screen is some(canvas)
@@ -28,9 +32,17 @@ task play {
     unspent += min(now - last_frame, 4 * step_millis) * controls.pace
     last_frame = now
     while unspent >= step_millis {
+      was_free = stream.rod.trout() is none
       stream.step()
       unspent -= step_millis
+      if was_free and stream.rod.trout() is not none {
+        controls.end_fast_forward()
+        input.make_ready_to_strike()
+        unspent = unspent.floor_mod(step_millis)
+      }
     }
+
+    @bout = bout_in(stream)
 
     if now >= next_report {
       // A paused stream doesn't find its lies again by itself.

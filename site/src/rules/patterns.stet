@@ -2,11 +2,11 @@
 import ./darts { Length }
 import ./drift { Species }
 
-pub table Pattern | imitates: Species {
-  midge           | :midge
-  olive           | :olive
-  sedge           | :sedge
-  mayfly          | :mayfly
+pub table Pattern | title: Str | imitates: Species {
+  midge           | "Midge"    | :midge
+  olive           | "Olive"    | :olive
+  sedge           | "Sedge"    | :sedge
+  mayfly          | "Mayfly"   | :mayfly
 }
 
 // A trout that's this long only takes what's hatching.

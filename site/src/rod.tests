@@ -1,0 +1,186 @@
+// The rod, as a visitor uses it.
+import shading { Vec2, vec2 }
+import test_tabs { BrowserTab, css, open_blank_tab, role, wait }
+import ./picture/viewport { Viewport }
+
+with test_tabs
+
+type Device = mouse | finger | keyboard
+
+// The page as it opens, paused and with no picture.
+fn open_for(device: Device) -> BrowserTab {
+  tab = open_blank_tab()
+  if device == :finger { tab.add_touch_screen() }
+  if device == :finger { tab.resize(390, 844) } else { tab.resize(800, 500) }
+  tab.set_reduced_motion(true)
+  tab.set_frame_rate(20)
+  tab.visit("/")
+  wait(100ms)
+  tab
+}
+
+fn use_button(tab: BrowserTab, device: Device, label: Str) {
+  match device {
+    :mouse => tab.click(label)
+    :finger => tab.tap(label)
+    :keyboard => {
+      for _ in 0..20 {
+        if not tab.is_focused(role(:button, label)) { tab.press("tab") }
+      }
+
+      expect tab.is_focused(role(:button, label))
+      tab.press("enter")
+    }
+  }
+}
+
+// In the current beside the boot, about a meter above the trout behind it. The crosshair can be
+// here.
+const seam = vec2(208, 60)
+
+fn pixel_of(device: Device, at: Vec2) -> (F64, F64) {
+  size = if device == :finger { vec2(390, 844) } else { vec2(800, 500) }
+  pixel = Viewport(size.x, size.y).in_window(at) * size
+  (F64(pixel.x), F64(pixel.y))
+}
+
+fn press(tab: BrowserTab, device: Device) {
+  (x, y) = pixel_of(device, seam)
+  match device {
+    :mouse => {
+      tab.point_at(css("canvas"), x, y)
+      tab.pointer_down()
+    }
+    :finger => tab.finger_down(css("canvas"), x, y)
+    :keyboard => tab.key_down("space")
+  }
+}
+
+fn let_go(tab: BrowserTab, device: Device) {
+  match device {
+    :mouse => tab.pointer_up()
+    :finger => tab.finger_up()
+    :keyboard => tab.key_up("space")
+  }
+}
+
+fn touch(tab: BrowserTab, device: Device) {
+  press(tab, device)
+  let_go(tab, device)
+}
+
+fn take_up_rod(tab: BrowserTab, device: Device) {
+  for label in ["Rod", "Olive", "Play"] { use_button(tab, device, label) }
+  if device != :keyboard { return }
+  while not tab.is_focused(css("canvas")) { tab.press("shift+tab") }
+  for _ in 0..12 { tab.press("left") }
+  for _ in 0..6 { tab.press("down") }
+}
+
+fn has_take(tab: BrowserTab) -> Bool { tab.count(css(".strike")) == 1 }
+
+fn is_taken_within(tab: BrowserTab, time: Duration) -> Bool {
+  for _ in 0..time.ms() / 100 {
+    wait(100ms)
+    if has_take(tab) { return true }
+  }
+
+  false
+}
+
+fn get_a_take(tab: BrowserTab, device: Device) {
+  for _ in 0..10 {
+    touch(tab, device)
+    if is_taken_within(tab, 2500ms) { return }
+  }
+
+  panic("ten casts brought no take")
+}
+
+// Goes by what the page says.
+fn land(tab: BrowserTab, device: Device) {
+  var is_held = false
+  while tab.count(css(".bout button")) == 0 {
+    should_hold = tab.texts(css(".bout p"))[0] != "Running! Let go."
+    if should_hold and not is_held { press(tab, device) }
+    if is_held and not should_hold { let_go(tab, device) }
+    is_held = should_hold
+    wait(200ms)
+  }
+
+  if is_held { let_go(tab, device) }
+}
+
+test "a visitor casts to the trout behind the boot, strikes, lands it and releases it" {
+  set_time_limit(10m)
+  device = each(Device.mouse, Device.finger, Device.keyboard)
+  tab = open_for(device)
+  take_up_rod(tab, device)
+  expect tab.texts(css(".patterns button:has(small)")).map(text => text.first_bytes(5)) == ["Olive"]
+  get_a_take(tab, device)
+  expect tab.texts(css(".bout p")) == ["Bramble has the fly. Touch the picture!"]
+  touch(tab, device)
+  wait(300ms)
+  expect tab.texts(css(".news li"))[0] == "Bramble is hooked on the olive pattern."
+  expect not tab.is_visible("Stone") and not tab.is_visible("Sedge")
+
+  land(tab, device)
+  expect tab.texts(css(".bout [role=status]")) == ["Bramble, 56 cm"]
+
+  // A phone only has one line of news, so the pause keeps other trout out of it.
+  tab.press("p")
+  use_button(tab, device, "Release")
+  wait(300ms)
+  expect tab.texts(css(".news li"))[0] == "Bramble is released from the net."
+  expect tab.is_visible("Stone") and tab.is_visible("Sedge") and tab.is_focused(css("canvas"))
+}
+
+test "a take ends fast forward, and a pause uses up none of the time to strike" {
+  set_time_limit(10m)
+  tab = open_for(:mouse)
+  take_up_rod(tab, :mouse)
+  tab.click("Fast forward")
+  get_a_take(tab, :mouse)
+  expect tab.attribute("Fast forward", "aria-pressed") == "false"
+  wait(500ms)
+  tab.click("Pause")
+  wait(1m)
+  tab.click("Play")
+  wait(800ms)
+  expect has_take(tab)
+  wait(300ms)
+  expect not has_take(tab) and tab.is_visible("Rod")
+}
+
+test "the gauge shows the strain, until the line breaks" {
+  set_time_limit(10m)
+  tab = open_for(:mouse)
+  take_up_rod(tab, :mouse)
+  get_a_take(tab, :mouse)
+  press(tab, :mouse)
+  wait(500ms)
+  expect tab.texts(css(".bout p")) == ["Resting. Hold to reel in."]
+  expect tab.attribute(css(".bout progress"), "value") == "0"
+  wait(1s)
+  expect tab.texts(css(".bout p")) == ["Running! Let go."]
+  expect tab.attribute(css(".bout progress"), "value") == "30"
+  wait(800ms)
+  expect tab.texts(css(".news li"))[0] == "Bramble breaks the line, and gets away."
+}
+
+test "a finger that was down before the take doesn't strike, or stop another from striking" {
+  set_time_limit(10m)
+  tab = open_for(:finger)
+  take_up_rod(tab, :finger)
+  press(tab, :finger)
+  while not is_taken_within(tab, 2500ms) {
+    let_go(tab, :finger)
+    press(tab, :finger)
+  }
+
+  wait(500ms)
+  expect has_take(tab)
+  tab.finger_down(css("canvas"), 300.0, 600.0, finger: 2)
+  wait(100ms)
+  expect tab.texts(css(".bout p")) == ["Resting. Hold to reel in."]
+}
