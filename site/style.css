@@ -20,20 +20,28 @@ canvas:not(:focus-visible) + .crosshair { display: none; }
 .title h1 { margin: 0; font-size: 1.35rem; line-height: 1.25; font-weight: 600; letter-spacing: 0; color: #ffe9b8; }
 .title p { margin: 0; font-size: 0.82rem; color: #c3d8cf; }
 
-.toolbar { bottom: 10px; left: 50%; translate: -50% 0; display: flex; flex-wrap: wrap; justify-content: center; gap: 2px 14px; width: max-content; max-width: calc(100% - 20px); padding: 5px 8px; }
+.dock { position: fixed; inset: auto 10px 10px; display: flex; flex-direction: column; gap: 8px; pointer-events: none; }
+.dock > * { position: static; pointer-events: auto; }
+
+.toolbar { align-self: center; display: flex; flex-wrap: wrap; justify-content: center; gap: 2px 14px; width: max-content; max-width: 100%; padding: 5px 8px; }
+@media (max-width: 420px) { .toolbar { column-gap: 6px; } }
 .toolbar .group { display: flex; align-items: center; gap: 2px; }
 .toolbar .river { gap: 8px; }
 .toolbar .river input { width: 84px; }
+@media (max-width: 385px) { .toolbar .river input { width: 56px; } }
 .toolbar [aria-pressed="true"] { color: #10231f; background: #ffe2a0; }
 .patterns button { flex-direction: column; justify-content: center; gap: 0; min-width: 4.4rem; padding-block: 0; line-height: 1.05; }
 .patterns small { font-size: 0.68rem; color: #bdf26e; }
 .patterns [aria-pressed="true"] small { color: inherit; }
 
-.toolbar .bout { gap: 8px; width: min(20.5rem, 100%); min-height: 2.3rem; padding-inline: 6px; border-radius: 9px; }
+.toolbar .bout { gap: 8px; width: 20.5rem; max-width: 100%; min-height: 2.3rem; padding-inline: 6px; border-radius: 9px; }
 .bout p { flex: 1; margin: 0; font-weight: 600; line-height: 1.15; color: #ffe9b8; }
 .bout p small { display: block; font-weight: 400; color: #c3d8cf; }
 .bout label { display: block; width: 7.5rem; font-size: 0.78rem; font-weight: 400; color: inherit; }
-.bout progress { display: block; width: 100%; height: 0.7rem; accent-color: #ff5a4a; --primary: #ff5a4a; }
+.bout progress { display: block; width: 100%; height: 0.7rem; background: rgb(255 255 255 / 0.85); }
+.bout progress::-webkit-progress-bar { height: 100%; background: none; }
+.bout progress::-webkit-progress-value { height: 100%; background: #e8200f; transition: none; }
+.bout progress::-moz-progress-bar { background: #e8200f; }
 .bout.running { background: #7a3d00; box-shadow: 0 0 0 2px #ffb02e; }
 .strike { position: fixed; top: 11%; left: 50%; translate: -50% 0; margin: 0; padding: 0.1em 0.6em; border-radius: 14px; font: 700 2.6rem var(--font-heading); color: #10231f; background: #ffd23c; box-shadow: 0 2px 24px rgb(0 0 0 / 0.6); pointer-events: none; }
 .toasts { --toasts-inset: auto 1rem 5rem auto; }
@@ -73,15 +81,12 @@ canvas:not(:focus-visible) + .crosshair { display: none; }
 .legend .costly::before { border-color: #ff5a4a; }
 .legend .far::before { border-color: #a8b8c0; border-style: dotted; }
 
-/* The card keeps above the toolbar, which wraps sooner when it has the patterns in it. */
-@media (max-width: 1280px) { .portrait { bottom: 66px; } }
-@media (max-width: 1500px) { main:has(.patterns) .portrait { bottom: 66px; } }
-@media (max-width: 980px) { main:has(.patterns) .portrait { bottom: 110px; } }
-@media (max-width: 700px) { .portrait { bottom: 110px; } }
-@media (max-width: 640px) { main:has(.patterns) .portrait { bottom: 144px; } }
+/* The card sits on top of the toolbar, unless there's room beside it. */
+@media (min-width: 1121px) { .dock:not(:has(.patterns)) .portrait { position: fixed; } }
+@media (min-width: 1401px) { .dock .portrait { position: fixed; } }
 
 /* In a smaller window than this, it could hide the fight. */
-@media (max-width: 1600px) { main:has(.bout) .portrait { display: none; } }
+@media (max-width: 1600px) { .dock:has(.bout) .portrait { display: none; } }
 
 .records { width: min(30rem, 100%); }
 .records::backdrop { background: rgb(0 0 0 / 0.15); backdrop-filter: none; }

@@ -82,27 +82,30 @@ view Page() {
       if @shows_records {
         <Records report={report} on.close={@shows_records = false}/>
       }
-      if report.trout.first_where(one => one.id == controls.followed) is some(trout) {
-        <PortraitCard trout={trout}/>
-      }
     }
     if easel.has_gpu == false {
       <p class="no-gpu glass" role="alert">"This page needs WebGPU."</p>
     }
     if session.bout is some(:taken(_)) { <p class="strike" role="alert">"Strike!"</p> }
-    <Toolbar bout={session.bout} hatching={session.report?.hour.hatch}>
-      <button
-        class="ghost icon"
-        aria-label="Pecking order"
-        data-tip="Pecking order and accounts"
-        on.click={@shows_records = true}
-      >
-        <Icon name={icons.book_open}/>
-      </button>
-      <button class="ghost icon" aria-label="Help" data-tip="Help" on.click={help.open()}>
-        <Icon name={icons.circle_question_mark}/>
-      </button>
-    </Toolbar>
+    <div class="dock">
+      if session.report is some(report)
+          and report.trout.first_where(one => one.id == controls.followed) is some(trout) {
+        <PortraitCard trout={trout}/>
+      }
+      <Toolbar bout={session.bout} hatching={session.report?.hour.hatch}>
+        <button
+          class="ghost icon"
+          aria-label="Pecking order"
+          data-tip="Pecking order and accounts"
+          on.click={@shows_records = true}
+        >
+          <Icon name={icons.book_open}/>
+        </button>
+        <button class="ghost icon" aria-label="Help" data-tip="Help" on.click={help.open()}>
+          <Icon name={icons.circle_question_mark}/>
+        </button>
+      </Toolbar>
+    </div>
     <Help/>
     <toasts.ToastList/>
     <tooltips.Tooltips/>

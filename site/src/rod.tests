@@ -1,21 +1,23 @@
 // The rod, as a visitor uses it.
-import shading { Vec2, vec2 }
-import test_tabs { BrowserTab, css, open_blank_tab, role, wait }
+import shading { Vec2, direction, vec2 }
+import test_tabs { BrowserTab, TestColor, css, open_blank_tab, role, wait }
 import ./picture/viewport { Viewport }
 
 with test_tabs
 
 type Device = mouse | finger | keyboard
 
-// The page as it opens, paused and with no picture.
-fn open_for(device: Device) -> BrowserTab {
+// The page as it opens, paused. After that, it's only drawn for `look`.
+fn open_for(device: Device, has_gpu: Bool = false) -> BrowserTab {
   tab = open_blank_tab()
+  if has_gpu { tab.add_gpu() }
   if device == :finger { tab.add_touch_screen() }
   if device == :finger { tab.resize(390, 844) } else { tab.resize(800, 500) }
   tab.set_reduced_motion(true)
   tab.set_frame_rate(20)
   tab.visit("/")
   wait(100ms)
+  if has_gpu { tab.set_gpu_drawing(false) }
   tab
 }
 
@@ -183,4 +185,85 @@ test "a finger that was down before the take doesn't strike, or stop another fro
   tab.finger_down(css("canvas"), 300.0, 600.0, finger: 2)
   wait(100ms)
   expect tab.texts(css(".bout p")) == ["Resting. Hold to reel in."]
+}
+
+// Pauses the stream and draws it, for as long as it's being examined.
+fn look(tab: BrowserTab, examine: fn()) {
+  tab.press("p")
+  tab.set_gpu_drawing(true)
+  wait(100ms)
+  examine()
+  tab.set_gpu_drawing(false)
+  tab.press("p")
+}
+
+// How many of 60 pixels around a circle pass a test.
+fn count_around(tab: BrowserTab, center: Vec2, radius: F32, passes: fn(TestColor) -> Bool) -> Int {
+  List
+    .filled_by(60, k => pixel_of(:mouse, center + direction(F32(k) * 0.1047) * radius))
+    .count(((x, y)) => passes(tab.color_at(css("canvas"), x, y)))
+}
+
+fn is_magenta(color: TestColor) -> Bool { color.r > 220 and color.g < 110 and color.b > 140 }
+fn is_red(color: TestColor) -> Bool { color.r > 220 and color.r > color.g + 70 and color.b < 170 }
+fn is_cane(color: TestColor) -> Bool { color.r > color.g + 40 and color.g > color.b + 40 }
+
+test "the fly is drawn until another pattern or tool is chosen" {
+  set_time_limit(20m)
+  tab = open_for(:mouse, has_gpu: true)
+  tab.click("Rod")
+  for (choice, is_withdrawn) in [
+    ("Rod", false), ("Olive", false), ("Sedge", true), ("Flies", true),
+  ] {
+    touch(tab, :mouse)
+    tab.click(choice)
+    tab.set_gpu_drawing(true)
+    wait(100ms)
+    ring = count_around(tab, seam, 7.5, is_magenta)
+    expect if is_withdrawn { ring == 0 } else { ring > 40 }
+    tab.set_gpu_drawing(false)
+  }
+}
+
+test "the net is drawn during a fight, and the line reddens with strain" {
+  set_time_limit(20m)
+  tab = open_for(:mouse, has_gpu: true)
+  take_up_rod(tab, :mouse)
+  get_a_take(tab, :mouse)
+  press(tab, :mouse)
+  (rod_tip, hoop) = (vec2(345, -141), vec2(413, -123))
+  wait(500ms)
+  look(tab, () => {
+    expect count_around(tab, hoop, 1, is_cane) > 40 and count_around(tab, rod_tip, 15, is_red) == 0
+  })
+
+  wait(1300ms)
+  look(tab, () => { expect count_around(tab, rod_tip, 15, is_red) > 0 })
+}
+
+test "no control hides the net, or the water that a hooked trout runs in" {
+  set_time_limit(10m)
+  tab = open_for(:finger)
+  tab.tap("Pecking order")
+  tab.tap("Follow Bramble")
+  take_up_rod(tab, :finger)
+  get_a_take(tab, :finger)
+  touch(tab, :finger)
+  land(tab, :finger)
+  tab.press("p")
+
+  // A trout's body can trail 60 cm beyond where its snout runs.
+  corners = [vec2(190, -190), vec2(660, -190), vec2(190, 115), vec2(660, 115)]
+  for (width, height) in [
+    (390, 844), (360, 740), (844, 390), (800, 500), (1280, 720), (1920, 1080),
+  ] {
+    tab.resize(width, height)
+    wait(100ms)
+    size = vec2(F32(width), F32(height))
+    pixels = corners.map(at => Viewport(size.x, size.y).in_window(at) * size)
+    for box in tab.bounding_boxes(css(".toolbar, .portrait")) {
+      expect box.x >= 0.0 and box.x + box.width <= F64(width)
+      expect pixels.all(at => F64(at.y) < box.y) or pixels.all(at => F64(at.x) > box.x + box.width)
+    }
+  }
 }

@@ -7,7 +7,7 @@ import ../rules/drift { Drift, Species }
 import ./scene { Scene }
 import ./shapes { dice, to_stroke }
 
-table size_of(species: Species) -> F32 {
+pub table size_of(species: Species) -> F32 {
   :midge      => 1.7
   :olive      => 2.7
   :sedge      => 3.4
@@ -15,7 +15,7 @@ table size_of(species: Species) -> F32 {
   :mayfly     => 4.6
 }
 
-table color_of(species: Species) -> Rgb {
+pub table color_of(species: Species) -> Rgb {
   :midge      => srgb(0xf0f4f0)
   :olive      => srgb(0xdcec8c)
   :sedge      => srgb(0xffb668)

@@ -16,6 +16,7 @@ import ./scenery { Scenery }
 import ./shapes { shadow_slant }
 import ./stones
 import ./surface { Surface }
+import ./tackle
 import ./thoughts
 import ./viewport { Viewport }
 import ./weed
@@ -65,6 +66,7 @@ pub fn Painter.draw(edit self, canvas: HTMLCanvasElement, stream: Stream, follow
     stones.draw_shadows(edit pass, stream.habitat.obstacles)
     flowers.draw(edit pass, stream, scene)
     marks.draw(edit pass, stream.traces.tracks, scene)
+    tackle.draw_mesh(edit pass, stream, scene)
     fish.draw(edit pass, stream.trout, scene)
   })
 
@@ -76,6 +78,7 @@ pub fn Painter.draw(edit self, canvas: HTMLCanvasElement, stream: Stream, follow
     stones.draw(edit pass, stream.habitat.obstacles, scene)
     pass.fill_with_alpha(:premultiplied, pixel => @scenery.banks.sample(pixel.uv))
     fireflies.draw(edit pass, scene)
+    tackle.draw(edit pass, stream, scene)
     thoughts.draw(edit pass, stream, followed, scene)
   })
 

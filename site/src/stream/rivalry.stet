@@ -47,6 +47,7 @@ pub fn negotiate(edit school: [Trout], edit habitat: Habitat, edit traces: Trace
 }
 
 fn leave_track(trout: Trout, habitat: Habitat, edit traces: Traces) {
+  if trout.activity is :hooked(_) { return }
   velocity = trout.body.velocity
   if habitat.home_of(trout.id) is none and velocity.length() > 30 {
     traces.tracks.push(Track {
