@@ -48,6 +48,7 @@ canvas:not(:focus-visible) + .crosshair { display: none; }
 
 .help { max-width: min(34rem, calc(100% - 2rem)); }
 .help > * + * { margin-top: 0.75rem; }
+.help h2 { outline: none; }
 .help p { color: var(--foreground); }
 
 .news { top: 10px; right: 10px; width: 19.5rem; padding: 7px 12px 8px; font-size: 0.82rem; pointer-events: none; }
@@ -73,6 +74,7 @@ canvas:not(:focus-visible) + .crosshair { display: none; }
 .portrait h2 { margin: 0; font-size: 1rem; color: #ffe9b8; }
 .portrait p { margin: 0; }
 .portrait .doing { min-height: 2.7em; line-height: 1.35; }
+.portrait .refusal { margin-bottom: 3px; line-height: 1.35; color: #ffb0e0; }
 .portrait progress { display: block; width: calc(100% - 6px); margin: 3px 0 6px; }
 .legend { display: flex; gap: 0.8em; margin: 0; padding: 0; list-style: none; }
 .legend li { margin: 0; }
@@ -92,6 +94,10 @@ canvas:not(:focus-visible) + .crosshair { display: none; }
 .records::backdrop { background: rgb(0 0 0 / 0.15); backdrop-filter: none; }
 .records > header { display: flex; align-items: center; justify-content: space-between; }
 .records :is(td, th) { padding-block: 0.3rem; white-space: nowrap; }
+.catches { margin-top: 1.25rem; }
+.catches h2 { margin-bottom: 0.5rem; }
+.catches :is(td, th) { padding-inline: 0.3rem; font-size: 0.88rem; }
+.catches td:nth-child(4) { white-space: normal; }
 .accounts { display: grid; grid-template-columns: 1fr 1fr; gap: 1.5rem; margin-top: 1rem; font-size: 0.88rem; }
 .accounts dl { display: block; margin: 0; }
 .accounts dl div { display: flex; justify-content: space-between; align-items: baseline; gap: 0.5rem; }

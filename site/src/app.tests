@@ -190,7 +190,7 @@ test "the help opens and closes" {
   tab = open_tab("/")
   expect tab.texts(css("h1")) == ["Behind the Old Boot"]
   tab.click("Help")
-  expect tab.is_visible("Throw in a boot")
+  expect tab.is_visible("Throw in a boot") and tab.has_text(css(".help"), "To fish, choose Rod")
   tab.click("Back to the water")
   expect not tab.is_visible("Throw in a boot")
 }

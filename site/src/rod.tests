@@ -267,3 +267,61 @@ test "no control hides the net, or the water that a hooked trout runs in" {
     }
   }
 }
+
+test "a followed trout's card says that the pattern isn't what's hatching" {
+  set_time_limit(10m)
+  tab = open_for(:finger)
+  for label in ["Pecking order", "Follow Bramble", "Rod"] { tab.tap(label) }
+
+  // Mayfly is now where Rod was, so a tap at once would be ignored as a double tap.
+  wait(1s)
+  tab.tap("Mayfly")
+  touch(tab, :finger)
+  wait(300ms)
+  expect tab.texts(css(".refusal")) == ["Refuses the fly: it isn't what's hatching."]
+  tab.tap("Olive")
+  touch(tab, :finger)
+  wait(300ms)
+  expect tab.count(css(".portrait")) == 1 and tab.count(css(".refusal")) == 0
+}
+
+fn figure_for(tab: BrowserTab, label: Str) -> Int {
+  row = tab.texts(css(".accounts dt")).find(label) else panic("no such figure")
+  tab.texts(css(".accounts dd"))[row].replace(",", "").to_int() else panic("not a number")
+}
+
+test "a trout that's kept leaves the pecking order for the list, and the accounts agree" {
+  set_time_limit(10m)
+  tab = open_for(:finger)
+  take_up_rod(tab, :finger)
+  get_a_take(tab, :finger)
+  touch(tab, :finger)
+  land(tab, :finger)
+  tab.press("p")
+  wait(300ms)
+  tab.tap("Pecking order")
+  first = tab.texts(css(".records td"))[..4]
+  expect first[..3] == ["Bramble", "56", "nowhere"]
+  tab.tap("Close")
+  tab.tap("Keep")
+  wait(300ms)
+  expect tab.texts(css(".news li"))[0] == "Bramble is kept by the angler."
+
+  tab.tap("Pecking order")
+  expect tab.texts(css(".catches td")) == ["Bramble", "56", "olive", "behind the boot", "kept"]
+  expect not tab.is_visible("Follow Bramble") and tab.is_visible("Follow Duchess")
+  expect figure_for(tab, "Kept by the angler").with_commas() == first[3]
+  expect 56 * 17 < figure_for(tab, "Fighting the line") < 56 * 26
+  expect figure_for(tab, "Energy that came in") == figure_for(tab, "Where it is now")
+  (sheet, fate) =
+    (tab.bounding_box(css(".catches")), tab.bounding_box(css(".catches td", text: "kept")))
+  expect fate.x + fate.width <= sheet.x + sheet.width + 1.0
+}
+
+test "the help opens at its top, though it's longer than a phone's screen" {
+  set_time_limit(4m)
+  tab = open_for(:finger)
+  tab.tap("Help")
+  wait(500ms)
+  expect tab.bounding_box(css(".help h2")).y > 0.0
+}

@@ -36,7 +36,7 @@ pub fn hear(event: KeyEvent) {
 pub view Help() {
   if @is_open {
     <dialog.Dialog class="help" aria-label="About the stream" on.close={@is_open = false}>
-      <h2>"About the stream"</h2>
+      <h2 tabindex="-1" autofocus>"About the stream"</h2>
       <p>
         "Fast water brings the insects, but it's tiring to swim in. So every trout wants a lie: a resting place in slack water, a short dart from the current. Larger trout take the best ones."
       </p>
@@ -50,7 +50,13 @@ pub view Help() {
         "The price tags estimate the energy that a middling trout would gain each second in each lie. The dark ones are vacant."
       </p>
       <p>
-        "With a keyboard, tab to the stream. The arrows move a crosshair, and the space bar touches the water there. Hold it down to drag."
+        "To fish, choose Rod and a pattern, and touch the current above a trout. It refuses a fly that lands within 30 cm of its snout, or a pattern that has hooked it before, and from 45 cm it only takes what's hatching. Follow a trout first, and its card says why."
+      </p>
+      <p>
+        "When a trout takes the fly, you have a second and a half to strike, with a touch anywhere. Then hold to draw it to the net, and let go whenever it runs. More than a second of holding in one run breaks the line, and ten seconds of slack let it throw the hook. Once it's in the net, release it or keep it."
+      </p>
+      <p>
+        "With a keyboard, tab to the stream. The arrows move a crosshair, and the space bar touches the water there. Hold it down to drag, or to reel in. Tab goes on to Release and Keep."
       </p>
       <shortcuts.Sheet commands={commands}/>
       <button class="primary" on.click={@is_open = false}>"Back to the water"</button>

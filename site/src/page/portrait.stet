@@ -13,6 +13,7 @@ pub view PortraitCard(trout: Portrait) {
       </button>
     </header>
     <p class="doing">{trout.doing}</p>
+    if trout.refusal is some(reason) { <p class="refusal">{reason}</p> }
     <p class="reserve">
       "{trout.reserve.with_commas()} energy, {trout.meals.with_noun("meal", "meals")}"
     </p>

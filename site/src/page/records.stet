@@ -1,10 +1,10 @@
-// The sheet with the pecking order, and the stream's accounts.
+// The sheet with the pecking order, the stream's accounts, and the trout that were landed.
 import icons { Icon }
 import extra/data_table
 import widgets/dialog
 import ./controls
 import ./news { Dot }
-import ./report { Entry, Portrait, Report }
+import ./report { Catch, Entry, Portrait, Report }
 
 pub view Records(report: Report, on.close) {
   <dialog.Sheet side={:right} class="records" aria-label="The keeper's book" on.close={on.close()}>
@@ -25,6 +25,14 @@ pub view Records(report: Report, on.close) {
       <Account title="Energy that came in" entries={report.income}/>
       <Account title="Where it is now" entries={report.outgoings}/>
     </div>
+    <section class="catches">
+      <h2>"Landed"</h2>
+      if report.catches.is_empty() {
+        <p>"No trout has been landed yet."</p>
+      } else {
+        <Catches catches={report.catches}/>
+      }
+    </section>
   </dialog.Sheet>
 }
 
@@ -52,6 +60,19 @@ view PeckingOrder(school: List<Portrait>, on.pick: Int) {
       }
     }
   </data_table.Table>
+}
+
+view Catches(catches: List<Catch>) {
+  live columns = [
+    data_table.column("name", "Trout", sortable: false),
+    data_table.column("length", "cm", sortable: false, numeric: true),
+    data_table.column("pattern", "Pattern", sortable: false),
+    data_table.column("address", "Lie", sortable: false),
+    data_table.column("fate", "Fate", sortable: false),
+  ]
+  live table = data_table.table(catches, one => "{one.rank}", @columns)
+
+  <data_table.Table table={@table} label="Trout that were landed" cards={false}/>
 }
 
 view Account(title: Str, entries: List<Entry>) {

@@ -8,6 +8,7 @@ import ../stream/habitat { Habitat }
 import ../stream/lies
 import ../stream/life
 import ../stream/stream { Stream }
+import ../stream/traces { Landing }
 import ../stream/trout { Trout }
 import ./words { Story }
 
@@ -20,9 +21,15 @@ pub data Portrait {
   meals: Int,
   address: Text,
   doing: Text,
+  refusal: Text?,
 }
 
 pub Portrait is fields.Fields
+
+// A trout that was landed. `rank` is 0 for the newest.
+pub data Catch { rank: Int, name: Text, length: Int, pattern: Text, address: Text, fate: Text }
+
+pub Catch is fields.Fields
 
 // One line of the accounts.
 pub data Entry { label: Text, units: Int }
@@ -30,11 +37,12 @@ pub data Entry { label: Text, units: Int }
 // `profit` is the energy that a trout of middling size would gain each second at a lie.
 pub data Tag { key lie: Int, in_window: Vec2, profit: Int, is_vacant: Bool }
 
-// `stories` has the newest first.
+// `stories` and `catches` have the newest first.
 pub data Report {
   hour: Hour,
   stories: List<Story>,
   trout: List<Portrait>,
+  catches: List<Catch>,
   tags: List<Tag>,
   income: List<Entry>,
   outgoings: List<Entry>,
@@ -49,13 +57,28 @@ pub fn Report.new(stream: Stream, viewport: Viewport) -> Report {
 
   news = stream.traces.news
   Report {
-    hour: day.hour_at(stream.time()),
+    hour: stream.hour(),
     stories: news[max(news.size - 3, 0)..].reversed().map(words.story_of),
     trout: stream.trout.map(trout => Portrait(trout, stream)),
+    catches: catches_of(stream.traces.landings),
     tags: tags_of(stream.habitat, viewport),
     income: income_of(stream.ledger),
     outgoings: outgoings_of(stream.ledger),
   }
+}
+
+fn catches_of(landings: [Landing]) -> List<Catch> {
+  List.filled_by(landings.size, rank => {
+    landing = landings[rank]
+    Catch {
+      rank,
+      name: words.name_of(landing.trout),
+      length: landing.length,
+      pattern: landing.pattern.name,
+      address: words.place_of(landing.setting),
+      fate: words.name_of_fate(landing.fate),
+    }
+  })
 }
 
 fn tags_of(habitat: Habitat, viewport: Viewport) -> List<Tag> {
@@ -89,6 +112,12 @@ fn outgoings_of(ledger: Ledger) -> List<Entry> {
 }
 
 fn Portrait.new(trout: Trout, stream: Stream) -> Portrait {
+  refusal = if stream.rod.fly() is some(fly) {
+    trout.refusal(fly, stream.hour().hatch)
+  } else {
+    none
+  }
+
   Portrait {
     id: trout.id,
     name: words.name_of(trout.id),
@@ -98,5 +127,6 @@ fn Portrait.new(trout: Trout, stream: Stream) -> Portrait {
     meals: trout.meals,
     address: words.address_of(trout, stream.habitat),
     doing: words.doing_of(trout, stream.habitat, stream.rod),
+    refusal: refusal.map(reason => Text(words.reason_for(reason))),
   }
 }

@@ -1,4 +1,7 @@
+import shading { vec2 }
 import ../rules/drift { Insect, Species }
+import ../rules/patterns { Pattern }
+import ../stream/angling { get_a_take, land, stocked }
 
 test "each figure in the accounts stands beside its own label" {
   var ledger = Ledger()
@@ -22,5 +25,40 @@ test "each figure in the accounts stands beside its own label" {
       "As insects: 520", "With new trout: 1750", "Still adrift: 60", "Washed away: 120",
       "In the trout: 403", "Spent swimming: 7", "Spent darting: 30", "Spent growing: 900",
       "Fighting the line: 80", "Left with trout: 500", "Kept by the angler: 170",
+    ]
+}
+
+test "a trout's card gives the first reason that it has to refuse the fly" {
+  var stream = stocked([45])
+  expect Portrait(stream.trout[0], stream).refusal is none
+  get_a_take(edit stream, :olive)
+  stream.strike()
+  land(edit stream)
+  stream.release()
+
+  // By the afternoon, olives aren't hatching either.
+  stream.run_for(105)
+  (pattern, is_close, reason) = each<(Pattern, Bool, Text?)>(
+    (:olive, true, "Refuses the fly: that cast landed too close."),
+    (:olive, false, "Refuses the fly: that pattern has hooked it before."),
+    (:sedge, false, "Refuses the fly: it isn't what's hatching."),
+    (:mayfly, false, none),
+  )
+  stream.cast(pattern, if is_close { stream.trout[0].at() } else { vec2(20, 0) })
+  expect Portrait(stream.trout[0], stream).refusal == reason
+}
+
+test "each landing is put into words, in its own order" {
+  landings = [
+    Landing { trout: 2, length: 33, pattern: :sedge, setting: :by_bank },
+    Landing { trout: 0, length: 40, pattern: :olive, setting: :behind_boot, fate: :kept },
+    Landing { trout: 0, length: 39, pattern: :midge, setting: :midstream, fate: :released },
+  ]
+  expect catches_of(landings)
+      .map(one => "{one.name}, {one.length}, {one.pattern}, {one.address}, {one.fate}")
+    == [
+      "Marl, 33, sedge, by the bank, in the net",
+      "Bramble, 40, olive, behind the boot, kept",
+      "Bramble, 39, midge, in midstream, released",
     ]
 }

@@ -1,8 +1,9 @@
 // Puts what happens in the stream into words.
+import ../rules/patterns { Refusal }
 import ../rules/rod { Rod }
 import ../stream/day { Hour }
 import ../stream/habitat { Habitat, Setting }
-import ../stream/traces { News }
+import ../stream/traces { Fate, News }
 import ../stream/trout { Trout }
 
 // There are three names for each badge, so no two trout in the stream share one.
@@ -27,6 +28,18 @@ pub table hatch_of(hour: Hour) -> Str {
   :afternoon => "Afternoon: the mayfly are up"
   :evening   => "Evening: the sedges rise"
   :night     => "Night: little but midges"
+}
+
+pub table reason_for(refusal: Refusal) -> Str {
+  :startled      => "Refuses the fly: that cast landed too close."
+  :hooked_before => "Refuses the fly: that pattern has hooked it before."
+  :not_hatching  => "Refuses the fly: it isn't what's hatching."
+}
+
+pub table name_of_fate(fate: Fate) -> Str {
+  :in_net   => "in the net"
+  :released => "released"
+  :kept     => "kept"
 }
 
 // `trout` is the one whose story it is.

@@ -40,12 +40,14 @@ pub fn circles(stream: Stream, trout: Trout) -> List<Circle> {
     dashes: 44,
   })
 
-  for (prey, insect) in foraging.in_sight(home.at, stream.ledger.drift) {
+  // A fly that it refuses gets no ring, and its card says why.
+  fly = trout.tempting(stream.rod, stream.hour().hatch)
+  for (prey, insect) in foraging.in_sight(home.at, stream.ledger.drift, fly: fly) {
     meetings = foraging.foresee(home.at, prey, insect, stream.habitat)
     verdict = foraging.best_verdict(meetings, trout.length, stream.ledger.reserve(trout.id))
     found.push(Circle {
       at: insect.at,
-      radius: 8,
+      radius: if prey is :fly(_) { 13 } else { 8 },
       color: color_of(verdict),
       dashes: if verdict == :out_of_reach { 8 } else { 0 },
     })

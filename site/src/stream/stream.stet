@@ -8,7 +8,7 @@ import ../rules/patterns { Pattern }
 import ../rules/rod { Rod }
 import ./angling
 import ./channel
-import ./day
+import ./day { Hour }
 import ./habitat { Habitat }
 import ./insects
 import ./life
@@ -72,6 +72,8 @@ fn Stream.admit(edit self, length: Length, at: Vec2) -> Int {
 // In seconds.
 pub fn Stream.time(self) -> F64 { F64(@steps) / steps_a_second }
 
+pub fn Stream.hour(self) -> Hour { day.hour_at(@time()) }
+
 pub fn Stream.step(edit self) {
   // Left to itself, the stream only gets insects at its very top, which is above even the widest
   // view.
@@ -79,7 +81,7 @@ pub fn Stream.step(edit self) {
 
   @steps += 1
   @habitat.let_fall(edit @traces, step_seconds)
-  hour = day.hour_at(@time())
+  hour = @hour()
   insects.hatch(edit @ledger, edit @rng, hour, step_seconds)
   insects.carry(edit @ledger, @habitat.current, @time(), step_seconds)
   angling.carry_fly(edit @rod, @habitat, @time(), step_seconds)

@@ -141,7 +141,7 @@ pub fn Trout.step(
 }
 
 // The angler's fly, if there's one that would fool it.
-fn Trout.tempting(self, rod: Rod, hatching: Species) -> Fly? {
+pub fn Trout.tempting(self, rod: Rod, hatching: Species) -> Fly? {
   fly = try rod.fly()
   if @refusal(fly, hatching) is none { fly } else { none }
 }
