@@ -35,6 +35,7 @@ claim never uses Drift.eat except [Trout.step]
 // The angler's fly only goes to a trout in that trout's own step, and only a strike hooks it.
 claim never uses Rod.give_to except [Trout.step]
 claim never uses Rod.strike except [Stream.strike]
+claim never uses Rod.play except [angling.play]
 
 // Nor does anything go around the functions whose claims cover darts, spending and contests.
 claim never uses foraging.start_chase except [Trout.step]

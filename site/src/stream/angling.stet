@@ -18,6 +18,14 @@ const too_near: F32 = 30
 
 // A cast at the bank only withdraws the last one.
 pub fn cast(edit rod: Rod, pattern: Pattern, at: Vec2, school: [Trout], edit traces: Traces) {
+  // It startles just those whose snouts are within 30 cm.
+  claim if rod.stage is :drifting(fly) {
+    fly.pattern == pattern and every id: Int {
+      fly.startled.has(id)
+        == school.any(trout => trout.id == id and (trout.at() - at).length() <= 30)
+    }
+  }
+
   if rod.trout() is not none { return }
   rod.withdraw()
   if channel.to_bank(at) < 0 { return }
@@ -36,6 +44,16 @@ pub fn carry_fly(edit rod: Rod, habitat: Habitat, time: F64, seconds: F32) {
 
 // Hooks this trout, if it has just taken the fly.
 pub fn strike(edit rod: Rod, edit trout: Trout, edit habitat: Habitat, edit traces: Traces) {
+  // It loses its lie at once, and remembers the pattern.
+  claim if old rod.stage is :taken(id, used, _) and id == old trout.id {
+    rod.captive() == id
+      and trout.activity is :hooked(_)
+      and not habitat.tenancy.homes.has(id)
+      and trout.hooked_by == old trout.hooked_by + [used]
+  } else {
+    identical(rod, old rod) and identical(trout, old trout) and identical(habitat, old habitat)
+  }
+
   :taken(taker, pattern, _) = copy rod.stage else return
   if taker != trout.id { return }
   :chasing(chase) = copy trout.activity else panic("a trout's dart lasts while it has the fly")
@@ -75,6 +93,15 @@ pub fn play(
   claim ledger.fighting == old ledger.fighting + paid
   claim identical(ledger.drift, old ledger.drift)
     and leaves_others_alone(trout.id, old ledger, ledger)
+
+  // It stays hooked for just as long as the rod has it, and doesn't grow.
+  claim trout.id == old trout.id and trout.length == old trout.length
+  claim if old trout.activity is not :hooked(_) {
+    identical(trout, old trout) and identical(rod, old rod)
+  } else if (old rod).captive() == trout.id {
+    (trout.activity is :hooked(_) and rod.captive() == trout.id)
+      or (trout.activity is :resting and rod.stage is :idle)
+  }
 
   :hooked(before) = copy trout.activity else return
   var struggle = before

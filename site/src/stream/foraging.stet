@@ -69,6 +69,14 @@ fn is_open(from: Vec2, to: Vec2, habitat: Habitat) -> Bool {
 
 // The insects that can be seen from a place. The angler's fly passes for the one that it imitates.
 pub fn in_sight(from: Vec2, drift: Drift, fly: Fly? = none) -> List<(Prey, Insect)> {
+  claim every (prey, insect) in result {
+    match prey {
+      :insect(serial) => drift.insects.get(serial)?.species == insect.species
+      :fly(cast) =>
+        fly is some(lure) and lure.cast == cast and lure.pattern.imitates == insect.species
+    }
+  }
+
   var seen = drift.insects.filter_map((serial, insect) => if (insect.at - from).length() < sight {
     (Prey.insect(serial), insect)
   } else {

@@ -29,6 +29,17 @@ pub fn negotiate(edit school: [Trout], edit habitat: Habitat, edit traces: Trace
     }
   }
 
+  // A trout that's hooked stays so, and only one that's visiting can gain a lie.
+  claim school.size == old school.size and every k in 0..school.size {
+    school[k].id == old school[k].id
+      and (school[k].activity is :hooked(_)) == (old school[k].activity is :hooked(_))
+  }
+
+  claim every id, _ in habitat.tenancy.homes {
+    (old habitat).tenancy.homes.has(id)
+      or any trout in old school { trout.id == id and trout.activity is :visiting(_) }
+  }
+
   lengths = Map.of(school, trout => (trout.id, Int(trout.length)))
   for edit trout in school {
     trout.memories.retain((_, memory) => trout.age - memory.age < memory_seconds)

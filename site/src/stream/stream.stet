@@ -37,6 +37,19 @@ pub type Stream {
 }
   // Nothing that happens in the stream brings back an insect that has gone.
   claim every pub method { brings_none_back(old @ledger.drift, @ledger.drift) }
+  // No two trout have the same id, and none is on another's chase.
+  claim every later in 0..@trout.size {
+    every earlier in 0..later { @trout[earlier].id < @trout[later].id }
+  }
+  claim every one in @trout { one.id < @next_trout and one.owns_its_chase() }
+  // Just the one that the rod has is hooked.
+  claim if @rod.trout() is some(id) { id < @next_trout }
+  claim every one in @trout { (one.activity is :hooked(_)) == (@rod.captive() == one.id) }
+
+// A trout that's on the line or in the net holds no lie.
+pub spec fn is_captive_homeless(rod: Rod, habitat: Habitat) -> Bool {
+  if rod.captive() is some(id) { not habitat.tenancy.homes.has(id) } else { true }
+}
 
 // A stream with no trout or insects in it yet, which isn't open.
 pub fn Stream.new(take standing: List<Obstacle>, seed: Int = 1) -> Stream {
@@ -78,6 +91,7 @@ pub fn Stream.step(edit self) {
   // Left to itself, the stream only gets insects at its very top, which is above even the widest
   // view.
   claim before Drift.add(_, insect) { insect.at.x < -40 }
+  claim if is_captive_homeless(old @rod, old @habitat) { is_captive_homeless(@rod, @habitat) }
 
   @steps += 1
   @habitat.let_fall(edit @traces, step_seconds)
@@ -100,7 +114,8 @@ pub fn Stream.step(edit self) {
 
 // The slower business, which doesn't need every step.
 fn Stream.review(edit self) {
-  claim identical(@ledger.drift, old @ledger.drift)
+  claim identical(@ledger.drift, old @ledger.drift) and identical(@rod, old @rod)
+  claim if is_captive_homeless(old @rod, old @habitat) { is_captive_homeless(@rod, @habitat) }
 
   @habitat.review(@ledger.drift, step_seconds * steps_a_review)
 
@@ -162,6 +177,10 @@ pub fn Stream.withdraw(edit self) { @rod.withdraw() }
 
 pub fn Stream.strike(edit self) {
   claim identical(@ledger, old @ledger)
+  claim if is_captive_homeless(old @rod, old @habitat) { is_captive_homeless(@rod, @habitat) }
+
+  // It can only hook the trout that has taken the fly.
+  claim @rod.trout() == (old @rod).trout()
 
   for edit one in @trout {
     angling.strike(edit @rod, edit one, edit @habitat, edit @traces)

@@ -67,6 +67,10 @@ pub fn Trout.new(id: Int, length: Length, at: Vec2) -> Trout {
 
 pub fn Trout.at(self) -> Vec2 { @body.snout() }
 
+pub spec fn Trout.owns_its_chase(self) -> Bool {
+  if @activity is :chasing(chase) { chase.petal.trout == @id } else { true }
+}
+
 // Why it won't chase this fly, if it won't.
 pub fn Trout.refusal(self, fly: Fly, hatching: Species) -> Refusal? {
   patterns.refusal(fly.pattern, fly.startled.has(@id), @hooked_by, @length, hatching)
@@ -127,6 +131,11 @@ pub fn Trout.step(
     }
   }
 
+  // Its own step neither hooks it nor frees it. While it's hooked, it doesn't feed or pay to swim.
+  claim @id == old @id and (@activity is :hooked(_)) == (old @activity is :hooked(_))
+  claim if (old self).owns_its_chase() { @owns_its_chase() }
+  claim if old @activity is :hooked(_) { identical(ledger, old ledger) }
+
   @age += seconds
   match copy @activity {
     :resting => @rest(habitat, @tempting(rod, hatching), edit ledger, edit rng, seconds)
@@ -155,6 +164,14 @@ fn Trout.rest(
   seconds: F32,
 ) {
   claim leaves_others_alone(old @id, old ledger, ledger)
+  claim if old @activity is :resting and @activity is :chasing(chase) {
+    match chase.dart.chance.prey {
+      :insect(serial) =>
+        ledger.drift.insects.get(serial) is some(insect) and insect.species.worth > chase.dart.cost
+      :fly(cast) =>
+        fly is some(lure) and lure.cast == cast and lure.pattern.imitates.worth > chase.dart.cost
+    }
+  }
 
   home = habitat.home_of(@id)?.at else @at()
   @body.swim_to(home + @sway(), habitat.obstacles, seconds)
