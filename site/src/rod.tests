@@ -325,3 +325,19 @@ test "the help opens at its top, though it's longer than a phone's screen" {
   wait(500ms)
   expect tab.bounding_box(css(".help h2")).y > 0.0
 }
+
+test "a take brings the focus back to the stream, so that the space bar strikes" {
+  set_time_limit(10m)
+  tab = open_for(:keyboard)
+  take_up_rod(tab, :keyboard)
+  loop {
+    touch(tab, :keyboard)
+    tab.focus("River")
+    if is_taken_within(tab, 2500ms) { break }
+    tab.focus(css("canvas"))
+  }
+
+  touch(tab, :keyboard)
+  wait(100ms)
+  expect tab.texts(css(".bout p")) == ["Resting. Hold to reel in."]
+}

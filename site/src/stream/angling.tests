@@ -61,10 +61,11 @@ fn cast_until(
   pattern: Pattern,
   at: Vec2,
   has_happened: fn(Stream) -> Bool,
+  steps_adrift: Int = 150,
 ) -> Bool {
   for _ in 0..10 {
     stream.cast(pattern, at)
-    for _ in 0..150 {
+    for _ in 0..steps_adrift {
       stream.step()
       if has_happened(stream) { return true }
     }
@@ -282,4 +283,25 @@ test "the last 20 landings are listed, newest first" {
   }
 
   expect traces.landings.map(landing => landing.trout) == List.filled_by(20, k => 22 - k)
+}
+
+test "in the opening stream, ten casts of what's hatching above the boot's trout bring a take" {
+  set_time_limit(4m)
+  opening = Stream.opening()
+  for wait in [0, 10, 20, 40] {
+    for at in [vec2(208, 50), vec2(208, 70), vec2(208, -35), vec2(208, -55), vec2(190, 25)] {
+      var stream = copy opening
+      stream.run_for(wait)
+      pattern = if wait < 30 { Pattern.olive } else { Pattern.mayfly }
+
+      // Five seconds take a fly past both of the lies behind the boot.
+      expect cast_until(
+        edit stream,
+        pattern,
+        at,
+        now => now.rod.trout() is not none,
+        steps_adrift: 300,
+      )
+    }
+  }
 }

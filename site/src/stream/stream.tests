@@ -1,4 +1,5 @@
 import shading { vec2 }
+import ./angling { get_a_take, stocked }
 import ./audit { Tally, step_and_audit }
 import ./pool { dam }
 
@@ -297,4 +298,20 @@ test "the rules hold through a long day's fishing, in open water and among dams"
 
   expect audit_outings(edit stream, outings).takes > 30
   expect stream.traces.landings.size > 15 and stream.ledger.kept > 0
+}
+
+test "a trout that's hooked under a stone, which has just been dropped, gets clear and is landed" {
+  var stream = stocked([each(30, 60)]), tally = Tally {}
+  get_a_take(edit stream, :olive)
+  for offset in [vec2(0, 0), vec2(each(-30, 30), each(-30, 0, 30))] {
+    _ = stream.habitat.drop_obstacle(:boot, stream.trout[0].at() + offset)
+  }
+
+  stream.strike()
+  while stream.rod.stage is :playing(_, fight) {
+    stream.hold_line(not fight.is_running)
+    step_and_audit(edit stream, edit tally)
+  }
+
+  expect stream.rod.stage is :netted(0, _)
 }
