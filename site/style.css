@@ -84,8 +84,8 @@ canvas:not(:focus-visible) + .crosshair { display: none; }
 .legend .far::before { border-color: #a8b8c0; border-style: dotted; }
 
 /* The card sits on top of the toolbar, unless there's room beside it. */
-@media (min-width: 1121px) { .dock:not(:has(.patterns)) .portrait { position: fixed; } }
-@media (min-width: 1401px) { .dock .portrait { position: fixed; } }
+@media (min-width: 1280px) { .dock:not(:has(.patterns)) .portrait { position: fixed; } }
+@media (min-width: 1601px) { .dock .portrait { position: fixed; } }
 
 /* In a smaller window than this, it could hide the fight. */
 @media (max-width: 1600px) { .dock:has(.bout) .portrait { display: none; } }

@@ -341,3 +341,14 @@ test "a take brings the focus back to the stream, so that the space bar strikes"
   wait(100ms)
   expect tab.texts(css(".bout p")) == ["Resting. Hold to reel in."]
 }
+
+test "a followed trout's card stays clear of the toolbar, with the patterns or without" {
+  set_time_limit(4m)
+  tab = open_for(:mouse)
+  for label in ["Pecking order", "Follow Bramble", each("Flies", "Rod")] { tab.click(label) }
+  for width in [320, 390, 650, 900, 1121, 1280, 1401, 1601, 1920] {
+    tab.resize(width, 720)
+    (card, bar) = (tab.bounding_box(css(".portrait")), tab.bounding_box(css(".toolbar")))
+    expect card.y + card.height <= bar.y or card.x + card.width <= bar.x
+  }
+}
