@@ -47,6 +47,8 @@ pub fn strike(edit rod: Rod, edit trout: Trout, edit habitat: Habitat, edit trac
   // It loses its lie at once, and remembers the pattern.
   claim if old rod.stage is :taken(id, used, _) and id == old trout.id {
     rod.captive() == id
+      and rod.stage is :playing(_, fight)
+      and fight.length == trout.length
       and trout.activity is :hooked(_)
       and not habitat.tenancy.homes.has(id)
       and trout.hooked_by == old trout.hooked_by + [used]
