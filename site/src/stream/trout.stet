@@ -73,9 +73,10 @@ pub spec fn Trout.owns_its_chase(self) -> Bool {
 
 // Why it won't chase this fly, if it won't.
 pub fn Trout.refusal(self, fly: Fly, hatching: Species) -> Refusal? {
-  claim (result is none) == not (fly.startled.has(@id)
-    or @hooked_by.has(fly.pattern)
-    or (@length >= 45 and fly.pattern.imitates != hatching))
+  claim (result is none)
+    == not (fly.startled.has(@id)
+      or @hooked_by.has(fly.pattern)
+      or (@length >= 45 and fly.pattern.imitates != hatching))
 
   patterns.refusal(fly.pattern, fly.startled.has(@id), @hooked_by, @length, hatching)
 }
