@@ -315,3 +315,24 @@ test "a trout that's hooked under a stone, which has just been dropped, gets cle
 
   expect stream.rod.stage is :netted(0, _)
 }
+
+// These figures are from before a released trout went back to its lie.
+test "until a trout is released, a stream that's fished runs as it always has" {
+  set_time_limit(8m)
+  var stream = Stream(obstacles.opening())
+  outings = List.filled_by(24, k => Outing {
+    meddling: :river(u8(2 + k % 4)),
+    pattern: Pattern.all[1 + k % 3],
+    mark: u8(k),
+    style: Style.all[k % 4],
+    patience: u8(k * 37 % 256),
+    keeps: true,
+  })
+
+  takes = audit_outings(edit stream, outings).takes
+  ledger = stream.ledger
+  expect (takes, stream.steps, ledger.drift.eaten, ledger.in_trout())
+    == (17, 23_099, 148_760, 17_487)
+  expect (ledger.swimming, ledger.darting, ledger.fighting, ledger.kept)
+    == (36_017, 74_457, 8108, 5711)
+}
