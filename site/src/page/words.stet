@@ -58,6 +58,7 @@ pub fn story_of(news: News) -> Story {
     :escaped(trout, :broke_line) => (trout, "breaks the line, and gets away.")
     :escaped(trout, :threw_hook) => (trout, "throws the hook, and gets away.")
     :released(trout) => (trout, "is released from the net.")
+    :returned(trout, setting) => (trout, "is back in its lie {place_of(setting)}.")
     :kept(trout) => (trout, "is kept by the angler.")
   }
 

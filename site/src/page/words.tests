@@ -6,16 +6,17 @@ test "a story names the winner first" {
   expect story_of(:yielded(2, 0, :by_bank)).text == "Marl sizes up Bramble, and backs off."
 }
 
-test "the news tells of each hooking, escape, release and keeping" {
+test "the news tells of each hooking, escape, release, return and keeping" {
   events = [
     News.hooked(0, :olive), :escaped(1, :broke_line), :escaped(2, :threw_hook), :released(3),
-    :kept(4),
+    :returned(0, :behind_boot), :kept(4),
   ]
   expect events.map(news => story_of(news).text) == [
     "Bramble is hooked on the olive pattern.",
     "Duchess breaks the line, and gets away.",
     "Marl throws the hook, and gets away.",
     "Sorrel is released from the net.",
+    "Bramble is back in its lie behind the boot.",
     "Vicar is kept by the angler.",
   ]
 }

@@ -11,7 +11,7 @@ import ./insects
 import ./pool { Pool }
 import ./struggle { Struggle }
 import ./traces { Landing, Traces }
-import ./trout { Trout }
+import ./trout { Trout, Visit }
 
 // A cast that lands this near a trout's snout startles it, in centimeters.
 const too_near: F32 = 30
@@ -102,14 +102,14 @@ pub fn play(
     identical(trout, old trout) and identical(rod, old rod)
   } else if (old rod).captive() == trout.id {
     (trout.activity is :hooked(_) and rod.captive() == trout.id)
-      or (trout.activity is :resting and rod.stage is :idle)
+      or (trout.activity is :resting | :visiting(_) and rod.stage is :idle)
   }
 
   :hooked(before) = copy trout.activity else return
   var struggle = before
   if copy rod.stage is :netted(_, waited) {
     struggle.lie_in_net(edit trout.body, trout.length, habitat, seconds)
-    if waited >= time_in_net { release(edit rod, edit trout, edit traces) }
+    if waited >= time_in_net { release(edit rod, edit trout, habitat, ledger, edit traces) }
   }
 
   :playing(_, fight) = copy rod.stage else return
@@ -132,12 +132,26 @@ pub fn play(
   }
 }
 
-// Lets this trout go, if it's in the net. With no lie, it will soon look for one.
-pub fn release(edit rod: Rod, edit trout: Trout, edit traces: Traces) {
+// Lets this trout go, if it's in the net. It goes back to the lie that it was caught from, unless
+// that has gone or it has nothing left to swim on.
+pub fn release(
+  edit rod: Rod,
+  edit trout: Trout,
+  habitat: Habitat,
+  ledger: Ledger,
+  edit traces: Traces,
+) {
   :netted(netted, _) = copy rod.stage else return
   if netted != trout.id { return }
   rod.empty_net()
-  trout.activity = :resting
+  caught_from = trout.darted_from else panic("a trout is only hooked on a dart from a lie")
+  trout.activity = if ledger.reserve(trout.id) > 0
+      and habitat.find_again(caught_from) is some(lie) {
+    :visiting(Visit { lie: lie.id, is_return: true })
+  } else {
+    :resting
+  }
+
   traces.landings[0].fate = :released
   traces.tell(:released(trout.id))
 }

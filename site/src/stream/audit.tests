@@ -242,7 +242,8 @@ fn audit_energy(before: Before, stream: Stream, edit tally: Tally) {
 fn audit_captive(before: Before, one: Trout, now: Ledger) -> Int {
   (was, had) = (before.trout[one.id], before.ledger.reserve(one.id))
   expect (one.length, one.meals, one.owed) == (was.length, was.meals, was.owed)
-  expect one.activity is :hooked(_) | :resting
+  is_released = before.rod.stage is :netted(_, _) and one.going_back_to() is not none
+  expect one.activity is :hooked(_) | :resting or is_released
   due = if before.rod.stage is :playing(_, fight) {
     one.length * (fight.steps + 1) / 60 - one.length * fight.steps / 60
   } else {

@@ -37,6 +37,11 @@ pub fn Habitat.lie(self, id: Int) -> Lie? { @lies.first_where(lie => lie.id == i
 
 pub fn Habitat.home_of(self, trout: Int) -> Lie? { @lie(try @tenancy.homes.get(trout)) }
 
+// What has become of a lie. One that went with the current and came back has a new id.
+pub fn Habitat.find_again(self, earlier: Lie) -> Lie? {
+  @lie(earlier.id) else lies.lie_at(@lies, earlier.at)
+}
+
 pub fn Habitat.setting_of(self, at: Vec2) -> Setting {
   shelters = @obstacles.filter(obstacle => current.is_in_wake(obstacle, at))
   if shelters.max_by(obstacle => obstacle.at.x) is some(nearest) {

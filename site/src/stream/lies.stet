@@ -40,6 +40,11 @@ pub spec fn are_spaced(lies: [Lie]) -> Bool {
   }
 }
 
+// The lie that a place counts as, if there is one.
+pub fn lie_at(lies: [Lie], at: Vec2) -> Lie? {
+  lies.first_where(lie => (lie.at - at).length() < same_lie)
+}
+
 // The most promising places that don't crowd each other. Those that are new get ids from `next_id`.
 pub fn survey(
   current: Current,
@@ -54,7 +59,7 @@ pub fn survey(
       .sorted_by(lie => -lie.profit(middling_length, lie.promise)) {
     if found.size == most_lies { break }
     if not found.all(other => tenancy.are_apart(place.spot(), other.spot())) { continue }
-    if known.first_where(lie => (lie.at - place.at).length() < same_lie) is some(before) {
+    if lie_at(known, place.at) is some(before) {
       found.push(Lie { ..place, id: before.id, food: before.food })
     } else {
       found.push(Lie { ..place, id: next_id })

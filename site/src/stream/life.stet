@@ -71,6 +71,7 @@ pub fn mature(edit trout: Trout, edit habitat: Habitat, edit ledger: Ledger, edi
 
 fn reason_to_leave(trout: Trout, ledger: Ledger) -> Farewell? {
   if ledger.reserve(trout.id) == 0 { return :hungry }
+  if trout.going_back_to() is not none { return none }
   is_ripe = trout.length == longest and ledger.reserve(trout.id) > 2 * full_reserve(longest)
 
   // The season is staggered, so that those who came together don't all go together.

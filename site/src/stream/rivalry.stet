@@ -21,6 +21,9 @@ const loyalty: F32 = 4
 
 const memory_seconds: F32 = 110
 
+// A released trout that has its lie again samples no other for this long.
+const homebound_seconds: F32 = 30
+
 pub fn negotiate(edit school: [Trout], edit habitat: Habitat, edit traces: Traces, edit rng: Rng) {
   // Every contest goes by the trout's true lengths.
   claim before conclude(_, _, _, lengths, _) {
@@ -132,13 +135,22 @@ fn conclude(
 
   outcome = habitat.tenancy.contest(trout.id, lie.id, id => lengths[id])
   if outcome is :yielded(holder) { trout.memories[lie.id].beaten_by = holder }
-  report(outcome, trout.id, lie, habitat, edit traces)
+  is_back = visit.is_return and outcome is :settled | :ousted(_)
+  if is_back { trout.next_trip = trout.age + homebound_seconds }
+  report(outcome, trout.id, is_back, lie, habitat, edit traces)
 }
 
-fn report(outcome: Outcome, trout: Int, lie: Lie, habitat: Habitat, edit traces: Traces) {
+fn report(
+  outcome: Outcome,
+  trout: Int,
+  is_back: Bool,
+  lie: Lie,
+  habitat: Habitat,
+  edit traces: Traces,
+) {
   setting = habitat.setting_of(lie.at)
   match outcome {
-    :settled => traces.tell(:settled(trout, setting))
+    :settled => if not is_back { traces.tell(:settled(trout, setting)) }
     :ousted(loser) => {
       traces.splash(lie.at, 64)
       traces.tell(:ousted(trout, loser, setting))
@@ -149,4 +161,6 @@ fn report(outcome: Outcome, trout: Int, lie: Lie, habitat: Habitat, edit traces:
     }
     :no_such_lie => {}
   }
+
+  if is_back { traces.tell(:returned(trout, setting)) }
 }

@@ -192,7 +192,9 @@ pub fn Stream.hold_line(edit self, is_held: Bool) { @rod.hold(is_held) }
 pub fn Stream.release(edit self) {
   claim identical(@ledger, old @ledger)
 
-  for edit one in @trout { angling.release(edit @rod, edit one, edit @traces) }
+  for edit one in @trout {
+    angling.release(edit @rod, edit one, @habitat, @ledger, edit @traces)
+  }
 }
 
 pub fn Stream.keep(edit self) {

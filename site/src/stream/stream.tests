@@ -43,6 +43,17 @@ pub fn leave_with(edit stream: Stream, trout: Int, reserve: Int) {
   stream.ledger.spend(trout, stream.ledger.reserve(trout) - reserve, :swimming)
 }
 
+// Adds a trout that holds the lie at this place.
+pub fn put_in(edit stream: Stream, length: Length, at: Vec2) {
+  lie = copy stream.habitat.lies.first_where(lie => lie.at == at) else panic("no lie is there")
+  id = stream.admit(length, at)
+  expect stream.habitat.tenancy.contest(id, lie.id, _ => 0) == :settled
+}
+
+pub fn alter(edit stream: Stream, trout: Int, change: fn(edit Trout)) {
+  change(edit stream.trout[trout])
+}
+
 test "a trout upstream takes its share first" {
   boot = obstacles.opening()[0]
   var shared = Stream([boot])

@@ -27,6 +27,7 @@ pub type News =
   | hooked(trout: Int, pattern: Pattern)
   | escaped(trout: Int, escape: Escape)
   | released(trout: Int)
+  | returned(trout: Int, setting: Setting)
   | kept(trout: Int)
 
 pub type Fate = in_net | released | kept

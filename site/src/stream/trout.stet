@@ -10,7 +10,7 @@ import ./body { Body }
 import ./channel
 import ./foraging { Chase }
 import ./habitat { Habitat }
-import ./lies
+import ./lies { Lie }
 import ./struggle { Struggle }
 import ./traces { Traces }
 
@@ -21,16 +21,17 @@ const shelter_of_bed: F32 = 0.3
 const glances = 4.0
 const alertness = 0.55
 
-// A trip to sample a lie. The times are the seconds spent on the way, and watching the food there.
-pub data Visit { lie: Int, traveled: F32 = 0, watched: F32 = 0 }
+// A trip to sample a lie, or a released trout's return to its own. The times are the seconds spent
+// on the way, and watching the food there.
+pub data Visit { lie: Int, is_return: Bool = false, traveled: F32 = 0, watched: F32 = 0 }
 
 // A trout with no lie is in a hurry.
 pub fn Visit.has_seen_enough(self, is_homeless: Bool) -> Bool {
   @watched > if is_homeless { 0.9 } else { 2.2 }
 }
 
-// One that's held up for long thinks again.
-pub fn Visit.is_given_up(self) -> Bool { @traveled > 20 }
+// One that's held up for long thinks again, unless it's going back.
+pub fn Visit.is_given_up(self) -> Bool { @traveled > 20 and not @is_return }
 
 // What a trout found at a lie, and its own age at the time.
 pub data Memory { food: F32, age: F32, beaten_by: Int? = none }
@@ -48,6 +49,7 @@ pub type Activity =
 // The ledger only deals in whole units, so `owed` is the part of a unit that hasn't been paid yet.
 // `age` is how many seconds it has been in the stream, and `next_trip` is the age at which it will
 // next think of sampling another lie. `hooked_by` has the patterns that it has learned to refuse.
+// `darted_from` is the lie that its latest dart set out from, as that was at the time.
 pub data Trout {
   id: Int,
   length: Length,
@@ -55,6 +57,7 @@ pub data Trout {
   activity: Activity = :resting,
   memories: Map<Int, Memory> = Map(),
   hooked_by: List<Pattern> = [],
+  darted_from: Lie? = none,
   next_trip: F32 = 8,
   meals: Int = 0,
   age: F32 = 0,
@@ -66,6 +69,11 @@ pub fn Trout.new(id: Int, length: Length, at: Vec2) -> Trout {
 }
 
 pub fn Trout.at(self) -> Vec2 { @body.snout() }
+
+// The lie that it's on its way back to, after being released.
+pub fn Trout.going_back_to(self) -> Int? {
+  if @activity is :visiting(visit) and visit.is_return { visit.lie } else { none }
+}
 
 pub spec fn Trout.owns_its_chase(self) -> Bool {
   if @activity is :chasing(chase) { chase.petal.trout == @id } else { true }
@@ -185,6 +193,7 @@ fn Trout.rest(
   noticed.retain(_ => rng.chance(alertness))
   if foraging.start_chase(@id, @length, @at(), noticed, habitat, edit ledger) is some(chase) {
     @activity = :chasing(chase)
+    @darted_from = habitat.home_of(@id)
   }
 }
 

@@ -1,0 +1,137 @@
+// What a trout does once it's free of the angler.
+import shading { Vec2, vec2 }
+import ../rules/darts { Length }
+import ../rules/fight { Escape }
+import ../rules/patterns { Pattern }
+import ./angling { land, run_steps }
+import ./audit { Tally, step_and_audit }
+import ./obstacles
+import ./stream { Stream, alter, leave_with, put_in }
+import ./traces { News }
+
+// Two of the opening stream's lies.
+pub const boot_lie = vec2(310, 8)
+pub const bank_lie = vec2(310, 144)
+
+// Trout 0 is kept from wandering off until it takes the fly, and is then free to at any time.
+fn tempt(edit stream: Stream, pattern: Pattern) {
+  home = stream.habitat.home_of(0)?.at else panic("it has no lie")
+  alter(edit stream, 0, (edit trout) => trout.next_trip = 1000)
+  for steps in 0..3000 {
+    if stream.rod.trout() is not none { break }
+    if steps % 150 == 0 {
+      stream.cast(pattern, home + vec2(-100, F32(44).copysign(100 - home.y)))
+    }
+
+    stream.step()
+  }
+
+  expect stream.rod.trout() == 0
+  alter(edit stream, 0, (edit trout) => trout.next_trip = 0)
+}
+
+// One trout of 40 cm, among the opening's stones, which has just taken an olive pattern.
+pub fn taken_from(lie: Vec2) -> Stream {
+  var stream = Stream(obstacles.opening())
+  put_in(edit stream, 40, lie)
+  tempt(edit stream, :olive)
+  stream
+}
+
+pub fn landed_from(lie: Vec2, reserve: Int = 520) -> Stream {
+  var stream = taken_from(lie)
+  stream.strike()
+  land(edit stream)
+  leave_with(edit stream, 0, reserve)
+  stream
+}
+
+// Lets it swim until it has stopped going back, and returns how many seconds that took.
+fn swim_back(edit stream: Stream) -> F64 {
+  expect stream.trout[0].going_back_to() is not none
+  start = stream.time()
+  var tally = Tally {}
+  while stream.trout[0].going_back_to() is not none {
+    before = stream.trout[0].at()
+    step_and_audit(edit stream, edit tally)
+    expect (stream.trout[0].at() - before).length() < 2 and stream.time() - start < 120
+  }
+
+  stream.time() - start
+}
+
+fn home_of(stream: Stream, trout: Int) -> Vec2? { stream.habitat.home_of(trout)?.at }
+
+fn news_since_release(stream: Stream) -> List<News> {
+  news = stream.traces.news
+  news[(news.find_last_where(item => item == :released(0)) else panic("no release")) + 1..]
+}
+
+test "a released trout swims back to its lie behind the boot, by the button or after 20 seconds" {
+  var stream = landed_from(boot_lie)
+  if each(true, false) { stream.release() } else { run_steps(edit stream, 1200) }
+  expect 1 < swim_back(edit stream) < 20 and home_of(stream, 0) == boot_lie
+  expect stream.trout[0].is_home(stream.habitat)
+  expect news_since_release(stream) == [:returned(0, :behind_boot)]
+  expect stream.traces.landings.map(landing => landing.fate) == [:released]
+}
+
+test "it passes better lies for its own by the bank, and stays 30 seconds before it moves" {
+  var stream = landed_from(bank_lie)
+  stream.release()
+  expect swim_back(edit stream) < 20 and home_of(stream, 0) == bank_lie
+  meals = stream.trout[0].meals
+  for _ in 0..30 * 60 - 1 {
+    stream.step()
+    expect stream.trout[0].activity is :resting | :chasing(_)
+  }
+
+  expect stream.trout[0].meals > meals and news_since_release(stream) == [:returned(0, :by_bank)]
+  stream.run_for(10)
+  expect news_since_release(stream) == [:returned(0, :by_bank), :settled(0, :behind_boot)]
+}
+
+test "it pays for the swim, is still wary, and goes back again when it's caught again" {
+  var stream = landed_from(boot_lie)
+  swimming = stream.ledger.swimming
+  stream.release()
+  _ = swim_back(edit stream)
+  expect stream.ledger.swimming > swimming
+  expect stream.ledger.reserve(0) == 520 - (stream.ledger.swimming - swimming)
+  stream.cast(:olive, vec2(200, 52))
+  expect stream.rod.fly() is some(fly) and stream.trout[0].refusal(fly, :olive) == :hooked_before
+
+  stream.withdraw()
+  stream.run_for(25)
+  tempt(edit stream, :sedge)
+  stream.strike()
+  land(edit stream)
+  stream.release()
+  expect swim_back(edit stream) < 20 and home_of(stream, 0) == boot_lie
+  expect news_since_release(stream) == [:returned(0, :behind_boot)]
+  expect stream.trout[0].hooked_by == [:olive, :sedge]
+}
+
+test "one that breaks the line or throws the hook settles wherever it likes" {
+  var stream = taken_from(bank_lie)
+  (is_held, escape) = each((true, Escape.broke_line), (false, Escape.threw_hook))
+  stream.strike()
+  stream.hold_line(is_held)
+  while stream.rod.captive() is not none { stream.step() }
+  while home_of(stream, 0) is none {
+    expect stream.trout[0].going_back_to() is none
+    stream.step()
+  }
+
+  expect stream.traces.news is [:hooked(0, _), :escaped(0, how), :settled(0, _)] and how == escape
+  expect home_of(stream, 0) != bank_lie
+}
+
+test "one that has nothing left, or runs out on the way, goes hungry and is never back" {
+  reserve = each(0, 1, 20)
+  var stream = landed_from(bank_lie, reserve: reserve)
+  if each(true, false) { stream.release() } else { run_steps(edit stream, 1200) }
+  expect (stream.trout[0].going_back_to() is none) == (reserve == 0)
+  stream.run_for(20)
+  expect news_since_release(stream) == [:left(0, :hungry)] and stream.trout.is_empty()
+}
