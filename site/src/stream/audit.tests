@@ -20,6 +20,7 @@ pub data Tally {
   arrivals: Int = 0,
   departures: Int = 0,
   takes: Int = 0,
+  returns: Int = 0,
 }
 
 data Before { trout: Map<Int, Trout>, ledger: Ledger, homes: Map<Int, Int>, rod: Rod }
@@ -38,6 +39,7 @@ pub fn step_and_audit(edit stream: Stream, edit tally: Tally) {
   audit_lies(before, stream, edit tally)
   audit_energy(before, stream, edit tally)
   audit_rod(before, stream, edit tally)
+  audit_returns(before, stream, edit tally)
 }
 
 // The chase that this trout began in this step.
@@ -278,6 +280,33 @@ fn audit_rod(before: Before, stream: Stream, edit tally: Tally) {
     and chase.dart.chance.prey == :fly(fly.cast)
   expect (taker.at() - channel.off_the_bank(carried(fly.at, stream), 12)).length() < 7.7
   tally.takes += 1
+}
+
+// A trout only goes back from the net. It keeps on until it's beside that lie, the lie has gone or
+// it has nothing left. It forgets no pattern, and where it darted from only changes with a dart.
+fn audit_returns(before: Before, stream: Stream, edit tally: Tally) {
+  for one in stream.trout {
+    was = before.trout.get(one.id) else continue
+    home = stream.habitat.home_of(one.id)
+    expect one.hooked_by == was.hooked_by
+    expect one.darted_from == if new_chase(before, one) is none { was.darted_from } else { home }
+    sought = was.going_back_to() else {
+      expect one.going_back_to() is none or before.rod.stage is :netted(id, _) and id == one.id
+      continue
+    }
+
+    expect (one.at() - was.at()).length() < 5 and one.meals == was.meals
+    if one.going_back_to() == sought or before.ledger.reserve(one.id) == 0 { continue }
+    lie = stream.habitat.lie(sought) else continue
+    expect (lie.at - was.at()).length() < 30
+    if home is none {
+      expect stream.trout.any(rival => rival.length >= one.length
+        and stream.habitat.home_of(rival.id)?.id == sought)
+    } else {
+      expect home?.id == sought and one.next_trip == was.age + 30
+      tally.returns += 1
+    }
+  }
 }
 
 fn is_in_the_open(at: Vec2, stream: Stream) -> Bool {

@@ -6,6 +6,7 @@ import ../rules/patterns { Pattern }
 import ./angling { land, run_steps }
 import ./audit { Tally, step_and_audit }
 import ./obstacles
+import ./pool { dam }
 import ./stream { Stream, alter, leave_with, put_in }
 import ./traces { News }
 
@@ -134,4 +135,115 @@ test "one that has nothing left, or runs out on the way, goes hungry and is neve
   expect (stream.trout[0].going_back_to() is none) == (reserve == 0)
   stream.run_for(20)
   expect news_since_release(stream) == [:left(0, :hungry)] and stream.trout.is_empty()
+}
+
+test "it gets back to any of the opening's lies, without going under a stone" {
+  set_time_limit(4m)
+  for lie in Stream(obstacles.opening()).habitat.lies {
+    var stream = landed_from(lie.at)
+    stream.release()
+    var watched = copy stream
+    expect swim_back(edit stream) < 20 and home_of(stream, 0) == lie.at
+    while watched.steps < stream.steps {
+      watched.step()
+      expect obstacles.clearance(watched.habitat.obstacles, watched.trout[0].at()) > 0
+    }
+  }
+}
+
+// Another trout takes the lie behind the boot, and stays there.
+fn move_in(edit stream: Stream, length: Length) {
+  put_in(edit stream, length, boot_lie)
+  alter(edit stream, 1, (edit trout) => trout.next_trip = 1000)
+}
+
+test "it turns out a shorter trout that has moved in" {
+  var stream = landed_from(boot_lie)
+  move_in(edit stream, 39)
+  stream.release()
+  expect swim_back(edit stream) < 20 and home_of(stream, 0) == boot_lie
+  expect news_since_release(stream) == [:ousted(0, 1, :behind_boot), :returned(0, :behind_boot)]
+}
+
+test "it goes and sizes up one that's as long or longer, and then settles elsewhere" {
+  var stream = landed_from(boot_lie)
+  move_in(edit stream, each(40, 60))
+  stream.release()
+  expect swim_back(edit stream) < 20 and home_of(stream, 1) == boot_lie
+  stream.run_for(10)
+  expect news_since_release(stream) is [:yielded(0, 1, :behind_boot), :settled(0, _)]
+}
+
+test "it goes back to the lie that it darted from, though it was turned out before the strike" {
+  var stream = taken_from(bank_lie)
+  stream.habitat.tenancy.vacate(0)
+  stream.strike()
+  land(edit stream)
+  stream.release()
+  expect swim_back(edit stream) < 20 and home_of(stream, 0) == bank_lie
+}
+
+test "if it's turned out once it's back, it looks for another lie at once" {
+  var stream = landed_from(boot_lie)
+  stream.release()
+  _ = swim_back(edit stream)
+  stream.habitat.tenancy.vacate(0)
+  move_in(edit stream, 60)
+  stream.run_for(10)
+  expect news_since_release(stream) is [:returned(0, _), :settled(0, _)]
+}
+
+test "it follows its lie if the boot is nudged along while it's on the way" {
+  var stream = landed_from(boot_lie)
+  stream.release()
+  for x in [F32(255), 275, 295] {
+    stream.habitat.move_obstacle(0, vec2(x, 8))
+    run_steps(edit stream, 12)
+  }
+
+  expect swim_back(edit stream) < 20
+    and stream.habitat.home_of(0) is some(home)
+    and home.id == 0
+    and (home.at - boot_lie).length() > 38
+  expect news_since_release(stream) == [:returned(0, :behind_boot)]
+}
+
+test "it looks for another lie if a spate takes its own, in the net or on the way" {
+  var stream = landed_from(bank_lie)
+  if each(true, false) { stream.release() }
+  stream.habitat.set_level(1.5)
+  stream.run_for(1)
+  stream.release()
+  stream.run_for(10)
+  expect news_since_release(stream) is [:settled(0, _)]
+}
+
+test "it goes back to a lie that a spate took, if the river drops before it's released" {
+  var stream = landed_from(bank_lie)
+  for level in [F32(1.5), 1] {
+    stream.habitat.set_level(level)
+    stream.run_for(1)
+    expect stream.habitat.lies.any(lie => lie.at == bank_lie) == (level == 1)
+  }
+
+  stream.release()
+  expect swim_back(edit stream) < 20 and home_of(stream, 0) == bank_lie
+}
+
+test "one whose season ended while it was hooked goes back before it leaves to spawn" {
+  var stream = landed_from(boot_lie)
+  alter(edit stream, 0, (edit trout) => trout.age = 800)
+  stream.release()
+  stream.run_for(10)
+  expect news_since_release(stream) == [:returned(0, :behind_boot), :left(0, :spawning)]
+}
+
+test "it doesn't give up after 20 seconds on the way, as a visitor would" {
+  var stream = landed_from(bank_lie)
+  stream.release()
+  alter(edit stream, 0, (edit trout) => if edit trout.activity is :visiting(visit) {
+    visit.traveled = 25
+  })
+
+  expect swim_back(edit stream) < 20 and home_of(stream, 0) == bank_lie
 }

@@ -307,7 +307,8 @@ test "the rules hold through a long day's fishing, in open water and among dams"
     keeps: k % 5 == 0,
   })
 
-  expect audit_outings(edit stream, outings).takes > 30
+  tally = audit_outings(edit stream, outings)
+  expect tally.takes > 30 and tally.returns > 2
   expect stream.traces.landings.size > 15 and stream.ledger.kept > 0
 }
 
