@@ -191,6 +191,7 @@ test "the help opens and closes" {
   expect tab.texts(css("h1")) == ["Behind the Old Boot"]
   tab.click("Help")
   expect tab.is_visible("Throw in a boot") and tab.has_text(css(".help"), "To fish, choose Rod")
+  expect tab.has_text(css(".help"), "A released trout goes back to the lie that it was caught from")
   tab.click("Back to the water")
   expect not tab.is_visible("Throw in a boot")
 }

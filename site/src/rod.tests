@@ -1,6 +1,6 @@
 // The rod, as a visitor uses it.
 import shading { Vec2, direction, vec2 }
-import test_tabs { BrowserTab, TestColor, css, open_blank_tab, role, wait }
+import test_tabs { BrowserTab, TestColor, becomes_true, css, open_blank_tab, role, wait }
 import ./picture/viewport { Viewport }
 
 with test_tabs
@@ -135,6 +135,37 @@ test "a visitor casts to the trout behind the boot, strikes, lands it and releas
   wait(300ms)
   expect tab.texts(css(".news li"))[0] == "Bramble is released from the net."
   expect tab.is_visible("Stone") and tab.is_visible("Sedge") and tab.is_focused(css("canvas"))
+}
+
+test "the page tells of a trout that goes back from the net, and a pause leaves it there" {
+  set_time_limit(10m)
+  tab = open_for(:finger)
+  for label in ["Pecking order", "Follow Bramble"] { tab.tap(label) }
+  take_up_rod(tab, :finger)
+  get_a_take(tab, :finger)
+  touch(tab, :finger)
+  land(tab, :finger)
+  if each(true, false) { tab.tap("Release") } else { wait(20s) }
+  wait(300ms)
+  expect tab.texts(css(".doing")) == ["Going back to its lie behind the boot."]
+  expect tab.texts(css(".news li")).has("Bramble is released from the net.")
+  expect becomes_true(
+    20s,
+    () => tab.texts(css(".news li")).has("Bramble is back in its lie behind the boot."),
+  )
+  expect not tab.has_text(css(".news"), "Bramble settles")
+
+  tab.tap("Pause")
+  wait(1m)
+  tab.tap("Pecking order")
+  expect tab.texts(css(".records td"))[..3] == ["Bramble", "56", "behind the boot"]
+  expect tab.texts(css(".catches td")) == ["Bramble", "56", "olive", "behind the boot", "released"]
+  expect figure_for(tab, "Energy that came in") == figure_for(tab, "Where it is now")
+  for label in ["Close", "Play"] { tab.tap(label) }
+  for _ in 0..29 {
+    wait(1s)
+    expect not tab.has_text(css(".doing"), "Trying another lie")
+  }
 }
 
 test "a take ends fast forward, and a pause uses up none of the time to strike" {

@@ -53,7 +53,7 @@ pub view Help() {
         "To fish, choose Rod and a pattern, and touch the current above a trout. It refuses a fly that lands within 30 cm of its snout, or a pattern that has hooked it before, and from 45 cm it only takes what's hatching. Follow a trout first, and its card says why."
       </p>
       <p>
-        "When a trout takes the fly, you have a second and a half to strike, with a touch anywhere. Then hold to draw it to the net, and let go whenever it runs. More than a second of holding in one run breaks the line, and ten seconds of slack let it throw the hook. Once it's in the net, release it or keep it."
+        "When a trout takes the fly, you have a second and a half to strike, with a touch anywhere. Then hold to draw it to the net, and let go whenever it runs. More than a second of holding in one run breaks the line, and ten seconds of slack let it throw the hook. Once it's in the net, release it or keep it. A released trout goes back to the lie that it was caught from, and takes it up again unless a rival that's at least as long has moved in."
       </p>
       <p>
         "With a keyboard, tab to the stream. The arrows move a crosshair, and the space bar touches the water there. Hold it down to drag, or to reel in. Tab goes on to Release and Keep."

@@ -2,6 +2,7 @@ import shading { vec2 }
 import ../rules/drift { Insect, Species }
 import ../rules/patterns { Pattern }
 import ../stream/angling { get_a_take, land, stocked }
+import ../stream/going_back { bank_lie, boot_lie, landed_from, taken_from }
 
 test "each figure in the accounts stands beside its own label" {
   var ledger = Ledger()
@@ -46,6 +47,40 @@ test "a trout's card gives the first reason that it has to refuse the fly" {
   )
   stream.cast(pattern, if is_close { stream.trout[0].at() } else { vec2(20, 0) })
   expect Portrait(stream.trout[0], stream).refusal == reason
+}
+
+fn card_of(stream: Stream) -> Portrait { Portrait(stream.trout[0], stream) }
+
+test "a released trout's card says where it's going, all the way there" {
+  (lie, place) = each((boot_lie, "behind the boot"), (bank_lie, "by the bank"))
+  var stream = landed_from(lie)
+  stream.release()
+  while card_of(stream).address == "nowhere" {
+    expect card_of(stream).doing == "Going back to its lie {place}."
+    stream.step()
+  }
+
+  expect card_of(stream).address == place
+  expect card_of(stream).doing == "Holding a lie {place}, and watching the current."
+}
+
+test "the card of a trout that got away says that it's looking for a lie" {
+  var stream = taken_from(bank_lie)
+  stream.strike()
+  stream.hold_line(each(true, false))
+  while stream.rod.captive() is not none { stream.step() }
+  while card_of(stream).address == "nowhere" {
+    expect card_of(stream).doing == "Looking for somewhere to rest."
+    stream.step()
+  }
+}
+
+test "a card doesn't say that a trout is going back to a lie that has gone during a pause" {
+  var stream = landed_from(bank_lie)
+  stream.release()
+  stream.habitat.set_level(1.5)
+  stream.habitat.survey()
+  expect card_of(stream).doing == "Looking for somewhere to rest."
 }
 
 test "each landing is put into words, in its own order" {

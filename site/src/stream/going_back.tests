@@ -6,7 +6,6 @@ import ../rules/patterns { Pattern }
 import ./angling { land, run_steps }
 import ./audit { Tally, step_and_audit }
 import ./obstacles
-import ./pool { dam }
 import ./stream { Stream, alter, leave_with, put_in }
 import ./traces { News }
 
