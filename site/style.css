@@ -94,6 +94,12 @@ canvas:not(:focus-visible) + .crosshair { display: none; }
 .records::backdrop { background: rgb(0 0 0 / 0.15); backdrop-filter: none; }
 .records > header { display: flex; align-items: center; justify-content: space-between; }
 .records :is(td, th) { padding-block: 0.3rem; white-space: nowrap; }
+.pecking .link { white-space: nowrap; }
+@media (max-width: 540px) {
+  .pecking :is(td, th) { padding-inline: 0; font-size: 0.88rem; }
+  .pecking :is(td, th):nth-child(3) { padding-left: 1rem; }
+  .pecking td:nth-child(3) { white-space: normal; }
+}
 .catches { margin-top: 1.25rem; }
 .catches h2 { margin-bottom: 0.5rem; }
 .catches :is(td, th) { padding-inline: 0.3rem; font-size: 0.88rem; }

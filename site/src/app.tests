@@ -275,6 +275,33 @@ test "the pecking order has the largest first, and a name follows its trout" {
   expect tab.count(css(".records")) == 0
 }
 
+test "on a touch phone, the pecking order's four columns fit, with each dot beside its name" {
+  set_time_limit(4m)
+  tab = open_blank_tab()
+  tab.add_touch_screen()
+  tab.resize(390, 844)
+  tab.set_reduced_motion(true)
+  tab.visit("/")
+  wait(50ms)
+  tab.tap("Pecking order")
+  for (width, height) in [(390, 844), (360, 740), (320, 568), (541, 844), (844, 390)] {
+    tab.resize(width, height)
+    wait(1s)
+    expect tab.texts(css(".pecking th")) == ["Trout", "cm", "Lie", "Energy"]
+    expect not tab.overflows_horizontally(css(".pecking"))
+    expect tab.bounding_boxes(css(".pecking :is(td, th)"))
+      .all(cell => cell.x + cell.width <= F64(width))
+
+    // A name that had dropped to a second line would leave its dot above the middle.
+    (names, dots) =
+      (tab.bounding_boxes(css(".pecking .link")), tab.bounding_boxes(css(".pecking .dot")))
+    expect names.size == 10
+    for k, name in names {
+      expect (dots[k].y + dots[k].height / 2.0).is_near(name.y + name.height / 2.0, 3.0)
+    }
+  }
+}
+
 test "the accounts show the ledger's figures, and both sides agree" {
   set_time_limit(4m)
   tab = open_paused()
