@@ -45,7 +45,13 @@ view PeckingOrder(school: List<Portrait>, on.pick: Int) {
   ]
   live table = data_table.table(school, trout => "{trout.id}", @columns, default_sort: "-length")
 
-  <data_table.Table table={@table} class="pecking" label="Trout" empty="There are no trout just now." cards={false}>
+  <data_table.Table
+    table={@table}
+    class="pecking"
+    label="Trout"
+    empty="There are no trout just now."
+    cards={false}
+  >
     view cell(trout, field) {
       match field {
         "name" => <button

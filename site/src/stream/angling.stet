@@ -52,6 +52,7 @@ pub fn strike(edit rod: Rod, edit trout: Trout, edit habitat: Habitat, edit trac
       and trout.activity is :hooked(_)
       and not habitat.tenancy.homes.has(id)
       and trout.hooked_by == old trout.hooked_by + [used]
+      and identical(trout.darted_from, old trout.darted_from)
   } else {
     identical(rod, old rod) and identical(trout, old trout) and identical(habitat, old habitat)
   }
@@ -102,8 +103,16 @@ pub fn play(
     identical(trout, old trout) and identical(rod, old rod)
   } else if (old rod).captive() == trout.id {
     (trout.activity is :hooked(_) and rod.captive() == trout.id)
-      or (trout.activity is :resting | :visiting(_) and rod.stage is :idle)
+      or (rod.stage is :idle
+        and if old rod.stage is :netted(_, _) {
+          is_let_go(old trout, trout, habitat, ledger)
+        } else {
+          trout.activity is :resting
+        })
   }
+
+  claim identical(trout.darted_from, old trout.darted_from)
+    and trout.hooked_by == old trout.hooked_by
 
   :hooked(before) = copy trout.activity else return
   var struggle = before
@@ -132,6 +141,17 @@ pub fn play(
   }
 }
 
+// A trout from the net is making for the lie that it darted from, if that's still there and it has
+// any energy, and otherwise for none.
+pub spec fn is_let_go(netted: Trout, freed: Trout, habitat: Habitat, ledger: Ledger) -> Bool {
+  netted.darted_from is some(caught_from)
+    and if ledger.reserve(netted.id) > 0 and habitat.find_again(caught_from) is some(lie) {
+      freed.going_back_to() == lie.id
+    } else {
+      freed.activity is :resting
+    }
+}
+
 // Lets this trout go, if it's in the net. It goes back to the lie that it was caught from, unless
 // that has gone or it has nothing left to swim on.
 pub fn release(
@@ -141,6 +161,14 @@ pub fn release(
   ledger: Ledger,
   edit traces: Traces,
 ) {
+  // Nothing else about it changes, so it's as wary as it was.
+  claim if old rod.stage is :netted(id, _) and id == old trout.id {
+    is_let_go(old trout, trout, habitat, ledger)
+      and identical(trout, Trout { ..old trout, activity: trout.activity })
+  } else {
+    identical(trout, old trout)
+  }
+
   :netted(netted, _) = copy rod.stage else return
   if netted != trout.id { return }
   rod.empty_net()

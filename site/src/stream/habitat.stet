@@ -39,6 +39,15 @@ pub fn Habitat.home_of(self, trout: Int) -> Lie? { @lie(try @tenancy.homes.get(t
 
 // What has become of a lie. One that went with the current and came back has a new id.
 pub fn Habitat.find_again(self, earlier: Lie) -> Lie? {
+  // It's the one with the same id if there is one, and otherwise one within 38 cm if there is.
+  claim if @lies.any(lie => lie.id == earlier.id) {
+    result?.id == earlier.id
+  } else if result is some(found) {
+    (found.at - earlier.at).length() < 38
+  } else {
+    not @lies.any(lie => (lie.at - earlier.at).length() < 38)
+  }
+
   @lie(earlier.id) else lies.lie_at(@lies, earlier.at)
 }
 

@@ -51,6 +51,15 @@ pub fn mature(edit trout: Trout, edit habitat: Habitat, edit ledger: Ledger, edi
     identical(trout, old trout) and identical(ledger, old ledger)
   }
 
+  // Nor does one that's going back, while it has any energy.
+  claim if (old trout).going_back_to() is not none and (old ledger).reserve(trout.id) > 0 {
+    identical(trout, old trout) and identical(ledger, old ledger)
+  }
+
+  // It forgets no pattern, nor where it darted from.
+  claim trout.hooked_by == old trout.hooked_by
+    and identical(trout.darted_from, old trout.darted_from)
+
   // A trout with nothing leaves and gives up its lie, unless it's on a dart that it has paid for,
   // or the angler has it.
   claim if old trout.activity is not :chasing(_) | :leaving(_) | :hooked(_)

@@ -43,6 +43,14 @@ pub fn negotiate(edit school: [Trout], edit habitat: Habitat, edit traces: Trace
       or any trout in old school { trout.id == id and trout.activity is :visiting(_) }
   }
 
+  // One that's going back keeps on until it's beside that lie. None forgets a pattern, or where it
+  // darted from.
+  claim every k in 0..school.size {
+    school[k].hooked_by == old school[k].hooked_by
+      and identical(school[k].darted_from, old school[k].darted_from)
+      and keeps_on(old school[k], school[k], old habitat.lies)
+  }
+
   lengths = Map.of(school, trout => (trout.id, Int(trout.length)))
   for edit trout in school {
     trout.memories.retain((_, memory) => trout.age - memory.age < memory_seconds)
@@ -60,6 +68,14 @@ pub fn negotiate(edit school: [Trout], edit habitat: Habitat, edit traces: Trace
   }
 }
 
+// A trout only stops going back once it's within 30 cm of that lie, and none starts here.
+spec fn keeps_on(earlier: Trout, later: Trout, lies: [Lie]) -> Bool {
+  later.going_back_to() == earlier.going_back_to()
+    or (later.activity is :resting and any lie in lies {
+      earlier.going_back_to() == lie.id and (lie.at - earlier.at()).length() < 30
+    })
+}
+
 fn leave_track(trout: Trout, habitat: Habitat, edit traces: Traces) {
   if trout.activity is :hooked(_) { return }
   velocity = trout.body.velocity
@@ -73,6 +89,11 @@ fn leave_track(trout: Trout, habitat: Habitat, edit traces: Traces) {
 }
 
 fn consider_a_trip(edit trout: Trout, habitat: Habitat, lengths: Map<Int, Int>, edit rng: Rng) {
+  // A trout that has a lie stays in it until its next trip is due.
+  claim if habitat.home_of(trout.id) is not none and old trout.age < old trout.next_trip {
+    identical(trout, old trout)
+  }
+
   home = habitat.home_of(trout.id)
   if home is not none and trout.age < trout.next_trip { return }
   trout.next_trip = trout.age + F32(22.0 + rng.float() * 30.0)
@@ -120,6 +141,11 @@ fn conclude(
     or (habitat.tenancy.homes.get(trout.id) == visit.lie
       and (old habitat).lie(visit.lie) is some(sought)
       and (sought.at - trout.at()).length() < 30)
+
+  // One that gets its lie back has no trip due for 30 seconds.
+  claim if visit.is_return and not identical(habitat.tenancy, old habitat.tenancy) {
+    identical(trout.next_trip, trout.age + 30)
+  }
 
   home = habitat.home_of(trout.id)
   if visit.is_given_up() { trout.activity = :resting }

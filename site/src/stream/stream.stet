@@ -192,7 +192,21 @@ pub fn Stream.hold_line(edit self, is_held: Bool) { @rod.hold(is_held) }
 pub fn Stream.release(edit self) {
   claim identical(@ledger, old @ledger)
 
-  for edit one in @trout {
+  // The trout that was in the net makes for the lie that it darted from.
+  claim if old @rod.stage is :netted(id, _) {
+    @trout.size == old @trout.size and every k in 0..@trout.size {
+      @trout[k].id != id or angling.is_let_go(old @trout[k], @trout[k], @habitat, @ledger)
+    }
+  }
+
+  for at, edit one in @trout {
+    invariant if old @rod.stage is :netted(id, _) {
+      (identical(@rod, old @rod) or any k in 0..at { old @trout[k].id == id })
+        and every k in 0..at {
+          old @trout[k].id != id or angling.is_let_go(old @trout[k], @trout[k], @habitat, @ledger)
+        }
+    }
+
     angling.release(edit @rod, edit one, @habitat, @ledger, edit @traces)
   }
 }

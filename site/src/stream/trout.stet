@@ -149,6 +149,24 @@ pub fn Trout.step(
   claim if (old self).owns_its_chase() { @owns_its_chase() }
   claim if old @activity is :hooked(_) { identical(ledger, old ledger) }
 
+  // It notes its lie as it sets out on a dart, and at no other time. It forgets no pattern.
+  claim if old @activity is not :chasing(_) and @activity is :chasing(_) {
+    @darted_from is some(lie) and habitat.tenancy.homes.get(@id) == lie.id
+  } else {
+    identical(@darted_from, old @darted_from)
+  }
+
+  claim @hooked_by == old @hooked_by
+
+  // One that's going back keeps on while its lie is there. It gains nothing, and only pays to swim.
+  claim if (old self).going_back_to() is some(sought) {
+    (@going_back_to() == sought or habitat.lie(sought) is none)
+      and ledger.swimming >= old ledger.swimming
+      and ledger.reserve(@id) == (old ledger).reserve(@id) - (ledger.swimming - old ledger.swimming)
+  } else {
+    @going_back_to() is none
+  }
+
   @age += seconds
   match copy @activity {
     :resting => @rest(habitat, @tempting(rod, hatching), edit ledger, edit rng, seconds)
