@@ -300,9 +300,9 @@ fn audit_returns(before: Before, stream: Stream, edit tally: Tally) {
     lie = stream.habitat.lie(sought) else continue
     expect (lie.at - was.at()).length() < 30
     if home is none {
-      expect stream.trout.any(
-        rival => rival.length >= one.length and stream.habitat.home_of(rival.id)?.id == sought
-      )
+      // The rival that it yielded to may have come in this step, or moved on in it.
+      expect stream.trout.any(rival => rival.length >= one.length
+        and (stream.habitat.tenancy.homes.get(rival.id) == sought or before.homes.get(rival.id) == sought))
     } else {
       expect home?.id == sought and one.next_trip == was.age + 30
       tally.returns += 1
