@@ -301,8 +301,11 @@ fn audit_returns(before: Before, stream: Stream, edit tally: Tally) {
     expect (lie.at - was.at()).length() < 30
     if home is none {
       // The rival that it yielded to may have come in this step, or moved on in it.
-      expect stream.trout.any(rival => rival.length >= one.length
-        and (stream.habitat.tenancy.homes.get(rival.id) == sought or before.homes.get(rival.id) == sought))
+      expect stream.trout.any(
+        rival => rival.length >= one.length
+          and (stream.habitat.tenancy.homes.get(rival.id) == sought
+            or before.homes.get(rival.id) == sought)
+      )
     } else {
       expect home?.id == sought and one.next_trip == was.age + 30
       tally.returns += 1
