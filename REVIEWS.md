@@ -33,3 +33,35 @@ These slips were made together in a copy, and `stet prove` still passed. README.
 - Five times a second, every trout forgets the patterns that hooked it, the lie that it darted from, and when its next trip is due.
 - A lie that's found again after the current changes is taken for a different one.
 - No trout ever turns out a shorter one.
+
+## 2027-01-09, a second look: the controls, and the stream apart from going back
+**Two bugs were found,** both in the controls. None was found in the rules or the accounts.
+
+### Bugs
+1. **A take throws the river into full spate, if the River slider is being held.**
+   - *Input:* Open the page at 1280 by 720, choose Rod, and cast the olive beside the boot, at pixel (333, 456). While the fly drifts, press the slider's knob. When "Strike!" shows, move 2 pixels to the left and let go.
+   - *Right answer:* The river stays at 100, or drops to 95, as it does with no take. The visitor only nudged it down.
+   - *What it did:* The slider jumped 139 pixels to the left, and the river went to 150, its highest. Two seconds later, three of the ten trout had no lie.
+   - A finger does the same on a phone held sideways, at 844 by 390, but not upright. It also goes the other way: hold the knob as a trout's 20 seconds in the net run out, nudge it up, and the river falls from 100 to 60.
+2. **On a phone, a boot that's dragged to the bottom can't be picked up again.**
+   - *Input:* On a touch screen at 390 by 844, drag the opening's boot straight down, and lift the finger at y = 790.
+   - *Right answer:* The boot can be dragged back. README.md says to drag it, and that only letting go over the bank takes it out. Here it was let go over water.
+   - *What it did:* The boot stayed in the stream, wholly behind the toolbar, where it shows dimly. Every pixel that would pick it up belongs to the toolbar. It took turning the phone sideways to uncover it, and a reload loses the whole stream.
+
+### What was tried
+- 48 layouts of up to 14 stones and boots, in dams, in clumps and along a bank, at river levels from 60 to 150, for 20 minutes each. No insect was trapped in an eddy.
+- 3,673 trout landed among 160 such layouts, played in three ways. None jumped, left the view, stayed under a stone or missed the net. No trout got stuck on its way to a lie or out of the stream.
+- Six hours of the stream left alone, and half an hour of the page, whose memory didn't grow then or over 90 resizes.
+- In Chromium: sorting the pecking order while it changes, opening the help in mid-drag, a take behind the help, the keys with the slider focused, a stream with no stones or lies, and a full one.
+- The served page, in real time with nothing drawn. It started in half a second, and a frame took 1 ms at rest and 9 ms during a drag. No real phone or GPU was tried.
+
+### Blemishes
+- **On a small phone held sideways, the toolbar covers much of the stream.** At 667 by 331 with Rod chosen, it takes 146 of the 331 pixels, so there's no casting to the near half. It also reaches the water that a hooked trout runs in, though README.md says that the fight keeps away from the controls. Going by its measured edge, it would hide the trout for over a second in 35 of 902 fights.
+- **A trout's card can cover that trout.** At 390 by 844, touch Tansy as the stream opens. The card hides much of its reach, and the rings around the insects there.
+- **"The stream is full" covers the tools on a phone,** and each further touch stacks another copy over the water.
+- **The keyboard loses its place when the net's time runs out.** Tab to Release and wait. Nothing has the focus then, whereas pressing Release gives it back to the stream.
+- **Holding P down** switches between pause and play on every repeat.
+
+### For the owner to decide
+1. **Should a newcomer get the name of a trout that was landed?** Keep Bramble at the opening. In one run, 29 minutes of the stream's time later, the news said "Bramble arrives from upstream, 51 cm long", and the sheet had Bramble both in the pecking order and as kept. The two have the same color. With no fishing, a second Bramble comes after 11 minutes.
+2. **Do displacements run downstream often enough?** In the six hours, 688 trout that were turned out next settled downstream, 446 didn't, and 4 left. SPEC.md has a watcher "seeing displacements run downstream".
