@@ -5,14 +5,15 @@ import ./picture/viewport { Viewport }
 
 with test_tabs
 
-type Device = mouse | finger | keyboard
+pub type Device = mouse | finger | keyboard
 
 // The page as it opens, paused. After that, it's only drawn for `look`.
-fn open_for(device: Device, has_gpu: Bool = false) -> BrowserTab {
+pub fn open_for(device: Device, has_gpu: Bool = false, size: (Int, Int)? = none) -> BrowserTab {
   tab = open_blank_tab()
   if has_gpu { tab.add_gpu() }
   if device == :finger { tab.add_touch_screen() }
-  if device == :finger { tab.resize(390, 844) } else { tab.resize(800, 500) }
+  (width, height) = size else if device == :finger { (390, 844) } else { (800, 500) }
+  tab.resize(width, height)
   tab.set_reduced_motion(true)
   tab.set_frame_rate(20)
   tab.visit("/")
@@ -21,7 +22,7 @@ fn open_for(device: Device, has_gpu: Bool = false) -> BrowserTab {
   tab
 }
 
-fn use_button(tab: BrowserTab, device: Device, label: Str) {
+pub fn use_button(tab: BrowserTab, device: Device, label: Str) {
   match device {
     :mouse => tab.click(label)
     :finger => tab.tap(label)
@@ -40,14 +41,15 @@ fn use_button(tab: BrowserTab, device: Device, label: Str) {
 // here.
 const seam = vec2(208, 60)
 
-fn pixel_of(device: Device, at: Vec2) -> (F64, F64) {
-  size = if device == :finger { vec2(390, 844) } else { vec2(800, 500) }
+pub fn pixel_of(tab: BrowserTab, at: Vec2) -> (F64, F64) {
+  box = tab.bounding_box(css("canvas"))
+  size = vec2(F32(box.width), F32(box.height))
   pixel = Viewport(size.x, size.y).in_window(at) * size
   (F64(pixel.x), F64(pixel.y))
 }
 
 fn press(tab: BrowserTab, device: Device) {
-  (x, y) = pixel_of(device, seam)
+  (x, y) = pixel_of(tab, seam)
   match device {
     :mouse => {
       tab.point_at(css("canvas"), x, y)
@@ -58,7 +60,7 @@ fn press(tab: BrowserTab, device: Device) {
   }
 }
 
-fn let_go(tab: BrowserTab, device: Device) {
+pub fn let_go(tab: BrowserTab, device: Device) {
   match device {
     :mouse => tab.pointer_up()
     :finger => tab.finger_up()
@@ -66,12 +68,12 @@ fn let_go(tab: BrowserTab, device: Device) {
   }
 }
 
-fn touch(tab: BrowserTab, device: Device) {
+pub fn touch(tab: BrowserTab, device: Device) {
   press(tab, device)
   let_go(tab, device)
 }
 
-fn take_up_rod(tab: BrowserTab, device: Device) {
+pub fn take_up_rod(tab: BrowserTab, device: Device) {
   for label in ["Rod", "Olive", "Play"] { use_button(tab, device, label) }
   if device != :keyboard { return }
   while not tab.is_focused(css("canvas")) { tab.press("shift+tab") }
@@ -81,7 +83,7 @@ fn take_up_rod(tab: BrowserTab, device: Device) {
 
 fn has_take(tab: BrowserTab) -> Bool { tab.count(css(".strike")) == 1 }
 
-fn is_taken_within(tab: BrowserTab, time: Duration) -> Bool {
+pub fn is_taken_within(tab: BrowserTab, time: Duration) -> Bool {
   for _ in 0..time.ms() / 100 {
     wait(100ms)
     if has_take(tab) { return true }
@@ -90,7 +92,7 @@ fn is_taken_within(tab: BrowserTab, time: Duration) -> Bool {
   false
 }
 
-fn get_a_take(tab: BrowserTab, device: Device) {
+pub fn get_a_take(tab: BrowserTab, device: Device) {
   for _ in 0..10 {
     touch(tab, device)
     if is_taken_within(tab, 2500ms) { return }
@@ -100,7 +102,7 @@ fn get_a_take(tab: BrowserTab, device: Device) {
 }
 
 // Goes by what the page says.
-fn land(tab: BrowserTab, device: Device) {
+pub fn land(tab: BrowserTab, device: Device) {
   var is_held = false
   while tab.count(css(".bout button")) == 0 {
     should_hold = tab.texts(css(".bout p"))[0] != "Running! Let go."
@@ -231,7 +233,7 @@ fn look(tab: BrowserTab, examine: fn()) {
 // How many of 60 pixels around a circle pass a test.
 fn count_around(tab: BrowserTab, center: Vec2, radius: F32, passes: fn(TestColor) -> Bool) -> Int {
   List
-    .filled_by(60, k => pixel_of(:mouse, center + direction(F32(k) * 0.1047) * radius))
+    .filled_by(60, k => pixel_of(tab, center + direction(F32(k) * 0.1047) * radius))
     .count(((x, y)) => passes(tab.color_at(css("canvas"), x, y)))
 }
 

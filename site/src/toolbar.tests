@@ -1,0 +1,68 @@
+// The toolbar keeps still, and keeps out of the way.
+import test_tabs { BrowserTab, css, wait }
+import ./rod { Device, get_a_take, is_taken_within, land, let_go, open_for, take_up_rod, touch }
+
+with test_tabs
+
+// Presses the River slider's knob, which is at 100, and returns where that is in the window.
+fn hold_knob(tab: BrowserTab, device: Device) -> (F64, F64) {
+  box = tab.bounding_box("River")
+  (x, y) = (box.x + 8.0 + (box.width - 16.0) * 4.0 / 9.0, box.y + box.height / 2.0)
+  if device == :finger {
+    tab.finger_down(css("html"), x, y)
+  } else {
+    tab.point_at(css("html"), x, y)
+    tab.pointer_down()
+  }
+
+  (x, y)
+}
+
+fn let_go_at(tab: BrowserTab, device: Device, x: F64, y: F64) {
+  if device == :finger {
+    tab.finger_move(css("html"), x, y)
+  } else {
+    tab.point_at(css("html"), x, y)
+  }
+
+  let_go(tab, device)
+}
+
+test "a take doesn't change the river while its knob is held" {
+  set_time_limit(10m)
+  (device, size) = each((Device.mouse, (1280, 720)), (Device.finger, (844, 390)))
+  tab = open_for(device, size: size)
+  take_up_rod(tab, device)
+  for _ in 0..10 {
+    touch(tab, device)
+    (x, y) = hold_knob(tab, device)
+    if is_taken_within(tab, 2500ms) {
+      let_go_at(tab, device, x - 2.0, y)
+      expect tab.value("River") is "100" | "95"
+      return
+    }
+
+    let_go(tab, device)
+  }
+
+  panic("ten casts brought no take")
+}
+
+test "nor does the end of a trout's time in the net, and the knob can still be dragged" {
+  set_time_limit(10m)
+  tab = open_for(:mouse, size: (1280, 720))
+  take_up_rod(tab, :mouse)
+  get_a_take(tab, :mouse)
+  touch(tab, :mouse)
+  land(tab, :mouse)
+  (x, y) = hold_knob(tab, :mouse)
+  wait(21s)
+  expect tab.is_visible("Rod")
+  let_go_at(tab, :mouse, x + 2.0, y)
+  expect tab.value("River") is "100" | "105"
+
+  _ = hold_knob(tab, :mouse)
+  slider = tab.bounding_box("River")
+  let_go_at(tab, :mouse, slider.x + slider.width, y)
+  expect tab.value("River") == "150"
+}
