@@ -1,6 +1,8 @@
 // The toolbar keeps still, and keeps out of the way.
-import test_tabs { BrowserTab, css, wait }
-import ./rod { Device, get_a_take, is_taken_within, land, let_go, open_for, take_up_rod, touch }
+import test_tabs { BoundingBox, BrowserTab, css, wait }
+import ./rod {
+  Device, get_a_take, is_taken_within, land, let_go, open_for, take_up_rod, touch, use_button,
+}
 
 with test_tabs
 
@@ -65,4 +67,65 @@ test "nor does the end of a trout's time in the net, and the knob can still be d
   slider = tab.bounding_box("River")
   let_go_at(tab, :mouse, slider.x + slider.width, y)
   expect tab.value("River") == "150"
+}
+
+// Examines the page with each tool, and then paused at a take, in a fight and at the net.
+fn at_every_stage(tab: BrowserTab, device: Device, examine: fn()) {
+  for label in ["Flies", "Stone", "Boot", "Rod"] {
+    use_button(tab, device, label)
+    examine()
+  }
+
+  take_up_rod(tab, device)
+  for stage in 0..3 {
+    match stage {
+      0 => get_a_take(tab, device)
+      1 => touch(tab, device)
+      else => land(tab, device)
+    }
+
+    wait(100ms)
+    tab.press("p")
+    examine()
+    tab.press("p")
+  }
+}
+
+// Where something is in windows of many shapes. The window then goes back to how it was.
+fn boxes_by_window(tab: BrowserTab, target: Str) -> List<BoundingBox> {
+  first = tab.bounding_box(css("html"))
+  var boxes = List<BoundingBox>()
+  for width in [320, 390, 480, 568, 667, 768, 844, 1024, 1280, 1920] {
+    for height in [331, 844] {
+      tab.resize(width, height)
+      boxes.push(tab.bounding_box(target))
+    }
+  }
+
+  tab.resize(first.width.to_int_clamped(), first.height.to_int_clamped())
+  boxes
+}
+
+// A slider that moves under a pointer takes that for a drag.
+test "in any window, the slider stays where it is whatever else the toolbar shows" {
+  set_time_limit(10m)
+  device = each(Device.mouse, Device.finger)
+  tab = open_for(device)
+  at_first = boxes_by_window(tab, "River")
+  at_every_stage(tab, device, () => { expect boxes_by_window(tab, "River") == at_first })
+
+  // By now, another pattern is marked as hatching.
+  wait(21s)
+  expect tab.has_text(css(".patterns [aria-label=Mayfly]"), "hatching")
+  expect boxes_by_window(tab, "River") == at_first
+}
+
+test "nor does the river change if the window is resized while the knob is held" {
+  set_time_limit(4m)
+  tab = open_for(:mouse, size: (1280, 720))
+  (x, y) = hold_knob(tab, :mouse)
+  tab.resize(each(1000, 1600), 720)
+  wait(100ms)
+  let_go_at(tab, :mouse, x + 2.0, y)
+  expect tab.value("River") is "100" | "105"
 }
