@@ -23,18 +23,32 @@ canvas:not(:focus-visible) + .crosshair { display: none; }
 .dock { position: fixed; inset: auto 10px 10px; display: flex; flex-direction: column; gap: 8px; pointer-events: none; }
 .dock > * { position: static; pointer-events: auto; }
 
-.toolbar { align-self: center; display: flex; flex-wrap: wrap; justify-content: center; gap: 2px 14px; width: max-content; max-width: 100%; padding: 5px 8px; }
-@media (max-width: 420px) { .toolbar { column-gap: 6px; } }
+/* Only the window decides where the settings are, so the slider never moves from under a pointer.
+   Whatever comes and goes has to fit in the tackle's share of the toolbar. */
+.toolbar { align-self: center; display: flex; align-items: flex-end; gap: 2px 8px; width: 47rem; max-width: 100%; padding: 5px 8px; }
+.toolbar > * { min-height: 2.3rem; }
+@media (pointer: coarse) { .toolbar > * { min-height: 2.75rem; } }
 .toolbar .group { display: flex; align-items: center; gap: 2px; }
+.toolbar [aria-pressed="true"] { color: #10231f; background: #ffe2a0; }
+.settings { flex: none; display: flex; justify-content: center; gap: 2px 8px; }
 .toolbar .river { gap: 8px; }
 .toolbar .river input { width: 84px; }
-@media (max-width: 385px) { .toolbar .river input { width: 56px; } }
-.toolbar [aria-pressed="true"] { color: #10231f; background: #ffe2a0; }
-.patterns button { flex-direction: column; justify-content: center; gap: 0; min-width: 4.4rem; padding-block: 0; line-height: 1.05; }
+.tackle { flex: 1; display: flex; min-width: 0; }
+.tackle > .group { flex: 1; align-items: stretch; gap: 0; }
+.tackle .ghost { flex: 1; height: auto; min-width: auto; padding: 0; }
+
+/* To make room for the patterns, each tool's name goes under its icon. */
+.tackle:has(.patterns) .ghost { flex-direction: column; justify-content: center; gap: 1px; font-size: 0.75rem; line-height: 1.05; }
 .patterns small { font-size: 0.68rem; color: #bdf26e; }
 .patterns [aria-pressed="true"] small { color: inherit; }
 
-.toolbar .bout { gap: 8px; width: 20.5rem; max-width: 100%; min-height: 2.3rem; padding-inline: 6px; border-radius: 9px; }
+@media (max-width: 771px) {
+  .toolbar { flex-direction: column; align-items: stretch; width: 25rem; }
+  .settings { flex-wrap: wrap; column-gap: 6px; }
+}
+@media (max-width: 385px) { .toolbar .river input { width: 56px; } }
+
+.tackle > .bout { align-items: center; gap: 8px; padding-inline: 6px; border-radius: 9px; }
 .bout p { flex: 1; margin: 0; font-weight: 600; line-height: 1.15; color: #ffe9b8; }
 .bout p small { display: block; font-weight: 400; color: #c3d8cf; }
 .bout label { display: block; width: 7.5rem; font-size: 0.78rem; font-weight: 400; color: inherit; }
@@ -84,8 +98,7 @@ canvas:not(:focus-visible) + .crosshair { display: none; }
 .legend .far::before { border-color: #a8b8c0; border-style: dotted; }
 
 /* The card sits on top of the toolbar, unless there's room beside it. */
-@media (min-width: 1280px) { .dock:not(:has(.patterns)) .portrait { position: fixed; } }
-@media (min-width: 1601px) { .dock .portrait { position: fixed; } }
+@media (min-width: 80rem) { .dock .portrait { position: fixed; } }
 
 /* In a smaller window than this, it could hide the fight. */
 @media (max-width: 1600px) { .dock:has(.bout) .portrait { display: none; } }

@@ -43,42 +43,65 @@ fn choose(choice: Tool) {
 
 pub view Toolbar(bout: Bout?, hatching: Species?, children: view()) {
   <div class="toolbar glass">
-    if bout is some(under_way) {
-      <BoutPanel bout={under_way}/>
-    } else {
-      <Tools hatching={hatching}/>
-    }
-    <label class="group river" data-tip="From low water to a spate">
-      <Icon name={icons.waves_horizontal}/>
-      <input
-        type="range"
-        aria-label="River"
-        min="60"
-        max="150"
-        step="5"
-        value={edit @river_percent}
-      />
-    </label>
-    <div class="group">
-      <button
-        class="ghost icon"
-        aria-label={if @is_paused { "Play" } else { "Pause" }}
-        data-tip={if @is_paused { "Play" } else { "Pause" }}
-        on.click={toggle_pause()}
-      >
-        <Icon name={if @is_paused { icons.play } else { icons.pause }}/>
-      </button>
-      <Toggle label="Fast forward" is_on={@is_fast} on.toggle={toggle_fast()}>
-        <Icon name={icons.fast_forward}/>
-      </Toggle>
+    <div class="tackle">
+      if bout is some(under_way) {
+        <BoutPanel bout={under_way}/>
+      } else {
+        <Tools hatching={hatching}/>
+      }
     </div>
-    <div class="group">
-      <Toggle label="What each lie is worth" is_on={@shows_prices} on.toggle={toggle_prices()}>
-        <Icon name={icons.tag}/>
-      </Toggle>
-      children()
+    <div class="settings">
+      <RiverSlider/>
+      <div class="group">
+        <button
+          class="ghost icon"
+          aria-label={if @is_paused { "Play" } else { "Pause" }}
+          data-tip={if @is_paused { "Play" } else { "Pause" }}
+          on.click={toggle_pause()}
+        >
+          <Icon name={if @is_paused { icons.play } else { icons.pause }}/>
+        </button>
+        <Toggle label="Fast forward" is_on={@is_fast} on.toggle={toggle_fast()}>
+          <Icon name={icons.fast_forward}/>
+        </Toggle>
+      </div>
+      <div class="group">
+        <Toggle label="What each lie is worth" is_on={@shows_prices} on.toggle={toggle_prices()}>
+          <Icon name={icons.tag}/>
+        </Toggle>
+        children()
+      </div>
     </div>
   </div>
+}
+
+// A slider that moves under a pointer takes that for a drag. Only resizing the window moves this
+// one, and if it's being held then, a new one takes its place, which ends the drag.
+view RiverSlider() {
+  var is_held = false
+  var replacements = 0
+
+  task let_go_on_resize {
+    run while @is_held
+
+    await Window.wait_for(["resize"])
+    (@is_held, @replacements) = (false, @replacements + 1)
+  }
+
+  <label class="group river" data-tip="From low water to a spate">
+    <Icon name={icons.waves_horizontal}/>
+    <input
+      key={@replacements}
+      type="range"
+      aria-label="River"
+      min="60"
+      max="150"
+      step="5"
+      value={edit @river_percent}
+      on.pointerdown={@is_held = true}
+      on.pointerup={@is_held = false}
+    />
+  </label>
 }
 
 view Tools(hatching: Species?) {
