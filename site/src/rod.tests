@@ -231,13 +231,13 @@ fn look(tab: BrowserTab, examine: fn()) {
 }
 
 // How many of 60 pixels around a circle pass a test.
-fn count_around(tab: BrowserTab, center: Vec2, radius: F32, passes: fn(TestColor) -> Bool) -> Int {
+pub fn count_around(tab: BrowserTab, center: Vec2, radius: F32, passes: fn(TestColor) -> Bool) -> Int {
   List
     .filled_by(60, k => pixel_of(tab, center + direction(F32(k) * 0.1047) * radius))
     .count(((x, y)) => passes(tab.color_at(css("canvas"), x, y)))
 }
 
-fn is_magenta(color: TestColor) -> Bool { color.r > 220 and color.g < 110 and color.b > 140 }
+pub fn is_magenta(color: TestColor) -> Bool { color.r > 220 and color.g < 110 and color.b > 140 }
 fn is_red(color: TestColor) -> Bool { color.r > 220 and color.r > color.g + 70 and color.b < 170 }
 fn is_cane(color: TestColor) -> Bool { color.r > color.g + 40 and color.g > color.b + 40 }
 

@@ -1,7 +1,10 @@
 // The toolbar keeps still, and keeps out of the way.
+import shading { vec2 }
 import test_tabs { BoundingBox, BrowserTab, css, wait }
+import ./picture/viewport { Viewport }
 import ./rod {
-  Device, get_a_take, is_taken_within, land, let_go, open_for, take_up_rod, touch, use_button,
+  Device, count_around, get_a_take, is_magenta, is_taken_within, land, let_go, open_for,
+  take_up_rod, touch, use_button,
 }
 
 with test_tabs
@@ -128,4 +131,54 @@ test "nor does the river change if the window is resized while the knob is held"
   wait(100ms)
   let_go_at(tab, :mouse, x + 2.0, y)
   expect tab.value("River") is "100" | "105"
+}
+
+fn top_of_toolbar(tab: BrowserTab) -> F64 { tab.bounding_box(css(".toolbar")).y }
+
+test "on a phone held sideways, the toolbar leaves the near half of the stream to cast to" {
+  set_time_limit(10m)
+  (size, highest) = each(((667, 331), 248.0), ((844, 390), 292.0))
+  tab = open_for(:finger, size: size)
+  at_every_stage(tab, :finger, () => { expect top_of_toolbar(tab) >= highest })
+}
+
+test "on the smaller one, a finger can cast there and use every control" {
+  set_time_limit(20m)
+  tab = open_for(:finger, has_gpu: true, size: (667, 331))
+  tab.tap("Rod")
+  for pattern in ["Midge", "Sedge", "Mayfly", "Olive"] {
+    wait(600ms)
+    tab.tap(pattern)
+    expect tab.attribute(css(".patterns [aria-pressed=true]"), "aria-label") == pattern
+    expect tab.is_visible(css("[aria-label=Olive] small", text: "hatching"))
+  }
+
+  tab.finger_down(css("canvas"), 200.0, 240.0)
+  tab.finger_up()
+  tab.set_gpu_drawing(true)
+  wait(100ms)
+  cast = Viewport(667, 331).place_at(vec2(200, 240) / vec2(667, 331))
+  expect count_around(tab, cast, 7.5, is_magenta) > 30
+  tab.set_gpu_drawing(false)
+
+  (x, y) = hold_knob(tab, :finger)
+  let_go_at(tab, :finger, x + 60.0, y)
+  expect tab.value("River") == "150"
+  tab.type("River", "100")
+  for toggle in ["Fast forward", "What each lie is worth"] {
+    tab.tap(toggle)
+    expect tab.attribute(toggle, "aria-pressed") == "true"
+  }
+
+  for label in ["Pecking order", "Close", "Help", "Back to the water", "Play", "Pause", "Play"] {
+    wait(600ms)
+    tab.tap(label)
+  }
+
+  get_a_take(tab, :finger)
+  touch(tab, :finger)
+  land(tab, :finger)
+  tab.tap(each("Release", "Keep"))
+  wait(100ms)
+  expect tab.is_visible("Rod")
 }
