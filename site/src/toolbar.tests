@@ -3,7 +3,7 @@ import shading { vec2 }
 import test_tabs { BoundingBox, BrowserTab, css, wait }
 import ./picture/viewport { Viewport }
 import ./rod {
-  Device, count_around, get_a_take, is_magenta, is_taken_within, land, let_go, open_for,
+  Device, count_around, get_a_take, is_magenta, is_taken_within, land, let_go, open_for, pixel_of,
   take_up_rod, touch, use_button,
 }
 
@@ -181,4 +181,35 @@ test "on the smaller one, a finger can cast there and use every control" {
   tab.tap(each("Release", "Keep"))
   wait(100ms)
   expect tab.is_visible("Rod")
+}
+
+// Each control is on the toolbar, is large enough for a finger, and has its place to itself.
+fn expect_usable(tab: BrowserTab) {
+  bar = tab.bounding_box(css(".toolbar"))
+  controls = tab.bounding_boxes(css(".toolbar :is(button, .river)"))
+  for k, box in controls {
+    expect box.x >= bar.x and box.x + box.width <= bar.x + bar.width
+    expect box.width >= 32.0 and box.height >= 44.0
+    expect controls[..k].all(other => not other.overlaps(box))
+  }
+
+  expect not tab.overflows_horizontally(css(".tackle"))
+}
+
+test "on any phone held sideways, the toolbar keeps to the bottom quarter, and below the fight" {
+  set_time_limit(10m)
+  tab = open_for(:finger, size: (844, 390))
+  at_every_stage(tab, :finger, () => {
+    for (width, height) in [
+      (568, 320), (640, 360), (667, 331), (667, 375), (740, 340), (780, 360), (932, 430),
+      (844, 390),
+    ] {
+      tab.resize(width, height)
+      expect top_of_toolbar(tab) >= F64(height) * 0.75
+
+      // A trout's body can trail this far toward the near bank.
+      expect top_of_toolbar(tab) > pixel_of(tab, vec2(400, 115)).1
+      expect_usable(tab)
+    }
+  })
 }
