@@ -33,20 +33,32 @@ canvas:not(:focus-visible) + .crosshair { display: none; }
 .settings { flex: none; display: flex; justify-content: center; gap: 2px 8px; }
 .toolbar .river { gap: 8px; }
 .toolbar .river input { width: 84px; }
-.tackle { flex: 1; display: flex; min-width: 0; }
+.tackle { flex: 1; display: flex; container-type: inline-size; }
 .tackle > .group { flex: 1; align-items: stretch; gap: 0; }
 .tackle .ghost { flex: 1; height: auto; min-width: auto; padding: 0; }
 
 /* To make room for the patterns, each tool's name goes under its icon. */
-.tackle:has(.patterns) .ghost { flex-direction: column; justify-content: center; gap: 1px; font-size: 0.75rem; line-height: 1.05; }
-.patterns small { font-size: 0.68rem; color: #bdf26e; }
+.tackle:has(.patterns) .ghost { flex-direction: column; justify-content: center; gap: 1px; font-size: min(0.75rem, 3.5cqw); line-height: 1.05; }
+.patterns small { font-size: 0.88em; color: #bdf26e; }
 .patterns [aria-pressed="true"] small { color: inherit; }
 
-@media (max-width: 771px) {
+/* A narrow window has the settings under the tackle. */
+@media (max-width: 539px), (max-width: 771px) and (min-height: 481px) {
   .toolbar { flex-direction: column; align-items: stretch; width: 25rem; }
   .settings { flex-wrap: wrap; column-gap: 6px; }
 }
 @media (max-width: 385px) { .toolbar .river input { width: 56px; } }
+
+/* But a phone held sideways has no height to spare, so its thirteen buttons close up instead. */
+@media (min-width: 540px) and (max-width: 771px) and (max-height: 480px) {
+  .dock { inset-inline: 4px; }
+  .toolbar { gap: 4px; padding-inline: 4px; }
+  .settings, .settings .group { gap: 0; }
+  .settings .river { flex-direction: column; justify-content: center; }
+  .settings .river input { width: 72px; }
+  .settings button { min-width: 0; max-width: calc((100vw - 92px) / 13); }
+  .bout, .bout button { font-size: 0.875rem; }
+}
 
 .tackle > .bout { align-items: center; gap: 8px; padding-inline: 6px; border-radius: 9px; }
 .bout p { flex: 1; margin: 0; font-weight: 600; line-height: 1.15; color: #ffe9b8; }
