@@ -37,3 +37,68 @@ test "a boot or a stone that's dragged down to a phone's toolbar can be dragged 
   drag(tab, (187.0, just_above_toolbar(tab)), home)
   expect not shows_water(tab, home)
 }
+
+// Counts by filling the stream, which holds fourteen.
+fn count_obstacles(tab: BrowserTab) -> Int {
+  for thrown in 0..14 {
+    tab.press("s")
+    wait(100ms)
+    if tab.count(css(".toast")) > 0 { return 14 - thrown }
+  }
+
+  0
+}
+
+// A finger looks for it where it lies, or else at the edge of the toolbar that it's behind.
+fn take_out(tab: BrowserTab, at: Vec2) {
+  (x, y) = pixel_of(tab, at)
+  drag(tab, (x, min(y, just_above_toolbar(tab))), pixel_of(tab, vec2(400, -192)))
+}
+
+const upright = (390, 844)
+const sideways = (844, 390)
+
+test "a stone can be picked up wherever it was left, though the phone has been turned since" {
+  set_time_limit(10m)
+  (first, place, second) = each(
+    (upright, vec2(780, 90), upright),
+    (sideways, vec2(100, 170), sideways),
+    (sideways, vec2(770, -60), upright),
+    (upright, vec2(100, 170), (667, 331)),
+    ((320, 568), vec2(660, 80), (320, 568)),
+    ((1280, 720), vec2(740, 0), (360, 640)),
+  )
+  tab = open_for(:finger, size: first)
+  drag(tab, pixel_of(tab, vec2(450, -92)), pixel_of(tab, place))
+  tab.resize(second.0, second.1)
+  tab.tap("Rod")
+  wait(300ms)
+  take_out(tab, place)
+  expect count_obstacles(tab) == 4
+}
+
+test "so can one that the keys dropped at the very bottom" {
+  set_time_limit(4m)
+  tab = open_for(:finger)
+  tab.tap("Stone")
+  tab.focus(css("canvas"))
+  for _ in 0..24 { tab.press("down") }
+  tab.press("space")
+  wait(300ms)
+  take_out(tab, vec2(780, 0))
+  expect count_obstacles(tab) == 5
+}
+
+test "so can one under a trout's card, though a touch on the card does nothing else" {
+  set_time_limit(4m)
+  tab = open_for(:finger)
+  for label in ["Pecking order", "Follow Bramble", "Boot"] { tab.tap(label) }
+  card = tab.bounding_box(css(".portrait"))
+  spot = (card.x + 60.0, card.y + 60.0)
+  tab.finger_down(css("html"), spot.0, spot.1)
+  tab.finger_up()
+  drag(tab, pixel_of(tab, vec2(70, -92)), spot)
+  expect tab.bounding_box(css(".portrait")).overlaps(card)
+  drag(tab, spot, pixel_of(tab, vec2(400, -192)))
+  expect count_obstacles(tab) == 4
+}
