@@ -6,7 +6,7 @@ html, body { margin: 0; height: 100%; overflow: hidden; background: #0c2a2b; }
 canvas { touch-action: none; cursor: crosshair; -webkit-user-select: none; user-select: none; -webkit-touch-callout: none; }
 
 /* There's only so much stream, so in a longer window than this the banks would be cut off. */
-canvas, .crosshair, .prices { position: fixed; inset: 0; width: 100%; height: 100%; max-width: 225dvh; max-height: 225dvw; margin: auto; }
+canvas, .crosshair, .prices, .handles { position: fixed; inset: 0; width: 100%; height: 100%; max-width: 225dvh; max-height: 225dvw; margin: auto; }
 
 .crosshair { z-index: 1; pointer-events: none; }
 canvas:not(:focus-visible) + .crosshair { display: none; }
@@ -21,7 +21,8 @@ canvas:not(:focus-visible) + .crosshair { display: none; }
 .title p { margin: 0; font-size: 0.82rem; color: #c3d8cf; }
 
 .dock { position: fixed; inset: auto 10px 10px; display: flex; flex-direction: column; gap: 8px; pointer-events: none; }
-.dock > * { position: static; pointer-events: auto; }
+.dock > * { position: static; }
+.toolbar, .portrait button { pointer-events: auto; }
 
 /* Only the window decides where the settings are, so the slider never moves from under a pointer.
    Whatever comes and goes has to fit in the tackle's share of the toolbar. */
@@ -140,3 +141,7 @@ canvas:not(:focus-visible) + .crosshair { display: none; }
 .prices li { position: absolute; margin: 0; padding: 0 0.5em; translate: -50% -150%; border: 1.5px solid var(--tag); border-radius: 1em; font-weight: 700; color: #10231f; background: var(--tag); --tag: #ffe2a0; }
 .prices .loss { --tag: #ff9a8c; }
 .prices .vacant { font-weight: 400; color: var(--tag); background: rgb(8 26 26 / 0.75); }
+
+.handles { pointer-events: none; }
+.handles span { position: absolute; display: flex; padding: 7px; translate: -50% -50%; border-radius: 50% 50% 4px 4px; color: #10231f; background: #ffe2a0; }
+.handles svg { width: 18px; height: 18px; }

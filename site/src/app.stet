@@ -5,6 +5,7 @@ import widgets/toasts
 import widgets/tooltips
 import ./page/controls { Toolbar }
 import ./page/easel
+import ./page/handles { Handles }
 import ./page/help { Help }
 import ./page/input
 import ./page/news { NewsFeed }
@@ -79,6 +80,7 @@ view Page() {
     </header>
     if session.report is some(report) {
       if controls.shows_prices { <Prices tags={report.tags}/> }
+      if session.bout is none { <Handles handles={report.handles}/> }
       <NewsFeed report={report}/>
       if @shows_records {
         <Records report={report} on.close={@shows_records = false}/>

@@ -69,7 +69,7 @@ test "a stone can be picked up wherever it was left, though the phone has been t
     ((1280, 720), vec2(740, 0), (360, 640)),
   )
   tab = open_for(:finger, size: first)
-  drag(tab, pixel_of(tab, vec2(450, -92)), pixel_of(tab, place))
+  drag(tab, pixel_of(tab, vec2(70, -92)), pixel_of(tab, place))
   tab.resize(second.0, second.1)
   tab.tap("Rod")
   wait(300ms)
@@ -101,4 +101,19 @@ test "so can one under a trout's card, though a touch on the card does nothing e
   expect tab.bounding_box(css(".portrait")).overlaps(card)
   drag(tab, spot, pixel_of(tab, vec2(400, -192)))
   expect count_obstacles(tab) == 4
+}
+
+test "a handle shows at the toolbar's edge just while a stone is behind it" {
+  set_time_limit(4m)
+  tab = open_for(:finger, size: sideways)
+  drag(tab, pixel_of(tab, vec2(650, -25)), pixel_of(tab, vec2(770, -60)))
+  expect tab.count(css(".handles span")) == 0
+  tab.resize(upright.0, upright.1)
+  wait(300ms)
+  handle = tab.bounding_box(css(".handles span"))
+  middle = (handle.x + handle.width / 2.0, handle.y + handle.height / 2.0)
+  expect middle.0.is_near(pixel_of(tab, vec2(770, -60)).0, 1.0)
+  expect middle.1.is_near(just_above_toolbar(tab), 1.0)
+  drag(tab, middle, (200.0, 400.0))
+  expect tab.count(css(".handles span")) == 0
 }

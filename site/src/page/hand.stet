@@ -4,6 +4,7 @@ import ../rules/patterns { Pattern }
 import ../stream/channel
 import ../stream/obstacles { Kind }
 import ../stream/stream { Stream }
+import ./layout { Layout }
 
 const handful = 7
 
@@ -12,9 +13,11 @@ const sowing_gap: F32 = 16
 
 pub type Tool = flies | stone | boot | rod(Pattern)
 
-// `toss` is for the keyboard, and uses a tool at a random place. The last three come from buttons.
+// `grab` is a press that can only pick something up. `toss` is for the keyboard, and uses a tool at
+// a random place. The last three come from buttons.
 pub type Gesture =
   | press(Tool, Vec2)
+  | grab(Vec2)
   | move(Vec2)
   | release(Vec2)
   | cancel
@@ -34,7 +37,7 @@ pub type Hand { grip: Grip = :empty }
 
 pub fn Hand.new() -> Hand { Hand {} }
 
-pub fn Hand.apply(edit self, gesture: Gesture, edit stream: Stream) -> Reply? {
+pub fn Hand.apply(edit self, gesture: Gesture, layout: Layout, edit stream: Stream) -> Reply? {
   if stream.rod.trout() is not none {
     @grip = :empty
     play(gesture, edit stream)
@@ -42,13 +45,14 @@ pub fn Hand.apply(edit self, gesture: Gesture, edit stream: Stream) -> Reply? {
   }
 
   match gesture {
-    :press(tool, at) => return @press(tool, at, edit stream)
+    :press(tool, at) => return @press(tool, at, layout, edit stream)
+    :grab(at) => _ = @grab(at, layout, stream)
     :toss(tool) => {
       var other_hand = Hand()
       at = stream.random_place()
-      return other_hand.use_tool(tool, at, edit stream)
+      return other_hand.use_tool(tool, at, layout, edit stream)
     }
-    :move(at) => @move(at, edit stream)
+    :move(at) => @move(at, layout, edit stream)
     :release(at) => @release(at, edit stream)
     :cancel => @grip = :empty
     :change_tool => stream.withdraw()
@@ -75,24 +79,28 @@ fn play(gesture: Gesture, edit stream: Stream) {
       at = stream.random_place()
       stream.scatter(at, handful)
     }
-    :toss(_) | :move(_) | :change_tool => {}
+    :toss(_) | :grab(_) | :move(_) | :change_tool => {}
   }
 }
 
-fn Hand.press(edit self, tool: Tool, at: Vec2, edit stream: Stream) -> Reply? {
-  if stream.habitat.obstacle_at(at) is some(held) {
-    @grip = :holding(held.id, held.at - at)
-    return none
-  }
-
+fn Hand.press(edit self, tool: Tool, at: Vec2, layout: Layout, edit stream: Stream) -> Reply? {
+  if @grab(at, layout, stream) { return none }
   if tool == :flies and stream.trout_at(at) is some(trout) { return :touched_trout(trout) }
-  @use_tool(tool, at, edit stream)
+  @use_tool(tool, at, layout, edit stream)
 }
 
-fn Hand.use_tool(edit self, tool: Tool, at: Vec2, edit stream: Stream) -> Reply? {
+// Returns whether there was anything to pick up.
+fn Hand.grab(edit self, at: Vec2, layout: Layout, stream: Stream) -> Bool {
+  handle = obstacles.topmost_at(layout.handles(stream.habitat.obstacles), at)
+  held = (handle else stream.habitat.obstacle_at(at)) else return false
+  @grip = :holding(held.id, held.at - at)
+  true
+}
+
+fn Hand.use_tool(edit self, tool: Tool, at: Vec2, layout: Layout, edit stream: Stream) -> Reply? {
   match tool {
-    :stone => @drop(:stone, at, edit stream)
-    :boot => @drop(:boot, at, edit stream)
+    :stone => @drop(:stone, at, layout, edit stream)
+    :boot => @drop(:boot, at, layout, edit stream)
     :flies => {
       stream.scatter(at, handful)
       @grip = :sowing(at)
@@ -105,11 +113,17 @@ fn Hand.use_tool(edit self, tool: Tool, at: Vec2, edit stream: Stream) -> Reply?
   }
 }
 
-fn Hand.drop(edit self, kind: Kind, at: Vec2, edit stream: Stream) -> Reply? {
+fn Hand.drop(edit self, kind: Kind, at: Vec2, layout: Layout, edit stream: Stream) -> Reply? {
   if channel.to_bank(at) < 0 { return none }
   id = stream.habitat.drop_obstacle(kind, at) else return :stream_is_full
+  put(id, at, layout, edit stream)
   @grip = :holding(id, Vec2.zero())
   none
+}
+
+fn put(id: Int, to: Vec2, layout: Layout, edit stream: Stream) {
+  obstacle = stream.habitat.obstacles.first_where(one => one.id == id) else return
+  stream.habitat.move_obstacle(id, layout.placed(obstacle, to).at)
 }
 
 // An obstacle that's let go over the bank is taken out of the stream.
@@ -121,9 +135,9 @@ fn Hand.release(edit self, at: Vec2, edit stream: Stream) {
   @grip = :empty
 }
 
-fn Hand.move(edit self, at: Vec2, edit stream: Stream) {
+fn Hand.move(edit self, at: Vec2, layout: Layout, edit stream: Stream) {
   match @grip {
-    :holding(obstacle, offset) => stream.habitat.move_obstacle(obstacle, at + offset)
+    :holding(obstacle, offset) => put(obstacle, at + offset, layout, edit stream)
     :sowing(last) if (at - last).length() >= sowing_gap => {
       stream.scatter(at, 1)
       @grip = :sowing(at)

@@ -1,4 +1,5 @@
 // Turns the pointer's events and the keys into gestures, which wait here for the next frame.
+import page
 import shading { Vec2, vec2 }
 import ../picture/viewport { Viewport }
 import ./controls
@@ -22,7 +23,15 @@ pub fn take_gestures() -> List<Gesture> { replace(edit @gestures, []) }
 
 pub fn press(event: PointerEvent) {
   if event.button != 0 or (event.touch and @pressed is not none) { return }
-  begin(:pointer(event.id), place_of(event))
+  at = place_of(event)
+  begin(:pointer(event.id), if is_on_card(event) { :grab(at) } else { :press(controls.tool, at) })
+}
+
+// A trout's card lets the pointer through, but only so that it can pick up what's underneath.
+fn is_on_card(event: PointerEvent) -> Bool {
+  page.rect(".portrait") is some(card)
+    and card.x <= event.client_x < card.x + card.width
+    and card.y <= event.client_y < card.y + card.height
 }
 
 pub fn move(event: PointerEvent) { drag(:pointer(event.id), place_of(event)) }
@@ -39,7 +48,7 @@ pub fn key_down(event: KeyEvent) {
     "ArrowRight" => steer(vec2(1, 0))
     "ArrowUp" => steer(vec2(0, -1))
     "ArrowDown" => steer(vec2(0, 1))
-    " " => if @pressed is none and not event.repeat { begin(:keys, aim()) }
+    " " => if @pressed is none and not event.repeat { begin(:keys, :press(controls.tool, aim())) }
     else => return
   }
 
@@ -76,9 +85,9 @@ fn steer(way: Vec2) {
   drag(:keys, aim())
 }
 
-fn begin(presser: Presser, at: Vec2) {
+fn begin(presser: Presser, gesture: Gesture) {
   @pressed = presser
-  @gestures.push(:press(controls.tool, at))
+  @gestures.push(gesture)
 }
 
 // Moving an obstacle is a lot of work, so only the last of a frame's moves is kept.
@@ -94,7 +103,7 @@ fn finish(presser: Presser, gesture: Gesture) {
   @gestures.push(gesture)
 }
 
-fn aim() -> Vec2 { easel.viewport().place_at(@crosshair) }
+fn aim() -> Vec2 { easel.measure().viewport().place_at(@crosshair) }
 
 fn place_of(event: PointerEvent) -> Vec2 {
   size = vec2(F32(max(event.width, 1.0)), F32(max(event.height, 1.0)))

@@ -7,9 +7,11 @@ import ../stream/day { Hour }
 import ../stream/habitat { Habitat }
 import ../stream/lies
 import ../stream/life
+import ../stream/obstacles { Kind }
 import ../stream/stream { Stream }
 import ../stream/traces { Landing }
 import ../stream/trout { Trout }
+import ./layout { Layout }
 import ./words { Story }
 
 pub data Portrait {
@@ -37,6 +39,9 @@ pub data Entry { label: Text, units: Int }
 // `profit` is the energy that a trout of middling size would gain each second at a lie.
 pub data Tag { key lie: Int, in_window: Vec2, profit: Int, is_vacant: Bool }
 
+// Where to take hold of an obstacle that's behind the toolbar.
+pub data Handle { key obstacle: Int, kind: Kind, in_window: Vec2 }
+
 // `stories` and `catches` have the newest first.
 pub data Report {
   hour: Hour,
@@ -44,11 +49,12 @@ pub data Report {
   trout: List<Portrait>,
   catches: List<Catch>,
   tags: List<Tag>,
+  handles: List<Handle>,
   income: List<Entry>,
   outgoings: List<Entry>,
 }
 
-pub fn Report.new(stream: Stream, viewport: Viewport) -> Report {
+pub fn Report.new(stream: Stream, layout: Layout) -> Report {
   // A visitor is never told about the lies of a current that has since changed.
   proved require stream.habitat.is_surveyed()
 
@@ -61,7 +67,8 @@ pub fn Report.new(stream: Stream, viewport: Viewport) -> Report {
     stories: news[max(news.size - 3, 0)..].reversed().map(words.story_of),
     trout: stream.trout.map(trout => Portrait(trout, stream)),
     catches: catches_of(stream.traces.landings),
-    tags: tags_of(stream.habitat, viewport),
+    tags: tags_of(stream.habitat, layout.viewport()),
+    handles: handles_of(stream.habitat, layout),
     income: income_of(stream.ledger),
     outgoings: outgoings_of(stream.ledger),
   }
@@ -87,6 +94,14 @@ fn tags_of(habitat: Habitat, viewport: Viewport) -> List<Tag> {
     in_window: viewport.in_window(lie.at),
     profit: lie.profit(lies.middling_length, lie.food).round().to_int_clamped(),
     is_vacant: habitat.tenancy.holder(lie.id) is none,
+  })
+}
+
+fn handles_of(habitat: Habitat, layout: Layout) -> List<Handle> {
+  layout.handles(habitat.obstacles).map(handle => Handle {
+    obstacle: handle.id,
+    kind: handle.kind,
+    in_window: layout.viewport().in_window(handle.at),
   })
 }
 

@@ -47,7 +47,7 @@ task play {
     if now >= next_report {
       // A paused stream doesn't find its lies again by itself.
       stream.habitat.survey()
-      (@report, next_report) = (Report(stream, easel.viewport()), now + report_millis)
+      (@report, next_report) = (Report(stream, easel.measure()), now + report_millis)
     }
 
     easel.paint(canvas, stream)
@@ -56,7 +56,7 @@ task play {
 
 fn obey(edit hand: Hand, edit stream: Stream) {
   for gesture in input.take_gestures() {
-    if hand.apply(gesture, edit stream) is some(reply) { answer(reply) }
+    if hand.apply(gesture, easel.measure(), edit stream) is some(reply) { answer(reply) }
   }
 
   stream.habitat.set_level(F32(controls.river_percent) / 100)

@@ -60,10 +60,7 @@ pub fn Habitat.setting_of(self, at: Vec2) -> Setting {
   if channel.to_bank(at) < 55 { :by_bank } else { :midstream }
 }
 
-// The topmost one that's at this place, or very near it.
-pub fn Habitat.obstacle_at(self, at: Vec2) -> Obstacle? {
-  @obstacles.last_where(obstacle => obstacle.distance_to(at) < 6)
-}
+pub fn Habitat.obstacle_at(self, at: Vec2) -> Obstacle? { obstacles.topmost_at(@obstacles, at) }
 
 pub fn Habitat.move_obstacle(edit self, id: Int, to: Vec2) {
   for edit obstacle in @obstacles {

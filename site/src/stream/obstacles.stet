@@ -28,6 +28,11 @@ pub fn Obstacle.move_to(edit self, to: Vec2) {
 // The distance from its edge, which is negative inside it.
 pub fn Obstacle.distance_to(self, at: Vec2) -> F32 { (at - @at).length() - @radius }
 
+// The topmost one that's at this place, or very near it.
+pub fn topmost_at(obstacles: [Obstacle], at: Vec2) -> Obstacle? {
+  obstacles.last_where(obstacle => obstacle.distance_to(at) < 6)
+}
+
 // The distance to the nearest obstacle or bank.
 pub fn clearance(obstacles: [Obstacle], at: Vec2) -> F32 {
   var nearest = channel.to_bank(at)
