@@ -2,6 +2,7 @@
 import shading { Vec2, vec2 }
 import test_tabs { BoundingBox, BrowserTab, css, wait }
 import ./page/words
+import ./picture/viewport { Viewport }
 import ./rod { Device, open_for, pixel_of, use_button }
 import ./stream/stream { Stream }
 
@@ -20,11 +21,12 @@ fn card_in(tab: BrowserTab) -> BoundingBox { tab.bounding_box(css(".portrait")) 
 
 // From a place to the nearest part of the card, in the stream's centimeters.
 fn distance_to_card(tab: BrowserTab, at: Vec2) -> F64 {
-  (card, (x, y), (x_beside, y_beside)) =
-    (card_in(tab), pixel_of(tab, at), pixel_of(tab, at + vec2(1, 0)))
-  (across, down) =
-    (x - x.clamp(card.x, card.x + card.width), y - y.clamp(card.y, card.y + card.height))
-  (across * across + down * down).sqrt() / ((x_beside - x).abs() + (y_beside - y).abs())
+  (card, picture) = (card_in(tab), tab.bounding_box(css("canvas")))
+  (viewport, pixel) = (Viewport(F32(picture.width), F32(picture.height)), pixel_of(tab, at))
+  (x, y) = (picture.x + pixel.0, picture.y + pixel.1)
+  across = x - x.clamp(card.x, card.x + card.width)
+  down = y - y.clamp(card.y, card.y + card.height)
+  (across * across + down * down).sqrt() * F64(viewport.pixel)
 }
 
 fn covers_toolbar(tab: BrowserTab) -> Bool {
@@ -58,4 +60,57 @@ test "the card stays put while its trout darts" {
   }
 
   expect darts > 0
+}
+
+fn point_to(tab: BrowserTab, at: Vec2) {
+  (x, y) = pixel_of(tab, at)
+  tab.point_at(css("canvas"), x, y)
+}
+
+const roomy = [
+  (390, 844), (360, 740), (844, 390), (768, 1024), (1280, 760), (1920, 1080), (2400, 600),
+]
+
+const cramped = [(320, 568), (568, 320), (667, 331), (480, 480)]
+
+test "at its tallest and in any window, a card is clear of the reach, or at least of the lie" {
+  set_time_limit(10m)
+  (tab, stream) = (open_for(:finger), Stream.opening())
+  tab.tap("Rod")
+  for trout in stream.trout {
+    tab.resize(1280, 760)
+    follow(tab, :finger, trout.id)
+    point_to(tab, trout.at())
+    tab.pointer_down()
+    tab.pointer_up()
+    wait(300ms)
+    expect tab.count(css(".refusal")) == 1
+
+    home = stream.habitat.home_of(trout.id) else panic("it has no lie")
+    for size in roomy[..] + cramped {
+      tab.resize(size.0, size.1)
+      wait(100ms)
+      expect distance_to_card(tab, home.at)
+        > if roomy.has(size) { F64(40 + trout.length) } else { 0.0 }
+      expect not covers_toolbar(tab) and card_in(tab).y >= 0.0
+    }
+  }
+}
+
+test "a card makes way when its trout's lie is dragged toward it" {
+  set_time_limit(10m)
+  tab = open_for(:mouse, size: (390, 844))
+  var stream = Stream.opening()
+  follow(tab, :mouse, 2)
+  point_to(tab, vec2(450, -92))
+  tab.pointer_down()
+  for step in 1..=25 {
+    to = vec2(450 - F32(step) * 10, -92)
+    point_to(tab, to)
+    wait(300ms)
+    stream.habitat.move_obstacle(2, to)
+    stream.habitat.survey()
+    home = stream.habitat.home_of(2) else panic("it has lost its lie")
+    expect distance_to_card(tab, home.at) > F64(40 + stream.trout[2].length)
+  }
 }
