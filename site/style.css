@@ -20,8 +20,9 @@ canvas:not(:focus-visible) + .crosshair { display: none; }
 .title h1 { margin: 0; font-size: 1.35rem; line-height: 1.25; font-weight: 600; letter-spacing: 0; color: #ffe9b8; }
 .title p { margin: 0; font-size: 0.82rem; color: #c3d8cf; }
 
-.dock { position: fixed; inset: auto 10px 10px; display: flex; flex-direction: column; gap: 8px; pointer-events: none; }
-.dock > * { position: static; }
+/* The dock starts below the title and a phone's news. Whatever doesn't fit goes out at its top. */
+.dock { position: fixed; inset: 84px 10px 10px; display: flex; flex-direction: column; justify-content: flex-end; gap: 8px; pointer-events: none; }
+.dock > * { position: static; flex: none; }
 .toolbar, .portrait button { pointer-events: auto; }
 
 /* Only the window decides where the settings are, so the slider never moves from under a pointer.
@@ -110,8 +111,14 @@ canvas:not(:focus-visible) + .crosshair { display: none; }
 .legend .costly::before { border-color: #ff5a4a; }
 .legend .far::before { border-color: #a8b8c0; border-style: dotted; }
 
-/* The card sits on top of the toolbar, unless there's room beside it. */
-@media (min-width: 80rem) { .dock .portrait { position: fixed; } }
+/* page/layout.stet chooses the card's corner, and has to know how large it can be. At the bottom it
+   sits on top of the toolbar, unless there's room beside it. */
+.portrait.at-top { margin-bottom: auto; }
+.portrait.at-right { align-self: flex-end; left: auto; right: 10px; }
+@media (min-width: 80rem) { .portrait:not(.at-top) { position: fixed; } }
+
+/* In a window this small, it has to cover the title to get clear of a lie in the middle. */
+@media (max-width: 539px) and (max-height: 600px) { .dock { top: 10px; } }
 
 /* In a smaller window than this, it could hide the fight. */
 @media (max-width: 1600px) { .dock:has(.bout) .portrait { display: none; } }

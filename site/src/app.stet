@@ -93,7 +93,7 @@ view Page() {
     <div class="dock">
       if session.report is some(report)
           and report.trout.first_where(one => one.id == controls.followed) is some(trout) {
-        <PortraitCard trout={trout}/>
+        <PortraitCard trout={trout} corner={session.card_corner}/>
       }
       <Toolbar bout={session.bout} hatching={session.report?.hour.hatch}>
         <button

@@ -75,7 +75,7 @@ const cramped = [(320, 568), (568, 320), (667, 331), (480, 480)]
 
 test "at its tallest and in any window, a card is clear of the reach, or at least of the lie" {
   set_time_limit(10m)
-  (tab, stream) = (open_for(:finger), Stream.opening())
+  (tab, stream) = (open_for(:finger, has_gpu: true), Stream.opening())
   tab.tap("Rod")
   for trout in stream.trout {
     tab.resize(1280, 760)

@@ -231,7 +231,12 @@ fn look(tab: BrowserTab, examine: fn()) {
 }
 
 // How many of 60 pixels around a circle pass a test.
-pub fn count_around(tab: BrowserTab, center: Vec2, radius: F32, passes: fn(TestColor) -> Bool) -> Int {
+pub fn count_around(
+  tab: BrowserTab,
+  center: Vec2,
+  radius: F32,
+  passes: fn(TestColor) -> Bool,
+) -> Int {
   List
     .filled_by(60, k => pixel_of(tab, center + direction(F32(k) * 0.1047) * radius))
     .count(((x, y)) => passes(tab.color_at(css("canvas"), x, y)))
@@ -382,6 +387,6 @@ test "a followed trout's card stays clear of the toolbar, with the patterns or w
   for width in [320, 390, 650, 900, 1121, 1280, 1401, 1601, 1920] {
     tab.resize(width, 720)
     (card, bar) = (tab.bounding_box(css(".portrait")), tab.bounding_box(css(".toolbar")))
-    expect card.y + card.height <= bar.y or card.x + card.width <= bar.x
+    expect not card.overlaps(bar)
   }
 }

@@ -4,10 +4,7 @@ import ../stream/obstacles
 import ./layout { Area }
 
 // In this window, the toolbar is well up the bank.
-const desk = Layout {
-  size: vec2(1600, 1000),
-  toolbar: Area { left: 424, top: 943, right: 1176, bottom: 990 },
-}
+const desk = layout_of(Shape { width: 1400, height: 900, rows: 0 })
 
 fn after(gestures: [Gesture]) -> Stream {
   var stream = Stream(obstacles.opening()), hand = Hand()
@@ -120,7 +117,8 @@ fn layout_of(shape: Shape) -> Layout {
   size = vec2(min(width, height * 2.25), min(height, width * 2.25))
   left = max((size.x - 752) / 2, 4)
   top = size.y - 64 - F32(shape.rows % 3) * 46
-  Layout { size, toolbar: Area { left, top, right: size.x - left, bottom: size.y - 10 } }
+  toolbar = Area { left, top, right: size.x - left, bottom: size.y - 10 }
+  Layout { size, dock: Area { ..toolbar, left: 4, top: 84, right: size.x - 4 }, toolbar }
 }
 
 // Places are scaled up from bytes, and reach beyond the water on every side.

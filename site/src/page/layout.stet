@@ -2,14 +2,32 @@
 // the page's pixels, from the picture's top left corner.
 import shading { Vec2, vec2 }
 import ../picture/viewport { Viewport }
+import ../rules/darts
 import ../stream/obstacles { Obstacle }
 
 // The middle of a stone stops this far short of the toolbar, which leaves room for a finger on it.
 const finger_room: F32 = 16
 
+// A trout's card is never larger than this, with the gap between it and the toolbar.
+const card_room = vec2(248, 188)
+
+pub table Corner | is_top: Bool | is_right: Bool {
+  bottom_left  | false | false
+  bottom_right | false | true
+  top_left     | true  | false
+  top_right    | true  | true
+}
+
 pub data Area { left: F32, top: F32, right: F32, bottom: F32 }
 
-pub data Layout { size: Vec2, toolbar: Area }
+// It's negative inside.
+fn Area.distance_to(self, pixel: Vec2) -> F32 {
+  beyond = vec2(max(@left - pixel.x, pixel.x - @right), max(@top - pixel.y, pixel.y - @bottom))
+  beyond.map(way => max(way, 0)).length() + min(max(beyond.x, beyond.y), 0)
+}
+
+// `dock` is the part of the window that the toolbar and the card are laid out in.
+pub data Layout { size: Vec2, dock: Area, toolbar: Area }
 
 pub fn Layout.viewport(self) -> Viewport { Viewport(@size.x, @size.y) }
 
@@ -36,4 +54,25 @@ pub fn Layout.placed(self, take obstacle: Obstacle, to: Vec2) -> Obstacle {
 // So it gets a handle, which is a copy of it at the toolbar's edge.
 pub fn Layout.handles(self, standing: [Obstacle]) -> List<Obstacle> {
   standing.filter(one => @is_at_toolbar(one.at, finger_room / 2)).map(one => @placed(one, one.at))
+}
+
+// The corner for the card of a trout that holds a lie. It stays where it is while that's clear of
+// the trout's reach, and if no corner is clear it takes the farthest. This goes by the largest card
+// and the longest reach, so that the card doesn't move when its words change or the trout grows.
+pub fn Layout.corner_for(self, lie: Vec2, present: Corner) -> Corner {
+  reach = F32(darts.reach(darts.longest) + 2) / @viewport().pixel
+  choices = [present][..] + Corner.all
+  choices.min_by(corner => max(reach - @card_in(corner).distance_to(@pixel_of(lie)), 0)) else present
+}
+
+// A card at the bottom is on top of the toolbar, or else beside it.
+fn Layout.card_in(self, corner: Corner) -> Area {
+  left = if corner.is_right { @dock.right - card_room.x } else { @dock.left }
+  (top, bottom) = if corner.is_top {
+    (@dock.top, @dock.top + card_room.y)
+  } else {
+    (@toolbar.top - card_room.y, @dock.bottom)
+  }
+
+  Area { left, top, right: left + card_room.x, bottom }
 }

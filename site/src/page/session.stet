@@ -7,6 +7,7 @@ import ./controls
 import ./easel
 import ./hand { Hand, Reply }
 import ./input
+import ./layout { Corner }
 import ./report { Report }
 
 const step_millis = 1000.0 / steps_a_second
@@ -18,6 +19,8 @@ pub var report: Report? = none
 
 // This can't wait for the next report, since the visitor has to react to it.
 pub var bout: Bout? = none
+
+pub var card_corner = Corner.bottom_left
 
 task play {
   run while easel.screen is some(canvas)
@@ -50,6 +53,7 @@ task play {
       (@report, next_report) = (Report(stream, easel.measure()), now + report_millis)
     }
 
+    place_card(stream)
     easel.paint(canvas, stream)
   }
 }
@@ -60,6 +64,17 @@ fn obey(edit hand: Hand, edit stream: Stream) {
   }
 
   stream.habitat.set_level(F32(controls.river_percent) / 100)
+}
+
+// The card of a trout that has no lie stays where it was.
+fn place_card(stream: Stream) {
+  trout = controls.followed else {
+    @card_corner = :bottom_left
+    return
+  }
+
+  home = stream.habitat.home_of(trout) else return
+  @card_corner = easel.measure().corner_for(home.at, @card_corner)
 }
 
 fn answer(reply: Reply) {
