@@ -2,6 +2,7 @@
 import shading { Vec2, vec2 }
 import test_tabs { BrowserTab, TestColor, css, wait }
 import ./rod { count_around, open_for, pixel_of }
+import ./stream/stream { Stream }
 
 with test_tabs
 
@@ -27,6 +28,15 @@ fn size_at(tab: BrowserTab, at: Vec2) -> Int {
   area
 }
 
+// Its true size is the one that it has once the stream has played for a second.
+fn expect_true_size(tab: BrowserTab, at: Vec2, while_paused: Int) {
+  tab.press("p")
+  wait(1s)
+  tab.press("p")
+  at_rest = size_at(tab, at)
+  expect at_rest > 700 and F64(while_paused).is_near(F64(at_rest), F64(at_rest) * 0.1)
+}
+
 test "a stone or a boot lands within half a second, though the stream is paused" {
   set_time_limit(20m)
   (tool, is_paused_first) = each(("Stone", true), ("Boot", true), ("Stone", false))
@@ -37,11 +47,59 @@ test "a stone or a boot lands within half a second, though the stream is paused"
   wait(100ms)
   if not is_paused_first { tab.press("p") }
   wait(350ms)
-  while_paused = size_at(tab, open_water)
+  expect_true_size(tab, open_water, size_at(tab, open_water))
+}
 
-  tab.press("p")
-  wait(1s)
-  tab.press("p")
-  at_rest = size_at(tab, open_water)
-  expect at_rest > 700 and F64(while_paused).is_near(F64(at_rest), F64(at_rest) * 0.1)
+// The accounts, and the picture at each trout and insect that's well away from a place.
+fn all_else(tab: BrowserTab, at: Vec2) -> (List<Text>, List<TestColor>) {
+  stream = Stream.opening()
+  places =
+    stream.trout.map(trout => trout.at()) + stream.ledger.drift.insects.map((_, one) => one.at)
+  tab.set_gpu_drawing(true)
+  wait(50ms)
+  colors = places
+    .filter(place => 0 < place.x < 800 and place.x < at.x - 100)
+    .map(place => tab.color_at(css("canvas"), F64(place.x), F64(place.y + 250)))
+  tab.set_gpu_drawing(false)
+  tab.click("Pecking order")
+  figures = tab.texts(css(".accounts dd"))
+  tab.click("Close")
+  expect colors.size > 3
+  (figures, colors)
+}
+
+type Way = thrown_stone | thrown_boot | at_crosshair | still_held
+
+test "however it's put in, it lands, and the stream's time stays stopped" {
+  set_time_limit(20m)
+  way = each(Way.thrown_stone, Way.thrown_boot, Way.at_crosshair, Way.still_held)
+  var stream = Stream.opening()
+  at = match way {
+    :thrown_stone | :thrown_boot => stream.random_place()
+    :at_crosshair => vec2(400, -80)
+    :still_held => vec2(720, 60)
+  }
+
+  tab = open_for(:mouse, has_gpu: true)
+  tab.click("Stone")
+  before = all_else(tab, at)
+  match way {
+    :thrown_stone => tab.press("s")
+    :thrown_boot => tab.press("b")
+    :at_crosshair => {
+      tab.focus(css("canvas"))
+      for _ in 0..8 { tab.press("up") }
+      tab.press("space")
+    }
+    :still_held => {
+      tab.point_at(css("canvas"), F64(at.x), F64(at.y + 250))
+      tab.pointer_down()
+    }
+  }
+
+  wait(450ms)
+  while_paused = size_at(tab, at)
+  if way == :still_held { tab.pointer_up() }
+  expect all_else(tab, at) == before
+  expect_true_size(tab, at, while_paused)
 }
