@@ -30,6 +30,7 @@ task play {
   loop {
     now = await Window.next_frame()
     obey(edit hand, edit stream)
+    if controls.is_paused { stream.let_fall(F32((now - last_frame) / 1000.0)) }
 
     // Steps are all the same length. A hidden tab gets no frames, so the gap is limited.
     unspent += min(now - last_frame, 4 * step_millis) * controls.pace

@@ -112,6 +112,15 @@ pub fn Stream.step(edit self) {
   @traces.fade(@habitat, step_seconds)
 }
 
+// A step does this too. It's for when the stream is paused, so that nothing hangs in the air.
+pub fn Stream.let_fall(edit self, seconds: F32) {
+  // No time passes for the trout, the insects, the accounts or the rod, and no dice are thrown.
+  claim @steps == old @steps and identical(@rng, old @rng) and identical(@rod, old @rod)
+  claim identical(@trout, old @trout) and identical(@ledger, old @ledger)
+
+  @habitat.let_fall(edit @traces, seconds)
+}
+
 // The slower business, which doesn't need every step.
 fn Stream.review(edit self) {
   claim identical(@ledger.drift, old @ledger.drift) and identical(@rod, old @rod)

@@ -123,6 +123,17 @@ test "until someone casts, the stream runs as it always has" {
   expect stream.trout.map(one => one.id) == [0, 1, 2, 3, 4, 5, 6, 7, 11, 22, 23, 25]
 }
 
+test "a boot that lands during a pause leaves the trout doing just as if it had landed after" {
+  var unpaused = Stream.opening()
+  _ = unpaused.habitat.drop_obstacle(:boot, vec2(110, 30))
+  var paused = copy unpaused
+  paused.let_fall(0.25)
+  expect paused.habitat.obstacles.all(one => one.height == 0)
+  paused.run_for(20)
+  unpaused.run_for(20)
+  expect paused.trout == unpaused.trout and paused.ledger.reserves == unpaused.ledger.reserves
+}
+
 test "a flower lasts while its trout stays, and wilts when it goes" {
   var kept = Stream([obstacles.opening()[0]])
   kept.stock([56])
