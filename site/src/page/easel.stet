@@ -21,7 +21,11 @@ pub fn show_on(canvas: HTMLCanvasElement) { @screen = canvas }
 // This is in the page's pixels, which may differ from those that are drawn.
 pub fn measure() -> Layout {
   picture = area_of("#stream")
-  Layout { size: vec2(picture.right, picture.bottom), dock: area_of(".dock"), toolbar: area_of(".toolbar") }
+  Layout {
+    size: vec2(picture.right, picture.bottom),
+    dock: area_of(".dock"),
+    toolbar: area_of(".toolbar"),
+  }
 }
 
 fn area_of(selector: Str) -> Area {

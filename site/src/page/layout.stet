@@ -12,10 +12,10 @@ const finger_room: F32 = 16
 const card_room = vec2(248, 188)
 
 pub table Corner | is_top: Bool | is_right: Bool {
-  bottom_left  | false | false
-  bottom_right | false | true
-  top_left     | true  | false
-  top_right    | true  | true
+  bottom_left    | false        | false
+  bottom_right   | false        | true
+  top_left       | true         | false
+  top_right      | true         | true
 }
 
 pub data Area { left: F32, top: F32, right: F32, bottom: F32 }
@@ -50,8 +50,8 @@ pub fn Layout.placed(self, take obstacle: Obstacle, to: Vec2) -> Obstacle {
   obstacle
 }
 
-// Turning a phone can still put the toolbar over an obstacle, and moving that would upset the trout.
-// So it gets a handle, which is a copy of it at the toolbar's edge.
+// Turning a phone can still put the toolbar over an obstacle, and moving that would upset the
+// trout. So it gets a handle, which is a copy of it at the toolbar's edge.
 pub fn Layout.handles(self, standing: [Obstacle]) -> List<Obstacle> {
   standing.filter(one => @is_at_toolbar(one.at, finger_room / 2)).map(one => @placed(one, one.at))
 }
@@ -62,7 +62,8 @@ pub fn Layout.handles(self, standing: [Obstacle]) -> List<Obstacle> {
 pub fn Layout.corner_for(self, lie: Vec2, present: Corner) -> Corner {
   reach = F32(darts.reach(darts.longest) + 2) / @viewport().pixel
   choices = [present][..] + Corner.all
-  choices.min_by(corner => max(reach - @card_in(corner).distance_to(@pixel_of(lie)), 0)) else present
+  choices.min_by(corner => max(reach - @card_in(corner).distance_to(@pixel_of(lie)), 0))
+    else present
 }
 
 // A card at the bottom is on top of the toolbar, or else beside it.

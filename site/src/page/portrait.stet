@@ -6,7 +6,12 @@ import ./news { Dot }
 import ./report { Portrait }
 
 pub view PortraitCard(trout: Portrait, corner: Corner) {
-  <section class="portrait glass" class.at-top={corner.is_top} class.at-right={corner.is_right} aria-label="The trout that you're following">
+  <section
+    class="portrait glass"
+    class.at-top={corner.is_top}
+    class.at-right={corner.is_right}
+    aria-label="The trout that you're following"
+  >
     <header>
       <h2><Dot trout={trout.id}/>"{trout.name}, {trout.length} cm"</h2>
       <button class="ghost icon small" aria-label="Stop following" on.click={controls.follow(none)}>
