@@ -169,6 +169,12 @@ test "the Boot tool drops a boot with a dark wake behind it, and the bank takes 
   open_water = color_around(tab, vec2(130, 50), 6)
   tab.click("Boot")
   touch(tab, vec2(60, 50))
+
+  // Until it has landed, its pale lace reaches over the wake.
+  tab.set_gpu_drawing(false)
+  wait(250ms)
+  tab.set_gpu_drawing(true)
+  wait(50ms)
   expect is_leather(color_around(tab, vec2(60, 50), 3))
   expect color_around(tab, vec2(130, 50), 6).g < open_water.g - 12
   drag(tab, vec2(60, 50), vec2(60, 230))
