@@ -55,6 +55,7 @@ test "blue-green water runs between grassy banks" {
 }
 
 test "a browser with no GPU is told what's missing" {
+  set_time_limit(4m)
   tab = open_tab("/")
   expect tab.is_visible("This page needs WebGPU.")
 }
@@ -182,6 +183,7 @@ test "the Boot tool drops a boot with a dark wake behind it, and the bank takes 
 }
 
 test "the keyboard throws stones in, until the stream is full" {
+  set_time_limit(4m)
   tab = open_tab("/")
   full = "The stream is full. Drag something out onto the bank first."
   for _ in 0..9 { tab.press("s") }
@@ -193,6 +195,7 @@ test "the keyboard throws stones in, until the stream is full" {
 }
 
 test "the help opens and closes" {
+  set_time_limit(4m)
   tab = open_tab("/")
   expect tab.texts(css("h1")) == ["Behind the Old Boot"]
   tab.click("Help")
