@@ -1,6 +1,6 @@
 import shading { vec2 }
-import ../stream/angling { get_a_take, land, run_steps, stocked }
 import ../stream/obstacles
+import ../stream/stream { get_a_take, land, run_steps, stocked }
 import ./layout { Area }
 
 // In this window, the toolbar is well up the bank.
@@ -156,7 +156,7 @@ test "whatever is dragged, dropped or thrown stays in sight, and can be reached 
   later: Shape,
 ) {
   set_time_limit(4m)
-  var stream = Stream([obstacles.opening()[0]]), hand = Hand()
+  var stream = stocked([]), hand = Hand()
   layout = layout_of(shape)
   for deed in deeds {
     for gesture in gestures_of(deed, stream) { _ = hand.apply(gesture, layout, edit stream) }

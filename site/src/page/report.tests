@@ -1,8 +1,7 @@
 import shading { vec2 }
 import ../rules/drift { Insect, Species }
 import ../rules/patterns { Pattern }
-import ../stream/angling { get_a_take, land, stocked }
-import ../stream/going_back { bank_lie, boot_lie, landed_from, taken_from }
+import ../stream/stream { bank_lie, boot_lie, get_a_take, land, landed_from, stocked, taken_from }
 
 test "each figure in the accounts stands beside its own label" {
   var ledger = Ledger()

@@ -1,4 +1,4 @@
-import ../stream/angling { seam, stocked }
+import ../stream/stream { seam, stocked }
 
 test "the fly has a ring for its verdict, unless the trout refuses it" {
   (length, rings) = each((44, 1), (45, 0))

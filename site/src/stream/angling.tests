@@ -1,9 +1,8 @@
 import shading { vec2 }
-import ../rules/darts { Length }
 import ../rules/fight { Escape }
 import ./foraging { Chase }
 import ./obstacles
-import ./stream { Stream, leave_with }
+import ./stream { Stream, cast_until, get_a_take, land, leave_with, run_steps, seam, stocked }
 
 test "a fly drifts just as an insect does, and is withdrawn where that would be washed away" {
   var stream = Stream(obstacles.opening())
@@ -40,50 +39,13 @@ test "a fly adds nothing to either side of the accounts" {
   }
 }
 
-// In the current beside the boot, about a meter above the best lie.
-pub const seam = vec2(205, 52)
-
-// Trout in the lies behind the boot.
-pub fn stocked(lengths: [Length]) -> Stream {
-  var stream = Stream([obstacles.opening()[0]])
-  stream.stock(lengths)
-  stream
-}
-
 fn dart_for_fly(trout: Trout) -> Chase? {
   :chasing(chase) = trout.activity else return none
   if chase.dart.chance.prey is :fly(_) { chase } else { none }
 }
 
-// Casts at a place up to ten times, and stops as soon as something has happened.
-fn cast_until(
-  edit stream: Stream,
-  pattern: Pattern,
-  at: Vec2,
-  has_happened: fn(Stream) -> Bool,
-  steps_adrift: Int = 150,
-) -> Bool {
-  for _ in 0..10 {
-    stream.cast(pattern, at)
-    for _ in 0..steps_adrift {
-      stream.step()
-      if has_happened(stream) { return true }
-    }
-  }
-
-  false
-}
-
 fn is_chased(edit stream: Stream, pattern: Pattern) -> Bool {
   cast_until(edit stream, pattern, seam, now => dart_for_fly(now.trout[0]) is not none)
-}
-
-pub fn get_a_take(edit stream: Stream, pattern: Pattern) {
-  expect cast_until(edit stream, pattern, seam, now => now.rod.trout() is not none)
-}
-
-pub fn run_steps(edit stream: Stream, steps: Int) {
-  for _ in 0..steps { stream.step() }
 }
 
 test "a trout pays to take the fly, gains nothing, and drops it after a second and a half" {
@@ -168,16 +130,6 @@ test "another trout moves up into the lie of one that's on the line" {
   stream.run_for(19)
   expect stream.rod.captive() == 0
   expect stream.habitat.tenancy.holder(stream.habitat.lies[0].id) == 1
-}
-
-// Holds while the trout rests, and gives line while it runs.
-pub fn land(edit stream: Stream) {
-  while stream.rod.stage is :playing(_, fight) {
-    stream.hold_line(not fight.is_running)
-    stream.step()
-  }
-
-  expect stream.rod.stage is :netted(_, 0)
 }
 
 // A trout of 40 cm from behind the boot, which has this much energy as it's hooked on an olive.

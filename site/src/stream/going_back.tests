@@ -2,49 +2,13 @@
 import shading { Vec2, vec2 }
 import ../rules/darts { Length }
 import ../rules/fight { Escape }
-import ../rules/patterns { Pattern }
-import ./angling { land, run_steps }
 import ./audit { Tally, step_and_audit }
 import ./obstacles
-import ./stream { Stream, alter, leave_with, put_in }
+import ./stream {
+  Stream, alter, bank_lie, boot_lie, keep_at_home, land, landed_from, put_in, run_steps, taken_from,
+  tempt,
+}
 import ./traces { News }
-
-// Two of the opening stream's lies.
-pub const boot_lie = vec2(310, 8)
-pub const bank_lie = vec2(310, 144)
-
-// Trout 0 is kept from wandering off until it takes the fly, and is then free to at any time.
-fn tempt(edit stream: Stream, pattern: Pattern) {
-  home = stream.habitat.home_of(0)?.at else panic("it has no lie")
-  alter(edit stream, 0, (edit trout) => trout.next_trip = 1000)
-  for steps in 0..3000 {
-    if stream.rod.trout() is not none { break }
-    if steps % 150 == 0 {
-      stream.cast(pattern, home + vec2(-100, F32(44).copysign(100 - home.y)))
-    }
-
-    stream.step()
-  }
-
-  expect stream.rod.trout() == 0
-  alter(edit stream, 0, (edit trout) => trout.next_trip = 0)
-}
-
-// One trout of 40 cm, among the opening's stones, which has just taken an olive pattern.
-pub fn taken_from(lie: Vec2) -> Stream {
-  var stream = Stream(obstacles.opening())
-  put_in(edit stream, 40, lie)
-  tempt(edit stream, :olive)
-  stream
-}
-
-pub fn landed_from(lie: Vec2, reserve: Int = 520) -> Stream {
-  var stream = taken_from(lie)
-  stream.strike()
-  land(edit stream)
-  leave_with(edit stream, 0, reserve)
-  stream
-}
 
 // Lets it swim until it has stopped going back, and returns how many seconds that took.
 fn swim_back(edit stream: Stream) -> F64 {
@@ -153,7 +117,7 @@ test "it gets back to any of the opening's lies, without going under a stone" {
 // Another trout takes the lie behind the boot, and stays there.
 fn move_in(edit stream: Stream, length: Length) {
   put_in(edit stream, length, boot_lie)
-  alter(edit stream, 1, (edit trout) => trout.next_trip = 1000)
+  keep_at_home(edit stream, 1)
 }
 
 test "it turns out a shorter trout that has moved in" {

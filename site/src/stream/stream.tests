@@ -1,5 +1,4 @@
 import shading { vec2 }
-import ./angling { get_a_take, stocked }
 import ./audit { Tally, step_and_audit }
 import ./pool { dam }
 
@@ -21,8 +20,7 @@ test "the water only holds so many flies" {
 }
 
 test "holding a lie costs energy, and far more by the bank than behind the boot" {
-  var stream = Stream([obstacles.opening()[0]])
-  stream.stock([42, 42, 42])
+  var stream = stocked([42, 42, 42])
   stream.run_for(2)
   spent = List.filled_by(3, id => 42 * 40 - stream.ledger.reserve(id))
   expect 8 <= spent[0] <= 9 and spent[2] > 30
@@ -39,28 +37,11 @@ fn run_without_growth(edit stream: Stream, seconds: Int) {
   }
 }
 
-pub fn leave_with(edit stream: Stream, trout: Int, reserve: Int) {
-  stream.ledger.spend(trout, stream.ledger.reserve(trout) - reserve, :swimming)
-}
-
-// Adds a trout that holds the lie at this place.
-pub fn put_in(edit stream: Stream, length: Length, at: Vec2) {
-  lie = copy stream.habitat.lies.first_where(lie => lie.at == at) else panic("no lie is there")
-  id = stream.admit(length, at)
-  expect stream.habitat.tenancy.contest(id, lie.id, _ => 0) == :settled
-}
-
-pub fn alter(edit stream: Stream, trout: Int, change: fn(edit Trout)) {
-  change(edit stream.trout[trout])
-}
-
 test "a trout upstream takes its share first" {
-  boot = obstacles.opening()[0]
-  var shared = Stream([boot])
-  shared.stock([42, 42])
+  var shared = stocked([42, 42])
 
   // Both keep to their lies, and in the second stream the one upstream is taken away.
-  for edit one in shared.trout { one.next_trip = 1000 }
+  for trout in [0, 1] { keep_at_home(edit shared, trout) }
   var alone = copy shared
   _ = alone.trout.remove(0)
   run_without_growth(edit shared, 240)
@@ -70,17 +51,15 @@ test "a trout upstream takes its share first" {
 }
 
 test "a well fed trout grows, and pays for it" {
-  var stream = Stream([obstacles.opening()[0]])
-  stream.stock([35])
+  var stream = stocked([35])
   stream.run_for(120)
   expect stream.trout[0].length > 35
   expect stream.ledger.growing == (stream.trout[0].length - 35) * 900
 }
 
 test "a trout with nothing left gives up its lie, and drops out of the stream" {
-  var stream = Stream([obstacles.opening()[0]])
-  stream.stock([40])
-  stream.ledger.spend(0, 9999, :swimming)
+  var stream = stocked([40])
+  leave_with(edit stream, 0, 0)
   stream.run_for(15)
   expect stream.traces.news == [:left(0, :hungry)]
   expect stream.trout.is_empty() and stream.ledger.reserves.is_empty()
@@ -88,10 +67,9 @@ test "a trout with nothing left gives up its lie, and drops out of the stream" {
 }
 
 test "a trout that runs out on a trip leaves at once, and turns nobody out" {
-  var stream = Stream([obstacles.opening()[0]])
-  stream.stock([44, 34, 56])
+  var stream = stocked([44, 34, 56])
   while stream.trout[2].activity is not :visiting(_) { stream.step() }
-  stream.ledger.spend(2, 9999, :swimming)
+  leave_with(edit stream, 2, 0)
   stream.run_for(1)
   is_leaving = stream.trout[2].activity is :leaving(:hungry)
   stream.run_for(10)
@@ -135,8 +113,7 @@ test "a boot that lands during a pause leaves the trout doing just as if it had 
 }
 
 test "a flower lasts while its trout stays, and wilts when it goes" {
-  var kept = Stream([obstacles.opening()[0]])
-  kept.stock([56])
+  var kept = stocked([56])
   kept.run_for(30)
   first = copy kept.traces.petals[0]
   var abandoned = copy kept
