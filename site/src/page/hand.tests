@@ -1,6 +1,6 @@
 import shading { vec2 }
 import ../stream/obstacles
-import ../stream/stream { get_a_take, land, run_steps, stocked }
+import ../stream/stream { get_a_take, land, place_from_bytes, run_steps, stocked }
 import ./layout { Area }
 
 // In this window, the toolbar is well up the bank.
@@ -121,21 +121,21 @@ fn layout_of(shape: Shape) -> Layout {
   Layout { size, dock: Area { ..toolbar, left: 4, top: 84, right: size.x - 4 }, toolbar }
 }
 
-// Places are scaled up from bytes, and reach beyond the water on every side.
 type Deed = drag(u8, u8, i8) | drop(Bool, u8, i8) | throw_in
 
 fn gestures_of(deed: Deed, stream: Stream) -> List<Gesture> {
   match deed {
     :drag(which, x, y) => {
       standing = stream.habitat.obstacles
-      [:grab(standing[which % standing.size].at), :move(place_of(x, y)), :cancel]
+      [:grab(standing[which % standing.size].at), :move(place_from_bytes(x, y)), :cancel]
     }
-    :drop(is_boot, x, y) => [:press(if is_boot { :boot } else { :stone }, place_of(x, y)), :cancel]
+    :drop(is_boot, x, y) => [
+      :press(if is_boot { :boot } else { :stone }, place_from_bytes(x, y)),
+      :cancel,
+    ]
     :throw_in => [:toss(:stone)]
   }
 }
-
-fn place_of(x: u8, y: i8) -> Vec2 { vec2(F32(x) * 3.5 - 45, F32(y) * 2) }
 
 // A finger tries every eighth pixel that's well clear of the toolbar, and takes out what it finds.
 fn clear_out(layout: Layout, edit stream: Stream) {

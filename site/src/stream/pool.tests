@@ -1,3 +1,5 @@
+import ./obstacles { boots_at, dam }
+
 // Follows the way to the net a centimeter at a time, and returns how far that was.
 fn swim_in(standing: [Obstacle], from: Vec2) -> F32 {
   var pool = Pool(standing, from), at = from, swum: F32 = 0
@@ -10,15 +12,6 @@ fn swim_in(standing: [Obstacle], from: Vec2) -> F32 {
 
   expect swum.is_near(pool.way_from(from)?.distance else 0, 5 + swum * 0.05)
   swum
-}
-
-pub fn boots_at(places: [Vec2]) -> List<Obstacle> {
-  List.filled_by(places.size, id => Obstacle { id, kind: :boot, at: places[id], radius: 33 })
-}
-
-// Boots across the stream from the far bank, which reach the near one if there are six.
-pub fn dam(x: F32, boots: Int) -> List<Obstacle> {
-  boots_at(List.filled_by(boots, k => channel.place(x, -0.85 + F32(k) * 0.34)))
 }
 
 test "the net is halfway along the far bank, and there's a clear way to it from all over" {

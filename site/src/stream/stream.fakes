@@ -9,11 +9,20 @@ pub const bank_lie = vec2(310, 144)
 // In the current beside the boot, about a meter above the best lie.
 pub const seam = vec2(205, 52)
 
+// For generated tests. These places reach beyond the water on every side.
+pub fn place_from_bytes(x: u8, y: i8) -> Vec2 { vec2(F32(x) * 3.5 - 45, F32(y) * 2) }
+
 // A stream with just the boot in it, and trout in its best lies, which are behind the boot.
 pub fn stocked(lengths: [Length]) -> Stream {
   var stream = Stream([obstacles.opening()[0]])
   stream.stock(lengths)
   stream
+}
+
+// Puts in the opening's ten trout, and lets others come.
+pub fn stock_like_opening(edit stream: Stream) {
+  stream.stock(opening_lengths)
+  stream.is_open = true
 }
 
 // Adds a trout that holds the lie at this place.
