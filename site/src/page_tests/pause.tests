@@ -1,31 +1,22 @@
 // What a pause stops, and what it doesn't.
 import shading { Vec2, vec2 }
 import test_tabs { BrowserTab, TestColor, css, wait }
-import ./rod { count_around, open_for, pixel_of }
-import ./stream/stream { Stream }
+import ../stream/stream { Stream }
+import ./pixels { color_of, count_around, redraw }
+import ./visitor { let_go, open_page, press, press_times, touch }
 
 with test_tabs
 
 const open_water = vec2(110, 30)
-
-fn touch(tab: BrowserTab, at: Vec2) {
-  (x, y) = pixel_of(tab, at)
-  tab.point_at(css("canvas"), x, y)
-  tab.pointer_down()
-  tab.pointer_up()
-}
 
 // Water has much less red in it than anything that stands in it, and so do its ripples and shadows.
 fn is_solid(color: TestColor) -> Bool { color.r > color.b }
 
 // About how many pixels something covers, going by circles that are 6 apart.
 fn size_at(tab: BrowserTab, at: Vec2) -> Int {
-  tab.set_gpu_drawing(true)
-  wait(50ms)
+  redraw(tab)
   radii = List.filled_by(8, k => 3 + k * 6)
-  area = radii.sum(radius => count_around(tab, at, F32(radius), is_solid) * radius) * 38 / 60
-  tab.set_gpu_drawing(false)
-  area
+  radii.sum(radius => count_around(tab, at, F32(radius), is_solid) * radius) * 38 / 60
 }
 
 // Its true size is the one that it has once the stream has played for a second.
@@ -40,7 +31,7 @@ fn expect_true_size(tab: BrowserTab, at: Vec2, while_paused: Int) {
 test "a stone or a boot lands within half a second, though the stream is paused" {
   set_time_limit(20m)
   (tool, is_paused_first) = each(("Stone", true), ("Boot", true), ("Stone", false))
-  tab = open_for(:mouse, has_gpu: true)
+  tab = open_page(has_gpu: true)
   tab.click(tool)
   if not is_paused_first { tab.press("p") }
   touch(tab, open_water)
@@ -55,12 +46,10 @@ fn all_else(tab: BrowserTab, at: Vec2) -> (List<Text>, List<TestColor>) {
   stream = Stream.opening()
   places =
     stream.trout.map(trout => trout.at()) + stream.ledger.drift.insects.map((_, one) => one.at)
-  tab.set_gpu_drawing(true)
-  wait(50ms)
+  redraw(tab)
   colors = places
     .filter(place => 0 < place.x < 800 and place.x < at.x - 100)
-    .map(place => tab.color_at(css("canvas"), F64(place.x), F64(place.y + 250)))
-  tab.set_gpu_drawing(false)
+    .map(place => color_of(tab, place))
   tab.click("Pecking order")
   figures = tab.texts(css(".accounts dd"))
   tab.click("Close")
@@ -80,7 +69,7 @@ test "however it's put in, it lands, and the stream's time stays stopped" {
     :still_held => vec2(720, 60)
   }
 
-  tab = open_for(:mouse, has_gpu: true)
+  tab = open_page(has_gpu: true)
   tab.click("Stone")
   before = all_else(tab, at)
   match way {
@@ -88,18 +77,15 @@ test "however it's put in, it lands, and the stream's time stays stopped" {
     :thrown_boot => tab.press("b")
     :at_crosshair => {
       tab.focus(css("canvas"))
-      for _ in 0..8 { tab.press("up") }
+      press_times(tab, "up", 8)
       tab.press("space")
     }
-    :still_held => {
-      tab.point_at(css("canvas"), F64(at.x), F64(at.y + 250))
-      tab.pointer_down()
-    }
+    :still_held => press(tab, at)
   }
 
   wait(450ms)
   while_paused = size_at(tab, at)
-  if way == :still_held { tab.pointer_up() }
+  if way == :still_held { let_go(tab) }
   expect all_else(tab, at) == before
   expect_true_size(tab, at, while_paused)
 }

@@ -1,11 +1,9 @@
 // The toolbar keeps still, and keeps out of the way.
 import shading { vec2 }
 import test_tabs { BoundingBox, BrowserTab, css, wait }
-import ./picture/viewport { Viewport }
-import ./rod {
-  Device, count_around, get_a_take, is_magenta, is_taken_within, land, let_go, open_for, pixel_of,
-  take_up_rod, touch, use_button,
-}
+import ./angler { catch_bramble, get_a_take, is_taken_within, land, seam, take_up_rod }
+import ./pixels { count_around, is_magenta, redraw }
+import ./visitor { Device, let_go, open_page, pixel_of, touch, under_pixel, use_button }
 
 with test_tabs
 
@@ -30,16 +28,16 @@ fn let_go_at(tab: BrowserTab, device: Device, x: F64, y: F64) {
     tab.point_at(css("html"), x, y)
   }
 
-  let_go(tab, device)
+  let_go(tab, device: device)
 }
 
 test "a take doesn't change the river while its knob is held" {
   set_time_limit(10m)
   (device, size) = each((Device.mouse, (1280, 720)), (Device.finger, (844, 390)))
-  tab = open_for(device, size: size)
+  tab = open_page(device: device, size: size)
   take_up_rod(tab, device)
   for _ in 0..10 {
-    touch(tab, device)
+    touch(tab, seam, device: device)
     (x, y) = hold_knob(tab, device)
     if is_taken_within(tab, 2500ms) {
       let_go_at(tab, device, x - 2.0, y)
@@ -47,7 +45,7 @@ test "a take doesn't change the river while its knob is held" {
       return
     }
 
-    let_go(tab, device)
+    let_go(tab, device: device)
   }
 
   panic("ten casts brought no take")
@@ -55,11 +53,8 @@ test "a take doesn't change the river while its knob is held" {
 
 test "nor does the end of a trout's time in the net, and the knob can still be dragged" {
   set_time_limit(10m)
-  tab = open_for(:mouse, size: (1280, 720))
-  take_up_rod(tab, :mouse)
-  get_a_take(tab, :mouse)
-  touch(tab, :mouse)
-  land(tab, :mouse)
+  tab = open_page(size: (1280, 720))
+  catch_bramble(tab, :mouse)
   (x, y) = hold_knob(tab, :mouse)
   wait(21s)
   expect tab.is_visible("Rod")
@@ -83,7 +78,7 @@ fn at_every_stage(tab: BrowserTab, device: Device, examine: fn()) {
   for stage in 0..3 {
     match stage {
       0 => get_a_take(tab, device)
-      1 => touch(tab, device)
+      1 => touch(tab, seam, device: device)
       else => land(tab, device)
     }
 
@@ -113,7 +108,7 @@ fn boxes_by_window(tab: BrowserTab, target: Str) -> List<BoundingBox> {
 test "in any window, the slider stays where it is whatever else the toolbar shows" {
   set_time_limit(10m)
   device = each(Device.mouse, Device.finger)
-  tab = open_for(device)
+  tab = open_page(device: device)
   at_first = boxes_by_window(tab, "River")
   at_every_stage(tab, device, () => { expect boxes_by_window(tab, "River") == at_first })
 
@@ -125,7 +120,7 @@ test "in any window, the slider stays where it is whatever else the toolbar show
 
 test "nor does the river change if the window is resized while the knob is held" {
   set_time_limit(4m)
-  tab = open_for(:mouse, size: (1280, 720))
+  tab = open_page(size: (1280, 720))
   (x, y) = hold_knob(tab, :mouse)
   tab.resize(each(1000, 1600), 720)
   wait(100ms)
@@ -138,13 +133,13 @@ fn top_of_toolbar(tab: BrowserTab) -> F64 { tab.bounding_box(css(".toolbar")).y 
 test "on a phone held sideways, the toolbar leaves the near half of the stream to cast to" {
   set_time_limit(10m)
   (size, highest) = each(((667, 331), 248.0), ((844, 390), 292.0))
-  tab = open_for(:finger, size: size)
+  tab = open_page(device: :finger, size: size)
   at_every_stage(tab, :finger, () => { expect top_of_toolbar(tab) >= highest })
 }
 
 test "on the smaller one, a finger can cast there and use every control" {
   set_time_limit(20m)
-  tab = open_for(:finger, has_gpu: true, size: (667, 331))
+  tab = open_page(device: :finger, has_gpu: true, size: (667, 331))
   tab.tap("Rod")
   for pattern in ["Midge", "Sedge", "Mayfly", "Olive"] {
     wait(600ms)
@@ -153,13 +148,10 @@ test "on the smaller one, a finger can cast there and use every control" {
     expect tab.is_visible(css("[aria-label=Olive] small", text: "hatching"))
   }
 
-  tab.finger_down(css("canvas"), 200.0, 240.0)
-  tab.finger_up()
-  tab.set_gpu_drawing(true)
-  wait(100ms)
-  cast = Viewport(667, 331).place_at(vec2(200, 240) / vec2(667, 331))
+  cast = under_pixel(tab, 200.0, 240.0)
+  touch(tab, cast, device: :finger)
+  redraw(tab)
   expect count_around(tab, cast, 7.5, is_magenta) > 30
-  tab.set_gpu_drawing(false)
 
   (x, y) = hold_knob(tab, :finger)
   let_go_at(tab, :finger, x + 60.0, y)
@@ -176,7 +168,7 @@ test "on the smaller one, a finger can cast there and use every control" {
   }
 
   get_a_take(tab, :finger)
-  touch(tab, :finger)
+  touch(tab, seam, device: :finger)
   land(tab, :finger)
   tab.tap(each("Release", "Keep"))
   wait(100ms)
@@ -198,7 +190,7 @@ fn expect_usable(tab: BrowserTab) {
 
 test "on any phone held sideways, the toolbar keeps to the bottom quarter, and below the fight" {
   set_time_limit(10m)
-  tab = open_for(:finger, size: (844, 390))
+  tab = open_page(device: :finger, size: (844, 390))
   at_every_stage(tab, :finger, () => {
     for (width, height) in [
       (568, 320), (640, 360), (667, 331), (667, 375), (740, 340), (780, 360), (932, 430),

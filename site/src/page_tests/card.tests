@@ -1,10 +1,10 @@
 // A followed trout's card leaves the trout in view.
 import shading { Vec2, vec2 }
 import test_tabs { BoundingBox, BrowserTab, css, wait }
-import ./page/words
-import ./picture/viewport { Viewport }
-import ./rod { Device, open_for, pixel_of, use_button }
-import ./stream/stream { Stream }
+import ../page/words
+import ../picture/viewport { Viewport }
+import ../stream/stream { Stream }
+import ./visitor { Device, move_to, open_page, pixel_of, press, touch, use_button }
 
 with test_tabs
 
@@ -36,7 +36,7 @@ fn covers_toolbar(tab: BrowserTab) -> Bool {
 test "each trout's card is clear of its whole reach, and of the toolbar" {
   set_time_limit(10m)
   (device, size) = each((Device.finger, (390, 844)), (Device.mouse, (1280, 760)))
-  (tab, stream) = (open_for(device, size: size), Stream.opening())
+  (tab, stream) = (open_page(device: device, size: size), Stream.opening())
   for trout in stream.trout {
     follow(tab, device, trout.id)
     home = stream.habitat.home_of(trout.id) else panic("it has no lie")
@@ -48,7 +48,7 @@ test "each trout's card is clear of its whole reach, and of the toolbar" {
 test "the card stays put while its trout darts" {
   set_time_limit(10m)
   (device, size) = each((Device.finger, (390, 844)), (Device.mouse, (1280, 760)))
-  tab = open_for(device, size: size)
+  tab = open_page(device: device, size: size)
   follow(tab, device, 0)
   at_first = card_in(tab)
   use_button(tab, device, "Play")
@@ -62,11 +62,6 @@ test "the card stays put while its trout darts" {
   expect darts > 0
 }
 
-fn point_to(tab: BrowserTab, at: Vec2) {
-  (x, y) = pixel_of(tab, at)
-  tab.point_at(css("canvas"), x, y)
-}
-
 const roomy = [
   (390, 844), (360, 740), (844, 390), (768, 1024), (1280, 760), (1920, 1080), (2400, 600),
 ]
@@ -75,14 +70,12 @@ const cramped = [(320, 568), (568, 320), (667, 331), (480, 480)]
 
 test "at its tallest and in any window, a card is clear of the reach, or at least of the lie" {
   set_time_limit(10m)
-  (tab, stream) = (open_for(:finger, has_gpu: true), Stream.opening())
+  (tab, stream) = (open_page(device: :finger, has_gpu: true), Stream.opening())
   tab.tap("Rod")
   for trout in stream.trout {
     tab.resize(1280, 760)
     follow(tab, :finger, trout.id)
-    point_to(tab, trout.at())
-    tab.pointer_down()
-    tab.pointer_up()
+    touch(tab, trout.at())
     wait(300ms)
     expect tab.count(css(".refusal")) == 1
 
@@ -99,14 +92,13 @@ test "at its tallest and in any window, a card is clear of the reach, or at leas
 
 test "a card makes way when its trout's lie is dragged toward it" {
   set_time_limit(10m)
-  tab = open_for(:mouse, size: (390, 844))
+  tab = open_page(size: (390, 844))
   var stream = Stream.opening()
   follow(tab, :mouse, 2)
-  point_to(tab, vec2(450, -92))
-  tab.pointer_down()
+  press(tab, vec2(450, -92))
   for step in 1..=25 {
     to = vec2(450 - F32(step) * 10, -92)
-    point_to(tab, to)
+    move_to(tab, to)
     wait(300ms)
     stream.habitat.move_obstacle(2, to)
     stream.habitat.survey()

@@ -1,41 +1,24 @@
 // No control puts a stone or a boot out of a finger's reach.
 import shading { Vec2, vec2 }
-import test_tabs { BrowserTab, TestColor, css, wait }
-import ./rod { open_for, pixel_of }
+import test_tabs { BrowserTab, css, wait }
+import ./pixels { color_around, is_water, redraw }
+import ./visitor { drag, open_page, pixel_of, under_pixel }
 
 with test_tabs
 
-// This fails if a control is in the finger's way.
-fn drag(tab: BrowserTab, from: (F64, F64), to: (F64, F64)) {
-  tab.finger_down(css("canvas"), from.0, from.1)
-  tab.finger_move(css("canvas"), to.0, to.1)
-  tab.finger_up()
-  wait(300ms)
-}
-
 fn just_above_toolbar(tab: BrowserTab) -> F64 { tab.bounding_box(css(".toolbar")).y - 16.0 }
-
-// Open water has much less red in it than anything that stands in it.
-fn shows_water(tab: BrowserTab, at: (F64, F64)) -> Bool {
-  tab.set_gpu_drawing(true)
-  wait(100ms)
-  colors = List.filled_by(
-    9,
-    k => tab.color_at(css("canvas"), at.0 + F64(k % 3 - 1) * 4.0, at.1 + F64(k / 3 - 1) * 4.0),
-  )
-  tab.set_gpu_drawing(false)
-  colors.sum(color => color.g - color.r) > 9 * 15 and colors.sum(color => color.b - color.r) > 9 * 5
-}
 
 test "a boot or a stone that's dragged down to a phone's toolbar can be dragged back" {
   set_time_limit(20m)
-  tab = open_for(:finger, has_gpu: true)
+  tab = open_page(device: :finger, has_gpu: true)
   tab.tap(each("Flies", "Rod"))
-  home = each((187.0, 248.0), pixel_of(tab, vec2(520, 72)))
-  drag(tab, home, (187.0, 790.0))
-  expect shows_water(tab, home)
-  drag(tab, (187.0, just_above_toolbar(tab)), home)
-  expect not shows_water(tab, home)
+  home = each(under_pixel(tab, 187.0, 248.0), vec2(520, 72))
+  drag(tab, home, under_pixel(tab, 187.0, 790.0), device: :finger)
+  redraw(tab)
+  expect is_water(color_around(tab, home, 4))
+  drag(tab, under_pixel(tab, 187.0, just_above_toolbar(tab)), home, device: :finger)
+  redraw(tab)
+  expect not is_water(color_around(tab, home, 4))
 }
 
 // Counts by filling the stream, which holds fourteen.
@@ -52,7 +35,7 @@ fn count_obstacles(tab: BrowserTab) -> Int {
 // A finger looks for it where it lies, or else at the edge of the toolbar that it's behind.
 fn take_out(tab: BrowserTab, at: Vec2) {
   (x, y) = pixel_of(tab, at)
-  drag(tab, (x, min(y, just_above_toolbar(tab))), pixel_of(tab, vec2(400, -192)))
+  drag(tab, under_pixel(tab, x, min(y, just_above_toolbar(tab))), vec2(400, -192), device: :finger)
 }
 
 const upright = (390, 844)
@@ -68,8 +51,8 @@ test "a stone can be picked up wherever it was left, though the phone has been t
     ((320, 568), vec2(660, 80), (320, 568)),
     ((1280, 720), vec2(740, 0), (360, 640)),
   )
-  tab = open_for(:finger, size: first)
-  drag(tab, pixel_of(tab, vec2(70, -92)), pixel_of(tab, place))
+  tab = open_page(device: :finger, size: first)
+  drag(tab, vec2(70, -92), place, device: :finger)
   tab.resize(second.0, second.1)
   tab.tap("Rod")
   wait(300ms)
@@ -79,7 +62,7 @@ test "a stone can be picked up wherever it was left, though the phone has been t
 
 test "so can one that the keys dropped at the very bottom" {
   set_time_limit(4m)
-  tab = open_for(:finger)
+  tab = open_page(device: :finger)
   tab.tap("Stone")
   tab.focus(css("canvas"))
   for _ in 0..24 { tab.press("down") }
@@ -91,22 +74,22 @@ test "so can one that the keys dropped at the very bottom" {
 
 test "so can one under a trout's card, though a touch on the card does nothing else" {
   set_time_limit(4m)
-  tab = open_for(:finger)
+  tab = open_page(device: :finger)
   for label in ["Pecking order", "Follow Bramble", "Boot"] { tab.tap(label) }
   card = tab.bounding_box(css(".portrait"))
-  spot = (card.x + 60.0, card.y + 60.0)
-  tab.finger_down(css("html"), spot.0, spot.1)
+  tab.finger_down(css("html"), card.x + 60.0, card.y + 60.0)
   tab.finger_up()
-  drag(tab, pixel_of(tab, vec2(70, -92)), spot)
+  spot = under_pixel(tab, card.x + 60.0, card.y + 60.0)
+  drag(tab, vec2(70, -92), spot, device: :finger)
   expect tab.bounding_box(css(".portrait")).overlaps(card)
-  drag(tab, spot, pixel_of(tab, vec2(400, -192)))
+  drag(tab, spot, vec2(400, -192), device: :finger)
   expect count_obstacles(tab) == 4
 }
 
 test "a handle shows at the toolbar's edge just while a stone is behind it" {
   set_time_limit(4m)
-  tab = open_for(:finger, size: sideways)
-  drag(tab, pixel_of(tab, vec2(650, -25)), pixel_of(tab, vec2(770, -60)))
+  tab = open_page(device: :finger, size: sideways)
+  drag(tab, vec2(650, -25), vec2(770, -60), device: :finger)
   expect tab.count(css(".handles span")) == 0
   tab.resize(upright.0, upright.1)
   wait(300ms)
@@ -114,6 +97,6 @@ test "a handle shows at the toolbar's edge just while a stone is behind it" {
   middle = (handle.x + handle.width / 2.0, handle.y + handle.height / 2.0)
   expect middle.0.is_near(pixel_of(tab, vec2(770, -60)).0, 1.0)
   expect middle.1.is_near(just_above_toolbar(tab), 1.0)
-  drag(tab, middle, (200.0, 400.0))
+  drag(tab, under_pixel(tab, middle.0, middle.1), under_pixel(tab, 200.0, 400.0), device: :finger)
   expect tab.count(css(".handles span")) == 0
 }

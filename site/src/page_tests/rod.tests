@@ -1,129 +1,22 @@
 // The rod, as a visitor uses it.
-import shading { Vec2, direction, vec2 }
-import test_tabs { BrowserTab, TestColor, becomes_true, css, open_blank_tab, role, wait }
-import ./picture/viewport { Viewport }
+import shading { vec2 }
+import test_tabs { BrowserTab, TestColor, becomes_true, css, wait }
+import ../picture/viewport { Viewport }
+import ./angler { catch_bramble, get_a_take, has_take, is_taken_within, land, seam, take_up_rod }
+import ./pixels { count_around, is_magenta, redraw }
+import ./visitor { Device, figure_for, let_go, open_page, press, touch, use_button }
 
 with test_tabs
-
-pub type Device = mouse | finger | keyboard
-
-// The page as it opens, paused. After that, it's only drawn for `look`.
-pub fn open_for(device: Device, has_gpu: Bool = false, size: (Int, Int)? = none) -> BrowserTab {
-  tab = open_blank_tab()
-  if has_gpu { tab.add_gpu() }
-  if device == :finger { tab.add_touch_screen() }
-  (width, height) = size else if device == :finger { (390, 844) } else { (800, 500) }
-  tab.resize(width, height)
-  tab.set_reduced_motion(true)
-  tab.set_frame_rate(20)
-  tab.visit("/")
-  wait(100ms)
-  if has_gpu { tab.set_gpu_drawing(false) }
-  tab
-}
-
-pub fn use_button(tab: BrowserTab, device: Device, label: Str) {
-  match device {
-    :mouse => tab.click(label)
-    :finger => tab.tap(label)
-    :keyboard => {
-      for _ in 0..20 {
-        if not tab.is_focused(role(:button, label)) { tab.press("tab") }
-      }
-
-      expect tab.is_focused(role(:button, label))
-      tab.press("enter")
-    }
-  }
-}
-
-// In the current beside the boot, about a meter above the trout behind it. The crosshair can be
-// here.
-const seam = vec2(208, 60)
-
-pub fn pixel_of(tab: BrowserTab, at: Vec2) -> (F64, F64) {
-  box = tab.bounding_box(css("canvas"))
-  size = vec2(F32(box.width), F32(box.height))
-  pixel = Viewport(size.x, size.y).in_window(at) * size
-  (F64(pixel.x), F64(pixel.y))
-}
-
-fn press(tab: BrowserTab, device: Device) {
-  (x, y) = pixel_of(tab, seam)
-  match device {
-    :mouse => {
-      tab.point_at(css("canvas"), x, y)
-      tab.pointer_down()
-    }
-    :finger => tab.finger_down(css("canvas"), x, y)
-    :keyboard => tab.key_down("space")
-  }
-}
-
-pub fn let_go(tab: BrowserTab, device: Device) {
-  match device {
-    :mouse => tab.pointer_up()
-    :finger => tab.finger_up()
-    :keyboard => tab.key_up("space")
-  }
-}
-
-pub fn touch(tab: BrowserTab, device: Device) {
-  press(tab, device)
-  let_go(tab, device)
-}
-
-pub fn take_up_rod(tab: BrowserTab, device: Device) {
-  for label in ["Rod", "Olive", "Play"] { use_button(tab, device, label) }
-  if device != :keyboard { return }
-  while not tab.is_focused(css("canvas")) { tab.press("shift+tab") }
-  for _ in 0..12 { tab.press("left") }
-  for _ in 0..6 { tab.press("down") }
-}
-
-fn has_take(tab: BrowserTab) -> Bool { tab.count(css(".strike")) == 1 }
-
-pub fn is_taken_within(tab: BrowserTab, time: Duration) -> Bool {
-  for _ in 0..time.ms() / 100 {
-    wait(100ms)
-    if has_take(tab) { return true }
-  }
-
-  false
-}
-
-pub fn get_a_take(tab: BrowserTab, device: Device) {
-  for _ in 0..10 {
-    touch(tab, device)
-    if is_taken_within(tab, 2500ms) { return }
-  }
-
-  panic("ten casts brought no take")
-}
-
-// Goes by what the page says.
-pub fn land(tab: BrowserTab, device: Device) {
-  var is_held = false
-  while tab.count(css(".bout button")) == 0 {
-    should_hold = tab.texts(css(".bout p"))[0] != "Running! Let go."
-    if should_hold and not is_held { press(tab, device) }
-    if is_held and not should_hold { let_go(tab, device) }
-    is_held = should_hold
-    wait(200ms)
-  }
-
-  if is_held { let_go(tab, device) }
-}
 
 test "a visitor casts to the trout behind the boot, strikes, lands it and releases it" {
   set_time_limit(10m)
   device = each(Device.mouse, Device.finger, Device.keyboard)
-  tab = open_for(device)
+  tab = open_page(device: device)
   take_up_rod(tab, device)
   expect tab.texts(css(".patterns button:has(small)")).map(text => text.first_bytes(5)) == ["Olive"]
   get_a_take(tab, device)
   expect tab.texts(css(".bout p")) == ["Bramble has the fly. Touch the picture!"]
-  touch(tab, device)
+  touch(tab, seam, device: device)
   wait(300ms)
   expect tab.texts(css(".news li"))[0] == "Bramble is hooked on the olive pattern."
   expect not tab.is_visible("Stone") and not tab.is_visible("Sedge")
@@ -141,12 +34,9 @@ test "a visitor casts to the trout behind the boot, strikes, lands it and releas
 
 test "the page tells of a trout that goes back from the net, and a pause leaves it there" {
   set_time_limit(10m)
-  tab = open_for(:finger)
+  tab = open_page(device: :finger)
   for label in ["Pecking order", "Follow Bramble"] { tab.tap(label) }
-  take_up_rod(tab, :finger)
-  get_a_take(tab, :finger)
-  touch(tab, :finger)
-  land(tab, :finger)
+  catch_bramble(tab, :finger)
   if each(true, false) { tab.tap("Release") } else { wait(20s) }
   wait(300ms)
   expect tab.texts(css(".doing")) == ["Going back to its lie behind the boot."]
@@ -172,7 +62,7 @@ test "the page tells of a trout that goes back from the net, and a pause leaves 
 
 test "a take ends fast forward, and a pause uses up none of the time to strike" {
   set_time_limit(10m)
-  tab = open_for(:mouse)
+  tab = open_page()
   take_up_rod(tab, :mouse)
   tab.click("Fast forward")
   get_a_take(tab, :mouse)
@@ -189,10 +79,10 @@ test "a take ends fast forward, and a pause uses up none of the time to strike" 
 
 test "the gauge shows the strain, until the line breaks" {
   set_time_limit(10m)
-  tab = open_for(:mouse)
+  tab = open_page()
   take_up_rod(tab, :mouse)
   get_a_take(tab, :mouse)
-  press(tab, :mouse)
+  press(tab, seam)
   wait(500ms)
   expect tab.texts(css(".bout p")) == ["Resting. Hold to reel in."]
   expect tab.attribute(css(".bout progress"), "value") == "0"
@@ -205,12 +95,12 @@ test "the gauge shows the strain, until the line breaks" {
 
 test "a finger that was down before the take doesn't strike, or stop another from striking" {
   set_time_limit(10m)
-  tab = open_for(:finger)
+  tab = open_page(device: :finger)
   take_up_rod(tab, :finger)
-  press(tab, :finger)
+  press(tab, seam, device: :finger)
   while not is_taken_within(tab, 2500ms) {
-    let_go(tab, :finger)
-    press(tab, :finger)
+    let_go(tab, device: :finger)
+    press(tab, seam, device: :finger)
   }
 
   wait(500ms)
@@ -223,52 +113,35 @@ test "a finger that was down before the take doesn't strike, or stop another fro
 // Pauses the stream and draws it, for as long as it's being examined.
 fn look(tab: BrowserTab, examine: fn()) {
   tab.press("p")
-  tab.set_gpu_drawing(true)
-  wait(100ms)
+  redraw(tab)
   examine()
-  tab.set_gpu_drawing(false)
   tab.press("p")
 }
 
-// How many of 60 pixels around a circle pass a test.
-pub fn count_around(
-  tab: BrowserTab,
-  center: Vec2,
-  radius: F32,
-  passes: fn(TestColor) -> Bool,
-) -> Int {
-  List
-    .filled_by(60, k => pixel_of(tab, center + direction(F32(k) * 0.1047) * radius))
-    .count(((x, y)) => passes(tab.color_at(css("canvas"), x, y)))
-}
-
-pub fn is_magenta(color: TestColor) -> Bool { color.r > 220 and color.g < 110 and color.b > 140 }
 fn is_red(color: TestColor) -> Bool { color.r > 220 and color.r > color.g + 70 and color.b < 170 }
 fn is_cane(color: TestColor) -> Bool { color.r > color.g + 40 and color.g > color.b + 40 }
 
 test "the fly is drawn until another pattern or tool is chosen" {
   set_time_limit(20m)
-  tab = open_for(:mouse, has_gpu: true)
+  tab = open_page(has_gpu: true)
   tab.click("Rod")
   for (choice, is_withdrawn) in [
     ("Rod", false), ("Olive", false), ("Sedge", true), ("Flies", true),
   ] {
-    touch(tab, :mouse)
+    touch(tab, seam)
     tab.click(choice)
-    tab.set_gpu_drawing(true)
-    wait(100ms)
+    redraw(tab)
     ring = count_around(tab, seam, 7.5, is_magenta)
     expect if is_withdrawn { ring == 0 } else { ring > 40 }
-    tab.set_gpu_drawing(false)
   }
 }
 
 test "the net is drawn during a fight, and the line reddens with strain" {
   set_time_limit(20m)
-  tab = open_for(:mouse, has_gpu: true)
+  tab = open_page(has_gpu: true)
   take_up_rod(tab, :mouse)
   get_a_take(tab, :mouse)
-  press(tab, :mouse)
+  press(tab, seam)
   (rod_tip, hoop) = (vec2(345, -141), vec2(413, -123))
   wait(500ms)
   look(tab, () => {
@@ -281,13 +154,10 @@ test "the net is drawn during a fight, and the line reddens with strain" {
 
 test "no control hides the net, or the water that a hooked trout runs in" {
   set_time_limit(10m)
-  tab = open_for(:finger)
+  tab = open_page(device: :finger)
   tab.tap("Pecking order")
   tab.tap("Follow Bramble")
-  take_up_rod(tab, :finger)
-  get_a_take(tab, :finger)
-  touch(tab, :finger)
-  land(tab, :finger)
+  catch_bramble(tab, :finger)
   tab.press("p")
 
   // A trout's body can trail 60 cm beyond where its snout runs.
@@ -308,33 +178,25 @@ test "no control hides the net, or the water that a hooked trout runs in" {
 
 test "a followed trout's card says that the pattern isn't what's hatching" {
   set_time_limit(10m)
-  tab = open_for(:finger)
+  tab = open_page(device: :finger)
   for label in ["Pecking order", "Follow Bramble", "Rod"] { tab.tap(label) }
 
   // Mayfly is now where Rod was, so a tap at once would be ignored as a double tap.
   wait(1s)
   tab.tap("Mayfly")
-  touch(tab, :finger)
+  touch(tab, seam, device: :finger)
   wait(300ms)
   expect tab.texts(css(".refusal")) == ["Refuses the fly: it isn't what's hatching."]
   tab.tap("Olive")
-  touch(tab, :finger)
+  touch(tab, seam, device: :finger)
   wait(300ms)
   expect tab.count(css(".portrait")) == 1 and tab.count(css(".refusal")) == 0
 }
 
-fn figure_for(tab: BrowserTab, label: Str) -> Int {
-  row = tab.texts(css(".accounts dt")).find(label) else panic("no such figure")
-  tab.texts(css(".accounts dd"))[row].replace(",", "").to_int() else panic("not a number")
-}
-
 test "a trout that's kept leaves the pecking order for the list, and the accounts agree" {
   set_time_limit(10m)
-  tab = open_for(:finger)
-  take_up_rod(tab, :finger)
-  get_a_take(tab, :finger)
-  touch(tab, :finger)
-  land(tab, :finger)
+  tab = open_page(device: :finger)
+  catch_bramble(tab, :finger)
   tab.press("p")
   wait(300ms)
   tab.tap("Pecking order")
@@ -358,7 +220,7 @@ test "a trout that's kept leaves the pecking order for the list, and the account
 
 test "the help opens at its top, though it's longer than a phone's screen" {
   set_time_limit(4m)
-  tab = open_for(:finger)
+  tab = open_page(device: :finger)
   tab.tap("Help")
   wait(500ms)
   expect tab.bounding_box(css(".help h2")).y > 0.0
@@ -366,23 +228,23 @@ test "the help opens at its top, though it's longer than a phone's screen" {
 
 test "a take brings the focus back to the stream, so that the space bar strikes" {
   set_time_limit(10m)
-  tab = open_for(:keyboard)
+  tab = open_page(device: :keyboard)
   take_up_rod(tab, :keyboard)
   loop {
-    touch(tab, :keyboard)
+    touch(tab, seam, device: :keyboard)
     tab.focus("River")
     if is_taken_within(tab, 2500ms) { break }
     tab.focus(css("canvas"))
   }
 
-  touch(tab, :keyboard)
+  touch(tab, seam, device: :keyboard)
   wait(100ms)
   expect tab.texts(css(".bout p")) == ["Resting. Hold to reel in."]
 }
 
 test "a followed trout's card stays clear of the toolbar, with the patterns or without" {
   set_time_limit(4m)
-  tab = open_for(:mouse)
+  tab = open_page()
   for label in ["Pecking order", "Follow Bramble", each("Flies", "Rod")] { tab.click(label) }
   for width in [320, 390, 650, 900, 1121, 1280, 1401, 1601, 1920] {
     tab.resize(width, 720)
