@@ -1,6 +1,8 @@
 import shading { Vec2, direction, vec2 }
-import test_tabs { BrowserTab, TestColor, css, open_blank_tab, open_tab, wait }
+import test_tabs { BrowserTab, TestColor, css, open_tab, wait }
 import ./page/words
+import ./page_tests/pixels { color_around, color_of, is_water, mean_of, redraw }
+import ./page_tests/visitor { drag, open_page, pixel_of, press_times, touch, under_pixel }
 import ./picture/fireflies
 import ./picture/scene { Scene }
 import ./picture/thoughts
@@ -10,42 +12,9 @@ import ./stream/stream { Stream }
 
 with test_tabs
 
-// In a window of this size, a pixel is a centimeter. With reduced motion the page starts paused, so
-// it shows exactly `Stream.opening()`.
-fn show_stream(tab: BrowserTab) {
-  tab.add_gpu()
-  tab.resize(800, 500)
-  tab.set_reduced_motion(true)
-  tab.visit("/")
-  wait(50ms)
-}
-
-fn open_stream() -> BrowserTab {
-  tab = open_blank_tab()
-  show_stream(tab)
-  tab
-}
-
-fn color_of(tab: BrowserTab, at: Vec2) -> TestColor {
-  tab.color_at(css("canvas"), F64(at.x), F64(at.y + 250))
-}
-
-// The mean color of nine pixels, which are `step` apart around a place.
-fn color_around(tab: BrowserTab, at: Vec2, step: F32) -> TestColor {
-  mean_of(List.filled_by(9, k => color_of(tab, at + vec2(F32(k % 3 - 1), F32(k / 3 - 1)) * step)))
-}
-
-fn mean_of(colors: [TestColor]) -> TestColor {
-  TestColor {
-    r: colors.sum(c => c.r) / colors.size,
-    g: colors.sum(c => c.g) / colors.size,
-    b: colors.sum(c => c.b) / colors.size,
-  }
-}
-
 test "blue-green water runs between grassy banks" {
   set_time_limit(20m)
-  tab = open_stream()
+  tab = open_page(has_gpu: true)
   water = color_around(tab, vec2(120, 40), 8)
   expect water.g > water.r + 20 and water.b > water.r + 10
   for y in [-225, 215] {
@@ -60,42 +29,28 @@ test "a browser with no GPU is told what's missing" {
   expect tab.is_visible("This page needs WebGPU.")
 }
 
-fn point_at(tab: BrowserTab, at: Vec2) { tab.point_at(css("canvas"), F64(at.x), F64(at.y + 250)) }
-
-fn drag(tab: BrowserTab, from: Vec2, to: Vec2) {
-  point_at(tab, from)
-  tab.pointer_down()
-  point_at(tab, to)
-  tab.pointer_up()
-  wait(50ms)
-}
-
 fn is_leather(color: TestColor) -> Bool { color.r > color.g + 20 and color.g > color.b + 10 }
-
-// Open water has much less red in it than anything that stands in it.
-fn is_water(color: TestColor) -> Bool { color.g > color.r + 15 and color.b > color.r + 5 }
 
 test "the boot and the stones are drawn, and can be dragged" {
   set_time_limit(20m)
-  tab = open_stream()
+  tab = open_page(has_gpu: true)
   (boot, stone) = (vec2(230, 14), vec2(520, 72))
   expect is_leather(color_around(tab, boot, 3)) and not is_water(color_around(tab, stone, 4))
 
   drag(tab, boot, vec2(130, 60))
   drag(tab, stone, vec2(720, 60))
+  redraw(tab)
   expect is_water(color_around(tab, boot, 8)) and is_leather(color_around(tab, vec2(130, 60), 3))
   expect is_water(color_around(tab, stone, 8)) and not is_water(color_around(tab, vec2(720, 60), 4))
 }
 
 test "the stream is drawn again as it was, after the GPU is lost" {
   set_time_limit(20m)
-  tab = open_stream()
+  tab = open_page(has_gpu: true)
   drag(tab, vec2(230, 14), vec2(130, 60))
-  tab.set_gpu_drawing(false)
   tab.lose_gpu(missing_for: 1s)
   wait(2s)
-  tab.set_gpu_drawing(true)
-  wait(100ms)
+  redraw(tab)
   expect is_leather(color_around(tab, vec2(130, 60), 3))
 }
 
@@ -106,20 +61,19 @@ fn row_from(tab: BrowserTab, at: Vec2) -> List<TestColor> {
 
 test "the water moves once it's playing, and the land doesn't" {
   set_time_limit(20m)
-  tab = open_stream()
+  tab = open_page(has_gpu: true)
   (water, land) = (vec2(20, 40), vec2(400, 235))
   (water_before, land_before) = (row_from(tab, water), color_of(tab, land))
-  wait(50ms)
+  redraw(tab)
   expect row_from(tab, water) == water_before
 
   tab.click("Play")
-  wait(200ms)
+  wait(150ms)
+  redraw(tab)
   water_after = row_from(tab, water)
   expect List.filled_by(30, k => (water_after[k].g - water_before[k].g).abs()).sum() > 60
   expect color_of(tab, land) == land_before
 }
-
-fn touch(tab: BrowserTab, at: Vec2) { drag(tab, at, at) }
 
 fn is_bluebottle(color: TestColor) -> Bool { color.b > 225 and color.b > color.r + 50 }
 
@@ -132,9 +86,10 @@ fn count_near(tab: BrowserTab, at: Vec2, passes: fn(TestColor) -> Bool) -> Int {
 
 test "a touch on the water scatters blue flies there" {
   set_time_limit(20m)
-  tab = open_stream()
+  tab = open_page(has_gpu: true)
   expect count_near(tab, vec2(40, 60), is_bluebottle) == 0
   touch(tab, vec2(40, 60))
+  redraw(tab)
   expect count_near(tab, vec2(40, 60), is_bluebottle) > 0
 }
 
@@ -142,7 +97,7 @@ fn is_trout(color: TestColor) -> Bool { color.r > color.b + 20 and color.r > col
 
 test "every trout is drawn where it is, with its body behind its snout" {
   set_time_limit(20m)
-  tab = open_stream()
+  tab = open_page(has_gpu: true)
   school = Stream.opening().trout
   expect school.size == 10
   for trout in school { expect is_trout(color_around(tab, trout.body.spine[4], 1)) }
@@ -156,7 +111,7 @@ fn flower_color(tab: BrowserTab, stream: Stream, trout: Int) -> TestColor {
 
 test "darts draw a flower in each trout's own color" {
   set_time_limit(20m)
-  (tab, stream) = (open_stream(), Stream.opening())
+  (tab, stream) = (open_page(has_gpu: true), Stream.opening())
   (pink, yellow, blue) =
     (flower_color(tab, stream, 0), flower_color(tab, stream, 1), flower_color(tab, stream, 2))
   expect pink.r > pink.g and pink.b > pink.g
@@ -166,19 +121,18 @@ test "darts draw a flower in each trout's own color" {
 
 test "the Boot tool drops a boot with a dark wake behind it, and the bank takes it away" {
   set_time_limit(20m)
-  tab = open_stream()
+  tab = open_page(has_gpu: true)
   open_water = color_around(tab, vec2(130, 50), 6)
   tab.click("Boot")
   touch(tab, vec2(60, 50))
 
   // Until it has landed, its pale lace reaches over the wake.
-  tab.set_gpu_drawing(false)
-  wait(250ms)
-  tab.set_gpu_drawing(true)
-  wait(50ms)
+  wait(300ms)
+  redraw(tab)
   expect is_leather(color_around(tab, vec2(60, 50), 3))
   expect color_around(tab, vec2(130, 50), 6).g < open_water.g - 12
   drag(tab, vec2(60, 50), vec2(60, 230))
+  redraw(tab)
   expect is_water(color_around(tab, vec2(60, 50), 8))
 }
 
@@ -186,7 +140,7 @@ test "the keyboard throws stones in, until the stream is full" {
   set_time_limit(4m)
   tab = open_tab("/")
   full = "The stream is full. Drag something out onto the bank first."
-  for _ in 0..9 { tab.press("s") }
+  press_times(tab, "s", 9)
   wait(50ms)
   expect not tab.is_visible(full)
   tab.press("b")
@@ -205,24 +159,21 @@ test "the help opens and closes" {
   expect not tab.is_visible("Throw in a boot")
 }
 
-// Lets the page run for a while without drawing, and pauses it again.
+// Lets the page run for a while without drawing, and then pauses it and draws it.
 fn play_for(tab: BrowserTab, time: Duration) {
-  tab.set_gpu_drawing(false)
   tab.click("Play")
   wait(time)
   tab.click("Pause")
   wait(300ms)
-  tab.set_gpu_drawing(true)
-  wait(50ms)
+  redraw(tab)
 }
 
 test "a trout that loses its lie leaves a line of arrows, and the news says where it went" {
   set_time_limit(20m)
-  tab = open_stream()
+  tab = open_page(has_gpu: true)
   expect tab.texts(css(".news h2")) == ["Morning: olives are hatching"]
   drag(tab, vec2(235, 8), vec2(235, 240))
-  tab.set_gpu_drawing(false)
-  wait(300ms)
+  tab.set_frame_rate(60)
   play_for(tab, 6s)
 
   var stream = Stream.opening()
@@ -239,12 +190,13 @@ test "a trout that loses its lie leaves a line of arrows, and the news says wher
 
 test "touching a trout shows its card, its reach and its verdict on each insect" {
   set_time_limit(20m)
-  tab = open_stream()
+  tab = open_page(has_gpu: true)
   var stream = Stream.opening()
   trout = copy stream.trout[0]
   touch(tab, vec2(305, 50))
   stream.scatter(vec2(305, 50), 7)
   touch(tab, trout.body.middle())
+  redraw(tab)
   expect tab.texts(css(".portrait h2")) == ["Bramble, {trout.length} cm"]
   expect tab.texts(css(".reserve"))
     == ["{stream.ledger.reserve(0).with_commas()} energy, {trout.meals} meals"]
@@ -261,18 +213,9 @@ test "touching a trout shows its card, its reach and its verdict on each insect"
   expect tab.count(css(".portrait")) == 0
 }
 
-// The page as it opens, with no picture.
-fn open_paused() -> BrowserTab {
-  tab = open_blank_tab()
-  tab.set_reduced_motion(true)
-  tab.visit("/")
-  wait(50ms)
-  tab
-}
-
 test "the pecking order has the largest first, and a name follows its trout" {
   set_time_limit(4m)
-  tab = open_paused()
+  tab = open_page()
   tab.click("Pecking order")
   school = Stream.opening().trout.sorted_by(trout => -trout.length)
   expect tab.texts(css("td:nth-child(1)")) == school.map(trout => words.name_of(trout.id))
@@ -286,12 +229,7 @@ test "the pecking order has the largest first, and a name follows its trout" {
 
 test "on a touch phone, the pecking order's four columns fit, with each dot beside its name" {
   set_time_limit(4m)
-  tab = open_blank_tab()
-  tab.add_touch_screen()
-  tab.resize(390, 844)
-  tab.set_reduced_motion(true)
-  tab.visit("/")
-  wait(50ms)
+  tab = open_page(device: :finger)
   tab.tap("Pecking order")
   for (width, height) in [(390, 844), (360, 740), (320, 568), (541, 844), (844, 390)] {
     tab.resize(width, height)
@@ -313,7 +251,7 @@ test "on a touch phone, the pecking order's four columns fit, with each dot besi
 
 test "the accounts show the ledger's figures, and both sides agree" {
   set_time_limit(4m)
-  tab = open_paused()
+  tab = open_page()
   tab.click("Pecking order")
   ledger = Stream.opening().ledger
   total = ledger.drift.arrived + ledger.brought
@@ -326,8 +264,7 @@ test "the accounts show the ledger's figures, and both sides agree" {
 
 test "price tags stand over the lies, and a spate makes the banks worthless" {
   set_time_limit(4m)
-  tab = open_paused()
-  tab.resize(800, 500)
+  tab = open_page()
   tab.click("What each lie is worth")
   wait(300ms)
   found = Stream.opening().habitat.lies
@@ -336,8 +273,8 @@ test "price tags stand over the lies, and a spate makes the banks worthless" {
   expect tab.texts(css(".prices li"))[0]
     == "+{(found[0].food - 4 - found[0].speed.powi(2) / 62).to_fixed(0)}"
   tag = tab.bounding_boxes(css(".prices li"))[0]
-  expect (tag.x + tag.width / 2.0 - F64(found[0].at.x)).abs() < 1.0
-  expect 0.0 < F64(found[0].at.y + 250) - tag.y < 40.0
+  (x, y) = pixel_of(tab, found[0].at)
+  expect (tag.x + tag.width / 2.0 - x).abs() < 1.0 and 0.0 < y - tag.y < 40.0
 
   tab.type("River", "150")
   tab.click("Play")
@@ -347,11 +284,9 @@ test "price tags stand over the lies, and a spate makes the banks worthless" {
 
 test "the price tags follow the boot while the stream is paused" {
   set_time_limit(4m)
-  tab = open_paused()
-  tab.resize(800, 500)
+  tab = open_page()
   tab.click("What each lie is worth")
   drag(tab, vec2(235, 8), vec2(235, 240))
-  wait(300ms)
   bare = Stream(obstacles.opening()[1..]).habitat.lies
   expect tab.bounding_boxes(css(".prices li")).map(tag => (tag.x + tag.width / 2.0).round())
     == bare.map(lie => F64(lie.at.x))
@@ -359,7 +294,7 @@ test "the price tags follow the boot while the stream is paused" {
 
 test "night is dark and blue, with fireflies over the banks" {
   set_time_limit(20m)
-  tab = open_stream()
+  tab = open_page(has_gpu: true)
   by_day = color_around(tab, vec2(120, 40), 8)
   tab.set_frame_rate(15)
   tab.click("Fast forward")
@@ -378,27 +313,25 @@ test "night is dark and blue, with fireflies over the banks" {
 
 test "green weed trails downstream from its bed" {
   set_time_limit(20m)
-  tab = open_stream()
+  tab = open_page(has_gpu: true)
   (strands, upstream) = (color_around(tab, vec2(478, 130), 3), color_around(tab, vec2(425, 128), 3))
   expect strands.g - strands.b > upstream.g - upstream.b + 12
 }
 
 test "the stream is drawn again if the GPU goes and comes back while the tab is hidden" {
   set_time_limit(20m)
-  tab = open_stream()
+  tab = open_page(has_gpu: true)
   tab.hide()
   tab.lose_gpu(missing_for: 1s)
   wait(5s)
   tab.show()
-  wait(50ms)
+  redraw(tab)
   expect is_leather(color_around(tab, vec2(230, 14), 3))
 }
 
 test "a second finger doesn't steal what the first is dragging" {
   set_time_limit(20m)
-  tab = open_blank_tab()
-  tab.add_touch_screen()
-  show_stream(tab)
+  tab = open_page(device: :finger, has_gpu: true, size: (800, 500))
   canvas = css("canvas")
   tab.finger_down(canvas, 230.0, 264.0, finger: 1)
   tab.finger_down(canvas, 600.0, 380.0, finger: 2)
@@ -407,7 +340,7 @@ test "a second finger doesn't steal what the first is dragging" {
   tab.finger_up(finger: 2)
   tab.finger_move(canvas, 60.0, 300.0, finger: 1)
   tab.finger_up(finger: 1)
-  wait(50ms)
+  redraw(tab)
   expect is_leather(color_around(tab, vec2(60, 50), 3))
 }
 
@@ -419,7 +352,7 @@ fn pale_lines(tab: BrowserTab, top: Vec2) -> Int {
 
 test "flecks streak the fast water beside the boot" {
   set_time_limit(20m)
-  tab = open_stream()
+  tab = open_page(has_gpu: true)
   expect List.filled_by(6, k => pale_lines(tab, vec2(200 + F32(k) * 9, 52))).sum() >= 3
 }
 
@@ -437,28 +370,26 @@ fn ringing(tab: BrowserTab, center: Vec2) -> Int {
 
 test "a dropped stone makes rings" {
   set_time_limit(20m)
-  tab = open_stream()
+  tab = open_page(has_gpu: true)
   expect ringing(tab, vec2(110, 30)) < 15
   tab.click("Stone")
   touch(tab, vec2(110, 30))
+  wait(50ms)
   play_for(tab, 800ms)
   expect ringing(tab, vec2(110, 30)) > 25
 }
 
 test "on a phone the stream runs downward, and a touch lands where it's made" {
   set_time_limit(20m)
-  tab = open_stream()
+  tab = open_page(has_gpu: true)
   tab.resize(400, 800)
-  wait(50ms)
+  redraw(tab)
   canvas = css("canvas")
   expect is_leather(
     mean_of(List.filled_by(5, k => tab.color_at(canvas, 186.0, 226.0 + F64(k * 2))))
   )
-  tab.point_at(canvas, 186.0, 230.0)
-  tab.pointer_down()
-  tab.point_at(canvas, 120.0, 130.0)
-  tab.pointer_up()
-  wait(50ms)
+  drag(tab, under_pixel(tab, 186.0, 230.0), under_pixel(tab, 120.0, 130.0))
+  redraw(tab)
   expect is_leather(
     mean_of(List.filled_by(5, k => tab.color_at(canvas, 120.0, 126.0 + F64(k * 2))))
   )
@@ -468,8 +399,7 @@ test "on a phone the stream runs downward, and a touch lands where it's made" {
 
 test "a very wide window still shows the lies by both banks" {
   set_time_limit(4m)
-  tab = open_paused()
-  tab.resize(1280, 340)
+  tab = open_page(size: (1280, 340))
   tab.click("What each lie is worth")
   wait(300ms)
 
@@ -480,7 +410,7 @@ test "a very wide window still shows the lies by both banks" {
 
 test "a window of any shape shows the whole stream, with each price at its lie" {
   set_time_limit(4m)
-  (tab, best) = (open_paused(), Stream.opening().habitat.lies[0].at)
+  (tab, best) = (open_page(), Stream.opening().habitat.lies[0].at)
   tab.click("What each lie is worth")
   sides = [280, 390, 700, 900, 1600, 3800]
   for width in sides {
@@ -500,14 +430,9 @@ test "a window of any shape shows the whole stream, with each price at its lie" 
   }
 }
 
-fn press_times(tab: BrowserTab, key: Str, times: Int) {
-  for _ in 0..times { tab.press(key) }
-}
-
 test "the keyboard alone can make room in a full stream" {
   set_time_limit(4m)
-  tab = open_paused()
-  tab.resize(800, 500)
+  tab = open_page()
   press_times(tab, "s", 9)
 
   // The crosshair starts in the middle, and the boot is at 235.
@@ -532,10 +457,8 @@ data Stroke { tool: Str, from: (Int, Int), to: (Int, Int) }
 fn stroke_by_pointer(tab: BrowserTab, stroke: Stroke) {
   box = tab.bounding_box(css("canvas"))
   (across, down) = (box.width / 50.0, box.height / 50.0)
-  tab.point_at(css("canvas"), F64(stroke.from.0) * across, F64(stroke.from.1) * down)
-  tab.pointer_down()
-  tab.point_at(css("canvas"), F64(stroke.to.0) * across, F64(stroke.to.1) * down)
-  tab.pointer_up()
+  from = under_pixel(tab, F64(stroke.from.0) * across, F64(stroke.from.1) * down)
+  drag(tab, from, under_pixel(tab, F64(stroke.to.0) * across, F64(stroke.to.1) * down))
 }
 
 fn steer(tab: BrowserTab, from: (Int, Int), to: (Int, Int)) {
@@ -563,8 +486,7 @@ fn figures_on(tab: BrowserTab) -> List<Text> {
 
 // The figures after a visitor has done something, which has to change them.
 fn outcome_of(size: (Int, Int), tool: Str, act: fn(BrowserTab)) -> List<Text> {
-  tab = open_paused()
-  tab.resize(size.0, size.1)
+  tab = open_page(size: size)
   tab.click("What each lie is worth")
   tab.click(tool)
   before = figures_on(tab)
@@ -591,8 +513,7 @@ test "whatever the pointer does to the stream, the keys do alike" {
 
 test "a stone stays where it is if the focus moves while the keys are holding it" {
   set_time_limit(4m)
-  tab = open_paused()
-  tab.resize(800, 500)
+  tab = open_page()
   tab.click("What each lie is worth")
   tab.focus(css("canvas"))
   steer(tab, (25, 25), (15, 26))
