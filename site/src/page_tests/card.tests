@@ -1,12 +1,57 @@
-// A followed trout's card leaves the trout in view.
-import shading { Vec2, vec2 }
+// A followed trout's card tells of that trout, and leaves it in view.
+import shading { Vec2, direction, vec2 }
 import test_tabs { BoundingBox, BrowserTab, css, wait }
 import ../page/words
+import ../picture/thoughts
 import ../picture/viewport { Viewport }
 import ../stream/stream { Stream }
+import ./angler { seam }
+import ./pixels { color_of, mean_of, redraw }
 import ./visitor { Device, move_to, open_page, pixel_of, press, touch, use_button }
 
 with test_tabs
+
+test "touching a trout shows its card, its reach and its verdict on each insect" {
+  set_time_limit(20m)
+  tab = open_page(has_gpu: true)
+  var stream = Stream.opening()
+  trout = copy stream.trout[0]
+  touch(tab, vec2(305, 50))
+  stream.scatter(vec2(305, 50), 7)
+  touch(tab, trout.body.middle())
+  redraw(tab)
+  expect tab.texts(css(".portrait h2")) == ["Bramble, {trout.length} cm"]
+  expect tab.texts(css(".reserve"))
+    == ["{stream.ledger.reserve(0).with_commas()} energy, {trout.meals} meals"]
+
+  circles = thoughts.circles(stream, trout)
+  home = stream.habitat.home_of(0)?.at else panic("no home")
+  reach = List.filled_by(40, k => color_of(tab, home + direction(F32(k)) * F32(40 + trout.length)))
+  expect reach.count(color => color.r > 200 and color.r > color.g + 60) > 10
+  wanted = circles.filter(circle => circle.color.g > 0.9 and circle.color.r < 0.2)
+  ringed = mean_of(wanted.map(circle => color_of(tab, circle.at + vec2(8, 0))))
+  expect ringed.g > 200 and ringed.g > ringed.r + 60
+
+  tab.click("Stop following")
+  expect tab.count(css(".portrait")) == 0
+}
+
+test "a followed trout's card says that the pattern isn't what's hatching" {
+  set_time_limit(10m)
+  tab = open_page(device: :finger)
+  for label in ["Pecking order", "Follow Bramble", "Rod"] { tab.tap(label) }
+
+  // Mayfly is now where Rod was, so a tap at once would be ignored as a double tap.
+  wait(1s)
+  tab.tap("Mayfly")
+  touch(tab, seam, device: :finger)
+  wait(300ms)
+  expect tab.texts(css(".refusal")) == ["Refuses the fly: it isn't what's hatching."]
+  tab.tap("Olive")
+  touch(tab, seam, device: :finger)
+  wait(300ms)
+  expect tab.count(css(".portrait")) == 1 and tab.count(css(".refusal")) == 0
+}
 
 fn follow(tab: BrowserTab, device: Device, trout: Int) {
   for label in ["Pecking order", "Follow {words.name_of(trout)}"] {
@@ -104,5 +149,16 @@ test "a card makes way when its trout's lie is dragged toward it" {
     stream.habitat.survey()
     home = stream.habitat.home_of(2) else panic("it has lost its lie")
     expect distance_to_card(tab, home.at) > F64(40 + stream.trout[2].length)
+  }
+}
+
+test "a followed trout's card stays clear of the toolbar, with the patterns or without" {
+  set_time_limit(4m)
+  tab = open_page()
+  for label in ["Pecking order", "Follow Bramble", each("Flies", "Rod")] { tab.click(label) }
+  for width in [320, 390, 650, 900, 1121, 1280, 1401, 1601, 1920] {
+    tab.resize(width, 720)
+    (card, bar) = (tab.bounding_box(css(".portrait")), tab.bounding_box(css(".toolbar")))
+    expect not card.overlaps(bar)
   }
 }

@@ -1,10 +1,73 @@
-// No control puts a stone or a boot out of a finger's reach.
+// Stones and boots can be dragged, and no control keeps a finger from one.
 import shading { Vec2, vec2 }
 import test_tabs { BrowserTab, css, wait }
-import ./pixels { color_around, is_water, redraw }
-import ./visitor { drag, open_page, pixel_of, under_pixel }
+import ./pixels { color_around, is_leather, is_water, mean_of, redraw }
+import ./visitor { drag, open_page, pixel_of, touch, under_pixel }
 
 with test_tabs
+
+test "the boot and the stones are drawn, and can be dragged" {
+  set_time_limit(20m)
+  tab = open_page(has_gpu: true)
+  (boot, stone) = (vec2(230, 14), vec2(520, 72))
+  expect is_leather(color_around(tab, boot, 3)) and not is_water(color_around(tab, stone, 4))
+
+  drag(tab, boot, vec2(130, 60))
+  drag(tab, stone, vec2(720, 60))
+  redraw(tab)
+  expect is_water(color_around(tab, boot, 8)) and is_leather(color_around(tab, vec2(130, 60), 3))
+  expect is_water(color_around(tab, stone, 8)) and not is_water(color_around(tab, vec2(720, 60), 4))
+}
+
+test "the Boot tool drops a boot with a dark wake behind it, and the bank takes it away" {
+  set_time_limit(20m)
+  tab = open_page(has_gpu: true)
+  open_water = color_around(tab, vec2(130, 50), 6)
+  tab.click("Boot")
+  touch(tab, vec2(60, 50))
+
+  // Until it has landed, its pale lace reaches over the wake.
+  wait(300ms)
+  redraw(tab)
+  expect is_leather(color_around(tab, vec2(60, 50), 3))
+  expect color_around(tab, vec2(130, 50), 6).g < open_water.g - 12
+  drag(tab, vec2(60, 50), vec2(60, 230))
+  redraw(tab)
+  expect is_water(color_around(tab, vec2(60, 50), 8))
+}
+
+test "a second finger doesn't steal what the first is dragging" {
+  set_time_limit(20m)
+  tab = open_page(device: :finger, has_gpu: true, size: (800, 500))
+  canvas = css("canvas")
+  tab.finger_down(canvas, 230.0, 264.0, finger: 1)
+  tab.finger_down(canvas, 600.0, 380.0, finger: 2)
+  tab.finger_move(canvas, 130.0, 310.0, finger: 1)
+  tab.finger_move(canvas, 620.0, 380.0, finger: 2)
+  tab.finger_up(finger: 2)
+  tab.finger_move(canvas, 60.0, 300.0, finger: 1)
+  tab.finger_up(finger: 1)
+  redraw(tab)
+  expect is_leather(color_around(tab, vec2(60, 50), 3))
+}
+
+test "on a phone the stream runs downward, and a touch lands where it's made" {
+  set_time_limit(20m)
+  tab = open_page(has_gpu: true)
+  tab.resize(400, 800)
+  redraw(tab)
+  canvas = css("canvas")
+  expect is_leather(
+    mean_of(List.filled_by(5, k => tab.color_at(canvas, 186.0, 226.0 + F64(k * 2))))
+  )
+  drag(tab, under_pixel(tab, 186.0, 230.0), under_pixel(tab, 120.0, 130.0))
+  redraw(tab)
+  expect is_leather(
+    mean_of(List.filled_by(5, k => tab.color_at(canvas, 120.0, 126.0 + F64(k * 2))))
+  )
+  bar = tab.bounding_box(css(".toolbar"))
+  expect bar.x >= 0.0 and bar.x + bar.width <= 400.0
+}
 
 fn just_above_toolbar(tab: BrowserTab) -> F64 { tab.bounding_box(css(".toolbar")).y - 16.0 }
 
@@ -60,7 +123,7 @@ test "a stone can be picked up wherever it was left, though the phone has been t
   expect count_obstacles(tab) == 4
 }
 
-test "so can one that the keys dropped at the very bottom" {
+test "a finger can pick up a stone that the keys dropped at the very bottom" {
   set_time_limit(4m)
   tab = open_page(device: :finger)
   tab.tap("Stone")
@@ -72,7 +135,7 @@ test "so can one that the keys dropped at the very bottom" {
   expect count_obstacles(tab) == 5
 }
 
-test "so can one under a trout's card, though a touch on the card does nothing else" {
+test "a stone can be picked up through a trout's card, where a touch does nothing else" {
   set_time_limit(4m)
   tab = open_page(device: :finger)
   for label in ["Pecking order", "Follow Bramble", "Boot"] { tab.tap(label) }

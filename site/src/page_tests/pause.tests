@@ -59,7 +59,7 @@ fn all_else(tab: BrowserTab, at: Vec2) -> (List<Text>, List<TestColor>) {
 
 type Way = thrown_stone | thrown_boot | at_crosshair | still_held
 
-test "however it's put in, it lands, and the stream's time stays stopped" {
+test "however a stone or boot is put in during a pause, it lands, and nothing else moves" {
   set_time_limit(20m)
   way = each(Way.thrown_stone, Way.thrown_boot, Way.at_crosshair, Way.still_held)
   var stream = Stream.opening()

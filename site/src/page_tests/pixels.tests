@@ -49,3 +49,5 @@ pub fn is_water(color: TestColor) -> Bool { color.g > color.r + 15 and color.b >
 
 // The ring around the angler's fly is this color.
 pub fn is_magenta(color: TestColor) -> Bool { color.r > 220 and color.g < 110 and color.b > 140 }
+
+pub fn is_leather(color: TestColor) -> Bool { color.r > color.g + 20 and color.g > color.b + 10 }

@@ -1,7 +1,6 @@
 // The rod, as a visitor uses it.
 import shading { vec2 }
 import test_tabs { BrowserTab, TestColor, becomes_true, css, wait }
-import ../picture/viewport { Viewport }
 import ./angler { catch_bramble, get_a_take, has_take, is_taken_within, land, seam, take_up_rod }
 import ./pixels { count_around, is_magenta, redraw }
 import ./visitor { Device, figure_for, let_go, open_page, press, touch, use_button }
@@ -152,47 +151,6 @@ test "the net is drawn during a fight, and the line reddens with strain" {
   look(tab, () => { expect count_around(tab, rod_tip, 15, is_red) > 0 })
 }
 
-test "no control hides the net, or the water that a hooked trout runs in" {
-  set_time_limit(10m)
-  tab = open_page(device: :finger)
-  tab.tap("Pecking order")
-  tab.tap("Follow Bramble")
-  catch_bramble(tab, :finger)
-  tab.press("p")
-
-  // A trout's body can trail 60 cm beyond where its snout runs.
-  corners = [vec2(190, -190), vec2(660, -190), vec2(190, 115), vec2(660, 115)]
-  for (width, height) in [
-    (390, 844), (360, 740), (844, 390), (800, 500), (1280, 720), (1920, 1080),
-  ] {
-    tab.resize(width, height)
-    wait(100ms)
-    size = vec2(F32(width), F32(height))
-    pixels = corners.map(at => Viewport(size.x, size.y).in_window(at) * size)
-    for box in tab.bounding_boxes(css(".toolbar, .portrait")) {
-      expect box.x >= 0.0 and box.x + box.width <= F64(width)
-      expect pixels.all(at => F64(at.y) < box.y) or pixels.all(at => F64(at.x) > box.x + box.width)
-    }
-  }
-}
-
-test "a followed trout's card says that the pattern isn't what's hatching" {
-  set_time_limit(10m)
-  tab = open_page(device: :finger)
-  for label in ["Pecking order", "Follow Bramble", "Rod"] { tab.tap(label) }
-
-  // Mayfly is now where Rod was, so a tap at once would be ignored as a double tap.
-  wait(1s)
-  tab.tap("Mayfly")
-  touch(tab, seam, device: :finger)
-  wait(300ms)
-  expect tab.texts(css(".refusal")) == ["Refuses the fly: it isn't what's hatching."]
-  tab.tap("Olive")
-  touch(tab, seam, device: :finger)
-  wait(300ms)
-  expect tab.count(css(".portrait")) == 1 and tab.count(css(".refusal")) == 0
-}
-
 test "a trout that's kept leaves the pecking order for the list, and the accounts agree" {
   set_time_limit(10m)
   tab = open_page(device: :finger)
@@ -218,14 +176,6 @@ test "a trout that's kept leaves the pecking order for the list, and the account
   expect fate.x + fate.width <= sheet.x + sheet.width + 1.0
 }
 
-test "the help opens at its top, though it's longer than a phone's screen" {
-  set_time_limit(4m)
-  tab = open_page(device: :finger)
-  tab.tap("Help")
-  wait(500ms)
-  expect tab.bounding_box(css(".help h2")).y > 0.0
-}
-
 test "a take brings the focus back to the stream, so that the space bar strikes" {
   set_time_limit(10m)
   tab = open_page(device: :keyboard)
@@ -240,15 +190,4 @@ test "a take brings the focus back to the stream, so that the space bar strikes"
   touch(tab, seam, device: :keyboard)
   wait(100ms)
   expect tab.texts(css(".bout p")) == ["Resting. Hold to reel in."]
-}
-
-test "a followed trout's card stays clear of the toolbar, with the patterns or without" {
-  set_time_limit(4m)
-  tab = open_page()
-  for label in ["Pecking order", "Follow Bramble", each("Flies", "Rod")] { tab.click(label) }
-  for width in [320, 390, 650, 900, 1121, 1280, 1401, 1601, 1920] {
-    tab.resize(width, 720)
-    (card, bar) = (tab.bounding_box(css(".portrait")), tab.bounding_box(css(".toolbar")))
-    expect not card.overlaps(bar)
-  }
 }

@@ -1,6 +1,7 @@
 // The toolbar keeps still, and keeps out of the way.
 import shading { vec2 }
 import test_tabs { BoundingBox, BrowserTab, css, wait }
+import ../picture/viewport { Viewport }
 import ./angler { catch_bramble, get_a_take, is_taken_within, land, seam, take_up_rod }
 import ./pixels { count_around, is_magenta, redraw }
 import ./visitor { Device, let_go, open_page, pixel_of, touch, under_pixel, use_button }
@@ -51,7 +52,7 @@ test "a take doesn't change the river while its knob is held" {
   panic("ten casts brought no take")
 }
 
-test "nor does the end of a trout's time in the net, and the knob can still be dragged" {
+test "the net's time running out doesn't change the river while its knob is held" {
   set_time_limit(10m)
   tab = open_page(size: (1280, 720))
   catch_bramble(tab, :mouse)
@@ -61,6 +62,7 @@ test "nor does the end of a trout's time in the net, and the knob can still be d
   let_go_at(tab, :mouse, x + 2.0, y)
   expect tab.value("River") is "100" | "105"
 
+  // The knob can still be dragged afterward.
   _ = hold_knob(tab, :mouse)
   slider = tab.bounding_box("River")
   let_go_at(tab, :mouse, slider.x + slider.width, y)
@@ -118,7 +120,7 @@ test "in any window, the slider stays where it is whatever else the toolbar show
   expect boxes_by_window(tab, "River") == at_first
 }
 
-test "nor does the river change if the window is resized while the knob is held" {
+test "resizing the window doesn't change the river while its knob is held" {
   set_time_limit(4m)
   tab = open_page(size: (1280, 720))
   (x, y) = hold_knob(tab, :mouse)
@@ -137,7 +139,7 @@ test "on a phone held sideways, the toolbar leaves the near half of the stream t
   at_every_stage(tab, :finger, () => { expect top_of_toolbar(tab) >= highest })
 }
 
-test "on the smaller one, a finger can cast there and use every control" {
+test "on a small phone held sideways, a finger can cast to the near half and use every control" {
   set_time_limit(20m)
   tab = open_page(device: :finger, has_gpu: true, size: (667, 331))
   tab.tap("Rod")
@@ -204,4 +206,28 @@ test "on any phone held sideways, the toolbar keeps to the bottom quarter, and b
       expect_usable(tab)
     }
   })
+}
+
+test "no control hides the net, or the water that a hooked trout runs in" {
+  set_time_limit(10m)
+  tab = open_page(device: :finger)
+  tab.tap("Pecking order")
+  tab.tap("Follow Bramble")
+  catch_bramble(tab, :finger)
+  tab.press("p")
+
+  // A trout's body can trail 60 cm beyond where its snout runs.
+  corners = [vec2(190, -190), vec2(660, -190), vec2(190, 115), vec2(660, 115)]
+  for (width, height) in [
+    (390, 844), (360, 740), (844, 390), (800, 500), (1280, 720), (1920, 1080),
+  ] {
+    tab.resize(width, height)
+    wait(100ms)
+    size = vec2(F32(width), F32(height))
+    pixels = corners.map(at => Viewport(size.x, size.y).in_window(at) * size)
+    for box in tab.bounding_boxes(css(".toolbar, .portrait")) {
+      expect box.x >= 0.0 and box.x + box.width <= F64(width)
+      expect pixels.all(at => F64(at.y) < box.y) or pixels.all(at => F64(at.x) > box.x + box.width)
+    }
+  }
 }

@@ -6,7 +6,7 @@ test "a trout chases a morsel that it can reach and profit by" {
   expect (dart.chance.prey, dart.cost) == (:insect(7), 60)
 }
 
-test "it lets go what it would be late for, or what's too far away" {
+test "a trout lets go what it would be late for, or what's too far away" {
   expect judge(Chance { ..olive, millis: 384 }, 40, 1000) == :out_of_reach
   expect judge(Chance { ..olive, millis: 385 }, 40, 1000) == :worth_chasing
   expect judge(Chance { ..olive, distance: 81, millis: 900 }, 40, 1000) == :out_of_reach

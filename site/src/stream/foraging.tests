@@ -40,7 +40,7 @@ test "a trout aims ahead of an insect, catches it, and comes home the richer" {
   expect ledger.reserve(0) == 1200 - cost and cost < 200
 }
 
-test "it ignores a far midge, a mayfly that's getting away, and one behind a stone" {
+test "a trout ignores a far midge, a mayfly that's getting away, and one behind a stone" {
   stone = obstacles.Obstacle { id: 0, kind: :stone, at: vec2(300, 32), radius: 20 }
   (species, at, habitat) = each(
     (Species.midge, vec2(270, 60), Habitat([])),

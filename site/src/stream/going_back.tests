@@ -40,7 +40,7 @@ test "a released trout swims back to its lie behind the boot, by the button or a
   expect stream.traces.landings.map(landing => landing.fate) == [:released]
 }
 
-test "it passes better lies for its own by the bank, and stays 30 seconds before it moves" {
+test "a released trout passes better lies for its own, and stays 30 seconds before it moves" {
   var stream = landed_from(bank_lie)
   stream.release()
   expect swim_back(edit stream) < 20 and home_of(stream, 0) == bank_lie
@@ -55,7 +55,7 @@ test "it passes better lies for its own by the bank, and stays 30 seconds before
   expect news_since_release(stream) == [:returned(0, :by_bank), :settled(0, :behind_boot)]
 }
 
-test "it pays for the swim, is still wary, and goes back again when it's caught again" {
+test "a released trout pays for the swim, is still wary, and goes back if it's caught again" {
   var stream = landed_from(boot_lie)
   swimming = stream.ledger.swimming
   stream.release()
@@ -76,7 +76,7 @@ test "it pays for the swim, is still wary, and goes back again when it's caught 
   expect stream.trout[0].hooked_by == [:olive, :sedge]
 }
 
-test "one that breaks the line or throws the hook settles wherever it likes" {
+test "a trout that breaks the line or throws the hook settles wherever it likes" {
   var stream = taken_from(bank_lie)
   (is_held, escape) = each((true, Escape.broke_line), (false, Escape.threw_hook))
   stream.strike()
@@ -91,7 +91,7 @@ test "one that breaks the line or throws the hook settles wherever it likes" {
   expect home_of(stream, 0) != bank_lie
 }
 
-test "one that has nothing left, or runs out on the way, goes hungry and is never back" {
+test "a released trout that has nothing left, or runs out on the way, goes hungry instead" {
   reserve = each(0, 1, 20)
   var stream = landed_from(bank_lie, reserve: reserve)
   if each(true, false) { stream.release() } else { run_steps(edit stream, 1200) }
@@ -100,7 +100,7 @@ test "one that has nothing left, or runs out on the way, goes hungry and is neve
   expect news_since_release(stream) == [:left(0, :hungry)] and stream.trout.is_empty()
 }
 
-test "it gets back to any of the opening's lies, without going under a stone" {
+test "a released trout gets back to any of the opening's lies, without going under a stone" {
   set_time_limit(4m)
   for lie in Stream(obstacles.opening()).habitat.lies {
     var stream = landed_from(lie.at)
@@ -120,7 +120,7 @@ fn move_in(edit stream: Stream, length: Length) {
   keep_at_home(edit stream, 1)
 }
 
-test "it turns out a shorter trout that has moved in" {
+test "a released trout turns out a shorter one that has moved in" {
   var stream = landed_from(boot_lie)
   move_in(edit stream, 39)
   stream.release()
@@ -128,7 +128,7 @@ test "it turns out a shorter trout that has moved in" {
   expect news_since_release(stream) == [:ousted(0, 1, :behind_boot), :returned(0, :behind_boot)]
 }
 
-test "it goes and sizes up one that's as long or longer, and then settles elsewhere" {
+test "a released trout sizes up a holder that's as long or longer, and then settles elsewhere" {
   var stream = landed_from(boot_lie)
   move_in(edit stream, each(40, 60))
   stream.release()
@@ -137,7 +137,7 @@ test "it goes and sizes up one that's as long or longer, and then settles elsewh
   expect news_since_release(stream) is [:yielded(0, 1, :behind_boot), :settled(0, _)]
 }
 
-test "it goes back to the lie that it darted from, though it was turned out before the strike" {
+test "a released trout goes back to its lie, though it was turned out before the strike" {
   var stream = taken_from(bank_lie)
   stream.habitat.tenancy.vacate(0)
   stream.strike()
@@ -146,7 +146,7 @@ test "it goes back to the lie that it darted from, though it was turned out befo
   expect swim_back(edit stream) < 20 and home_of(stream, 0) == bank_lie
 }
 
-test "if it's turned out once it's back, it looks for another lie at once" {
+test "a released trout that's turned out once it's back looks for another lie at once" {
   var stream = landed_from(boot_lie)
   stream.release()
   _ = swim_back(edit stream)
@@ -156,7 +156,7 @@ test "if it's turned out once it's back, it looks for another lie at once" {
   expect news_since_release(stream) is [:returned(0, _), :settled(0, _)]
 }
 
-test "it follows its lie if the boot is nudged along while it's on the way" {
+test "a released trout follows its lie if the boot is nudged along while it's on the way" {
   var stream = landed_from(boot_lie)
   stream.release()
   for x in [F32(255), 275, 295] {
@@ -171,7 +171,7 @@ test "it follows its lie if the boot is nudged along while it's on the way" {
   expect news_since_release(stream) == [:returned(0, :behind_boot)]
 }
 
-test "it looks for another lie if a spate takes its own, in the net or on the way" {
+test "a released trout looks elsewhere if a spate takes its lie, in the net or on the way" {
   var stream = landed_from(bank_lie)
   if each(true, false) { stream.release() }
   stream.habitat.set_level(1.5)
@@ -181,7 +181,7 @@ test "it looks for another lie if a spate takes its own, in the net or on the wa
   expect news_since_release(stream) is [:settled(0, _)]
 }
 
-test "it goes back to a lie that a spate took, if the river drops before it's released" {
+test "a trout goes back to a lie that a spate took, if the river drops before it's released" {
   var stream = landed_from(bank_lie)
   for level in [F32(1.5), 1] {
     stream.habitat.set_level(level)
@@ -193,7 +193,7 @@ test "it goes back to a lie that a spate took, if the river drops before it's re
   expect swim_back(edit stream) < 20 and home_of(stream, 0) == bank_lie
 }
 
-test "one whose season ended while it was hooked goes back before it leaves to spawn" {
+test "a trout whose season ended while it was hooked goes back before it leaves to spawn" {
   var stream = landed_from(boot_lie)
   alter(edit stream, 0, (edit trout) => trout.age = 800)
   stream.release()
@@ -201,7 +201,7 @@ test "one whose season ended while it was hooked goes back before it leaves to s
   expect news_since_release(stream) == [:returned(0, :behind_boot), :left(0, :spawning)]
 }
 
-test "it doesn't give up after 20 seconds on the way, as a visitor would" {
+test "a released trout doesn't give up after 20 seconds on the way, as a visitor would" {
   var stream = landed_from(bank_lie)
   stream.release()
   alter(edit stream, 0, (edit trout) => if edit trout.activity is :visiting(visit) {
