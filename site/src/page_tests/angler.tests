@@ -1,5 +1,5 @@
 // Helpers that fish on the page, from taking up the rod to the net.
-import shading { vec2 }
+import shading { Vec2, vec2 }
 import test_tabs { BrowserTab, css, wait }
 import ./visitor { Device, let_go, press, press_times, touch, use_button }
 
@@ -26,9 +26,9 @@ pub fn is_taken_within(tab: BrowserTab, time: Duration) -> Bool {
   false
 }
 
-pub fn get_a_take(tab: BrowserTab, device: Device) {
+pub fn get_a_take(tab: BrowserTab, device: Device, at: Vec2 = seam) {
   for _ in 0..10 {
-    touch(tab, seam, device: device)
+    touch(tab, at, device: device)
     if is_taken_within(tab, 2500ms) { return }
   }
 

@@ -5,9 +5,9 @@ import ../page/words
 import ../picture/thoughts
 import ../picture/viewport { Viewport }
 import ../stream/stream { Stream }
-import ./angler { seam }
+import ./angler { get_a_take, land, seam, take_up_rod }
 import ./pixels { color_of, mean_of, redraw }
-import ./visitor { Device, move_to, open_page, pixel_of, press, touch, use_button }
+import ./visitor { Device, move_to, open_page, pixel_of, press, touch, under_pixel, use_button }
 
 with test_tabs
 
@@ -33,6 +33,49 @@ test "touching a trout shows its card, its reach and its verdict on each insect"
   expect ringed.g > 200 and ringed.g > ringed.r + 60
 
   tab.click("Stop following")
+  expect tab.count(css(".portrait")) == 0
+}
+
+test "touching another trout follows that one, and touching it again puts the card away" {
+  set_time_limit(10m)
+
+  // With no GPU, the notice that says so would cover both trout.
+  tab = open_page(has_gpu: true)
+  for (x, title) in [(330.0, "Bramble, 56 cm"), (418.0, "Duchess, 50 cm")] {
+    touch(tab, under_pixel(tab, x, 258.0))
+    wait(100ms)
+    expect tab.texts(css(".portrait h2")) == [title]
+  }
+
+  touch(tab, under_pixel(tab, 418.0, 258.0))
+  wait(100ms)
+  expect tab.count(css(".portrait")) == 0
+}
+
+test "in a large window, the card follows a trout from the take until it's kept" {
+  set_time_limit(10m)
+  tab = open_page(size: (1920, 1080))
+  follow(tab, :mouse, 0)
+  take_up_rod(tab, :mouse)
+  cast = under_pixel(tab, 499.0, 684.0)
+  get_a_take(tab, :mouse, at: cast)
+  wait(300ms)
+  expect tab.texts(css(".doing")) == ["Mouthing the angler's fly."]
+  touch(tab, cast)
+  wait(300ms)
+  expect tab.texts(css(".doing")) == ["Fighting the line."]
+  land(tab, :mouse)
+  wait(300ms)
+  expect tab.texts(css(".doing")) == ["Lying in the net."]
+
+  expect tab.texts(css(".bout small")) == ["Swims off in 20 s"]
+  wait(5s)
+  expect tab.texts(css(".bout small")) == ["Swims off in 15 s"]
+  tab.click("Pause")
+  wait(30s)
+  expect tab.texts(css(".bout small")) == ["Swims off in 15 s"]
+  tab.click("Keep")
+  wait(300ms)
   expect tab.count(css(".portrait")) == 0
 }
 

@@ -95,6 +95,18 @@ fn count_obstacles(tab: BrowserTab) -> Int {
   0
 }
 
+test "a touch on the bank drops no stone, and uses up none of the stream's room" {
+  set_time_limit(4m)
+  tab = open_page()
+  for label in ["What each lie is worth", "Stone"] { tab.click(label) }
+  prices = tab.texts(css(".prices li"))
+  for _ in 0..12 { touch(tab, under_pixel(tab, 400.0, 30.0)) }
+  wait(300ms)
+  expect prices.size == 19 and tab.texts(css(".prices li")) == prices
+  expect count_obstacles(tab) == 5
+  expect tab.is_visible("The stream is full. Drag something out onto the bank first.")
+}
+
 // A finger looks for it where it lies, or else at the edge of the toolbar that it's behind.
 fn take_out(tab: BrowserTab, at: Vec2) {
   (x, y) = pixel_of(tab, at)

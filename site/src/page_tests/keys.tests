@@ -4,6 +4,21 @@ import ./visitor { drag, open_page, press_times, under_pixel }
 
 with test_tabs
 
+test "W shows and hides the prices, X turns on fast forward, and ? opens the help" {
+  set_time_limit(4m)
+  tab = open_page()
+  for tags in [19, 0] {
+    tab.press("w")
+    expect tab.count(css(".prices li")) == tags
+  }
+
+  tab.press("x")
+  expect tab.attribute("Fast forward", "aria-pressed") == "true" and tab.is_visible("Play")
+  expect tab.count(css(".help")) == 0
+  tab.press("?")
+  expect tab.is_visible(css(".help"))
+}
+
 test "the keyboard throws stones in, until the stream is full" {
   set_time_limit(4m)
   tab = open_tab("/")

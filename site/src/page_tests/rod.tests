@@ -3,7 +3,7 @@ import shading { vec2 }
 import test_tabs { BrowserTab, TestColor, becomes_true, css, wait }
 import ./angler { catch_bramble, get_a_take, has_take, is_taken_within, land, seam, take_up_rod }
 import ./pixels { count_around, is_magenta, redraw }
-import ./visitor { Device, figure_for, let_go, open_page, press, touch, use_button }
+import ./visitor { Device, figure_for, let_go, open_page, press, touch, under_pixel, use_button }
 
 with test_tabs
 
@@ -90,6 +90,27 @@ test "the gauge shows the strain, until the line breaks" {
   expect tab.attribute(css(".bout progress"), "value") == "30"
   wait(800ms)
   expect tab.texts(css(".news li"))[0] == "Bramble breaks the line, and gets away."
+}
+
+test "the gauge counts down the last five seconds of slack, until the trout throws the hook" {
+  set_time_limit(10m)
+  tab = open_page(size: (1280, 720))
+  take_up_rod(tab, :mouse)
+  cast = under_pixel(tab, 333.0, 456.0)
+  get_a_take(tab, :mouse, at: cast)
+  touch(tab, cast)
+  for (time, label) in [
+    (4500ms, "Strain on the line"),
+    (1s, "Slack! Off in 5 s"),
+    (4s, "Slack! Off in 1 s"),
+  ] {
+    wait(time)
+    expect tab.texts(css(".bout label")) == [label]
+  }
+
+  wait(800ms)
+  expect tab.texts(css(".news li")).has("Bramble throws the hook, and gets away.")
+  expect tab.is_visible("Stone") and tab.is_visible("Rod")
 }
 
 test "a finger that was down before the take doesn't strike, or stop another from striking" {
@@ -190,4 +211,33 @@ test "a take brings the focus back to the stream, so that the space bar strikes"
   touch(tab, seam, device: :keyboard)
   wait(100ms)
   expect tab.texts(css(".bout p")) == ["Resting. Hold to reel in."]
+}
+
+fn chosen_pattern(tab: BrowserTab) -> Text? {
+  tab.attribute(css(".patterns [aria-pressed=true]"), "aria-label")
+}
+
+test "the rod keeps its pattern while another tool is chosen" {
+  set_time_limit(4m)
+  tab = open_page()
+  for label in ["Rod", "Sedge", "Stone"] { tab.click(label) }
+  expect tab.count(css(".patterns")) == 0
+  tab.click("Rod")
+  expect chosen_pattern(tab) == "Sedge"
+}
+
+test "the news and the patterns follow the hatch through the day, and the chosen pattern stays" {
+  set_time_limit(10m)
+  tab = open_page()
+  for label in ["Rod", "Play"] { tab.click(label) }
+  for (time, heading, hatching) in [
+    (29s, "Morning: olives are hatching", "Olive"),
+    (2s, "Afternoon: the mayfly are up", "Mayfly"),
+    (75s, "Evening: the sedges rise", "Sedge"),
+  ] {
+    wait(time)
+    expect tab.texts(css(".news h2")) == [heading]
+    expect tab.attribute(css(".patterns button:has(small)"), "aria-label") == hatching
+    expect chosen_pattern(tab) == "Olive"
+  }
 }

@@ -1,8 +1,8 @@
 // The sheet, with the pecking order and the accounts.
-import test_tabs { css, wait }
+import test_tabs { BrowserTab, css, wait }
 import ../page/words
 import ../stream/stream { Stream }
-import ./visitor { open_page }
+import ./visitor { figure_for, open_page }
 
 with test_tabs
 
@@ -53,4 +53,22 @@ test "the accounts show the ledger's figures, and both sides agree" {
     ledger.in_trout(), ledger.swimming, ledger.darting, ledger.growing, 0, 0, 0,
   ]
   expect tab.texts(css(".accounts dd")) == figures.map(units => units.with_commas())
+}
+
+fn totals_on(tab: BrowserTab) -> List<Int> {
+  ["Energy that came in", "Where it is now", "Still adrift"].map(label => figure_for(tab, label))
+}
+
+// Three of the handful land on open water, and each is worth 260.
+test "the sheet opens with nothing landed, and its accounts gain the flies that F throws in" {
+  set_time_limit(4m)
+  tab = open_page()
+  tab.click("Pecking order")
+  expect tab.is_visible("No trout has been landed yet.")
+  expect totals_on(tab) == [45_040, 45_040, 2460]
+  tab.click("Close")
+  tab.press("f")
+  wait(300ms)
+  tab.click("Pecking order")
+  expect totals_on(tab) == [45_820, 45_820, 3240]
 }
