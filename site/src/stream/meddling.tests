@@ -188,3 +188,23 @@ test "until a trout is released, a stream that's fished runs as it always has" {
   expect (ledger.swimming, ledger.darting, ledger.fighting, ledger.kept)
     == (36_017, 74_457, 8108, 5711)
 }
+
+// These figures are from when going back was a kind of visit.
+test "a stream whose trout are released runs as it always has" {
+  set_time_limit(8m)
+  var stream = Stream(obstacles.opening())
+  outings = List.filled_by(40, k => Outing {
+    meddling: :river(u8(2 + k % 4)),
+    pattern: Pattern.all[1 + k % 3],
+    mark: u8(k),
+    style: :well,
+    patience: u8(k * 37 % 256),
+    keeps: false,
+  })
+
+  tally = audit_outings(edit stream, outings)
+  ledger = stream.ledger
+  expect (tally.takes, tally.returns, tally.evictions, stream.steps) == (24, 21, 36, 35_551)
+  expect (ledger.drift.eaten, ledger.in_trout()) == (241_720, 16_373)
+  expect (ledger.swimming, ledger.darting, ledger.fighting) == (67_614, 120_429, 13_897)
+}
