@@ -19,6 +19,7 @@ import ./rules/rod { Rod }
 import ./rules/tenancy { Tenancy }
 import ./stream/angling
 import ./stream/foraging
+import ./stream/going_back
 import ./stream/habitat { Habitat }
 import ./stream/insects
 import ./stream/life
@@ -41,7 +42,7 @@ claim never uses Rod.play except [angling.play]
 // Nor does anything go around the functions whose claims cover darts, spending and contests.
 claim never uses foraging.start_chase except [Trout.step]
 claim never uses Ledger.spend except [Trout.step, life.mature, angling.play]
-claim never uses Tenancy.contest except [rivalry.conclude, Stream.stock]
+claim never uses Tenancy.contest except [rivalry.conclude, going_back.conclude, Stream.stock]
 claim never uses Tenancy.vacate except [life.send_off, angling.strike]
 claim never uses Tenancy.replace_lies except [Habitat.survey]
 

@@ -72,13 +72,15 @@ pub fn address_of(trout: Trout, habitat: Habitat) -> Text {
 }
 
 pub fn doing_of(trout: Trout, habitat: Habitat, rod: Rod) -> Text {
+  looking = "Looking for somewhere to rest."
   match trout.activity {
     :hooked(_) if rod.stage is :netted(_, _) => "Lying in the net."
     :hooked(_) => "Fighting the line."
     :chasing(_) if rod.trout() == trout.id => "Mouthing the angler's fly."
-    :visiting(visit) if visit.is_return and habitat.lie(visit.lie) is some(lie) =>
+    :going_back(visit) if habitat.lie(visit.lie) is some(lie) =>
       "Going back to its lie {place_of(habitat.setting_of(lie.at))}."
-    :resting | :visiting(_) if habitat.home_of(trout.id) is none => "Looking for somewhere to rest."
+    :going_back(_) => looking  // Its lie has only just gone.
+    :resting | :visiting(_) if habitat.home_of(trout.id) is none => looking
     :resting => "Holding a lie {address_of(trout, habitat)}, and watching the current."
     :chasing(chase) if chase.dart.chance.prey is :fly(_) =>
       "Spending {chase.dart.cost} on a dart, for a fly that seems worth {chase.dart.chance.worth}."

@@ -6,12 +6,13 @@ import ../rules/ledger { Ledger, leaves_others_alone }
 import ../rules/patterns { Pattern }
 import ../rules/rod { Rod, time_in_net }
 import ./channel
+import ./going_back
 import ./habitat { Habitat }
 import ./insects
 import ./pool { Pool }
 import ./struggle { Struggle }
 import ./traces { Landing, Traces }
-import ./trout { Trout, Visit }
+import ./trout { Trout }
 
 // A cast that lands this near a trout's snout startles it, in centimeters.
 const too_near: F32 = 30
@@ -152,8 +153,7 @@ pub spec fn is_let_go(netted: Trout, freed: Trout, habitat: Habitat, ledger: Led
     }
 }
 
-// Lets this trout go, if it's in the net. It goes back to the lie that it was caught from, unless
-// that has gone or it has nothing left to swim on.
+// Lets this trout go, if it's in the net.
 pub fn release(
   edit rod: Rod,
   edit trout: Trout,
@@ -172,14 +172,7 @@ pub fn release(
   :netted(netted, _) = copy rod.stage else return
   if netted != trout.id { return }
   rod.empty_net()
-  caught_from = trout.darted_from else panic("a trout is only hooked on a dart from a lie")
-  trout.activity = if ledger.reserve(trout.id) > 0
-      and habitat.find_again(caught_from) is some(lie) {
-    :visiting(Visit { lie: lie.id, is_return: true })
-  } else {
-    :resting
-  }
-
+  going_back.set_out(edit trout, habitat, ledger)
   traces.landings[0].fate = :released
   traces.tell(:released(trout.id))
 }

@@ -10,7 +10,7 @@ import ./foraging { Chase }
 import ./obstacles
 import ./petals { Petal }
 import ./stream { Stream }
-import ./trout { Trout }
+import ./trout { Trout, Visit }
 
 // What has happened so far, so that a test can tell that the checks had something to look at.
 pub data Tally {
@@ -149,8 +149,9 @@ fn audit_pace(earlier: Chase, one: Trout) {
   expect millis.is_near(1000.0 / 60.0, 0.01)
 }
 
-fn visited_by(one: Trout) -> Int? {
-  if one.activity is :visiting(visit) { visit.lie } else { none }
+// The swim to a lie that it's on, whether to sample that or to take it back.
+fn visit_of(one: Trout) -> Visit? {
+  if one.activity is :visiting(visit) | :going_back(visit) { visit } else { none }
 }
 
 // Lies don't overlap, and one only changes hands when a trout has swum over to it.
@@ -164,14 +165,14 @@ fn audit_lies(before: Before, stream: Stream, edit tally: Tally) {
   for id, lie in tenancy.homes {
     expect stream.trout.any(one => one.id == id and one.activity is not :leaving(_))
     if before.homes.get(id) == lie { continue }
-    :visiting(visit) = before.trout[id].activity else panic("a lie was taken from afar")
+    visit = visit_of(before.trout[id]) else panic("a lie was taken from afar")
     expect visit.lie == lie and visit.watched > 0.9
     expect stream.habitat.lie(lie) is some(won) and (won.at - before.trout[id].at()).length() < 30
   }
 
   for one in stream.trout {
     was = before.trout.get(one.id) else continue
-    if one.activity is :visiting(visit) and was.activity is :visiting(earlier) {
+    if visit_of(one) is some(visit) and visit_of(was) is some(earlier) {
       if visit.watched > earlier.watched {
         expect stream.habitat.lie(visit.lie) is some(lie) and (lie.at - one.at()).length() < 30
       }
@@ -183,11 +184,11 @@ fn audit_lies(before: Before, stream: Stream, edit tally: Tally) {
     if one.activity is :leaving(:hungry | :spawning) { continue }
 
     // It may have moved to the lie that it was visiting, and lost that one at once.
-    lost = [lie, visited_by(was) else lie]
+    lost = [lie, visit_of(was)?.lie else lie]
     expect before.trout.any(
       (_, rival) => rival.length > was.length
         and before.ledger.reserve(rival.id) > 0
-        and visited_by(rival) is some(sought)
+        and visit_of(rival)?.lie is some(sought)
         and lost.has(sought)
     )
     tally.evictions += 1

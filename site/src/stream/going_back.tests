@@ -204,7 +204,7 @@ test "a trout whose season ended while it was hooked goes back before it leaves 
 test "a released trout doesn't give up after 20 seconds on the way, as a visitor would" {
   var stream = landed_from(bank_lie)
   stream.release()
-  alter(edit stream, 0, (edit trout) => if edit trout.activity is :visiting(visit) {
+  alter(edit stream, 0, (edit trout) => if edit trout.activity is :going_back(visit) {
     visit.traveled = 25
   })
 

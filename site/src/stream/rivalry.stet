@@ -2,6 +2,7 @@
 // only learns how much food a lie really gets by going there.
 import random { Rng }
 import ../rules/tenancy { Outcome }
+import ./going_back
 import ./habitat { Habitat }
 import ./lies { Lie }
 import ./life
@@ -21,26 +22,24 @@ const loyalty: F32 = 4
 
 const memory_seconds: F32 = 110
 
-// A released trout that has its lie again samples no other for this long.
-const homebound_seconds: F32 = 30
+// A visitor that's still on the way after this long thinks again.
+const patience_seconds: F32 = 20
 
 pub fn negotiate(edit school: [Trout], edit habitat: Habitat, edit traces: Traces, edit rng: Rng) {
   // Every contest goes by the trout's true lengths.
-  claim before conclude(_, _, _, lengths, _) {
-    every id, length in lengths {
-      any trout in old school { trout.id == id and trout.length == length }
-    }
-  }
+  claim before conclude(_, _, _, lengths, _) { are_true(lengths, old school) }
+  claim before going_back.conclude(_, _, _, lengths, _) { are_true(lengths, old school) }
 
-  // A trout that's hooked stays so, and only one that's visiting can gain a lie.
+  // A trout that's hooked stays so, and only one that's visiting or going back can gain a lie.
   claim school.size == old school.size and every k in 0..school.size {
     school[k].id == old school[k].id
       and (school[k].activity is :hooked(_)) == (old school[k].activity is :hooked(_))
   }
 
   claim every id, _ in habitat.tenancy.homes {
-    (old habitat).tenancy.homes.has(id)
-      or any trout in old school { trout.id == id and trout.activity is :visiting(_) }
+    (old habitat).tenancy.homes.has(id) or any trout in old school {
+      trout.id == id and trout.activity is :visiting(_) | :going_back(_)
+    }
   }
 
   // One that's going back keeps on until it's beside that lie. None forgets a pattern, or where it
@@ -63,8 +62,16 @@ pub fn negotiate(edit school: [Trout], edit habitat: Habitat, edit traces: Trace
         }
       }
       :visiting(visit) => conclude(edit trout, visit, edit habitat, lengths, edit traces)
+      :going_back(visit) =>
+        going_back.conclude(edit trout, visit, edit habitat, lengths, edit traces)
       else => {}
     }
+  }
+}
+
+spec fn are_true(lengths: Map<Int, Int>, school: [Trout]) -> Bool {
+  every id, length in lengths {
+    any trout in school { trout.id == id and trout.length == length }
   }
 }
 
@@ -122,6 +129,35 @@ fn appeal(trout: Trout, lie: Lie) -> F32 {
   lie.profit(trout.length, food) - journey * 0.014
 }
 
+// A trout only turns out the holder of the lie that it came to, and only one that's shorter.
+pub spec fn ousts_only_a_shorter_holder(
+  trout: Trout,
+  visit: Visit,
+  lengths: Map<Int, Int>,
+  earlier: Habitat,
+  later: Habitat,
+) -> Bool {
+  every other, held in earlier.tenancy.homes {
+    other == trout.id
+      or later.tenancy.homes.get(other) == held
+      or (held == visit.lie and lengths[other] < lengths[trout.id])
+  }
+}
+
+// No lie changes hands unless the trout is right beside it.
+pub spec fn wins_only_from_beside(
+  trout: Trout,
+  visit: Visit,
+  earlier: Habitat,
+  later: Habitat,
+) -> Bool {
+  identical(later.tenancy, earlier.tenancy)
+    or (later.tenancy.homes.get(trout.id) == visit.lie
+      and earlier.lie(visit.lie) is some(sought)
+      and (sought.at - trout.at()).length() < 30)
+}
+
+// Ends a trip to sample a lie, if the trout has seen enough of it or has been too long on the way.
 fn conclude(
   edit trout: Trout,
   visit: Visit,
@@ -129,64 +165,57 @@ fn conclude(
   lengths: Map<Int, Int>,
   edit traces: Traces,
 ) {
-  // A visitor can only turn out the holder of the lie that it came to, and only one that's shorter.
-  claim every other, held in old habitat.tenancy.homes {
-    other == trout.id
-      or habitat.tenancy.homes.get(other) == held
-      or (held == visit.lie and lengths[other] < lengths[trout.id])
-  }
+  claim ousts_only_a_shorter_holder(trout, visit, lengths, old habitat, habitat)
+  claim wins_only_from_beside(trout, visit, old habitat, habitat)
 
-  // No lie changes hands unless the visitor is right beside it.
-  claim identical(habitat.tenancy, old habitat.tenancy)
-    or (habitat.tenancy.homes.get(trout.id) == visit.lie
-      and (old habitat).lie(visit.lie) is some(sought)
-      and (sought.at - trout.at()).length() < 30)
-
-  // One that gets its lie back has no trip due for 30 seconds.
-  claim if visit.is_return and not identical(habitat.tenancy, old habitat.tenancy) {
-    identical(trout.next_trip, trout.age + 30)
-  }
-
-  home = habitat.home_of(trout.id)
-  if visit.is_given_up() { trout.activity = :resting }
-  lie = habitat.lie(visit.lie) else return
-  is_beside = (lie.at - trout.at()).length() < sizing_up
-  if not is_beside or not visit.has_seen_enough(is_homeless: home is none) { return }
-  trout.activity = :resting
-  trout.memories[lie.id] = Memory { food: lie.food, age: trout.age }
-  if home is some(own) {
+  if visit.traveled > patience_seconds { trout.activity = :resting }
+  lie = size_up(edit trout, visit, habitat) else return
+  if habitat.home_of(trout.id) is some(own) {
     if lie.profit(trout.length, lie.food) < own.profit(trout.length, own.food) + loyalty { return }
-    trout.memories[own.id] = Memory { food: own.food, age: trout.age }
+    remember(edit trout, own)
   }
 
-  outcome = habitat.tenancy.contest(trout.id, lie.id, id => lengths[id])
-  if outcome is :yielded(holder) { trout.memories[lie.id].beaten_by = holder }
-  is_back = visit.is_return and outcome is :settled | :ousted(_)
-  if is_back { trout.next_trip = trout.age + homebound_seconds }
-  report(outcome, trout.id, is_back, lie, habitat, edit traces)
+  if contest(edit trout, lie, edit habitat, lengths, edit traces) is :settled {
+    traces.tell(:settled(trout.id, habitat.setting_of(lie.at)))
+  }
 }
 
-fn report(
-  outcome: Outcome,
-  trout: Int,
-  is_back: Bool,
+// Once a trout is beside the lie and has seen enough, this ends its visit and returns the lie.
+pub fn size_up(edit trout: Trout, visit: Visit, habitat: Habitat) -> Lie? {
+  lie = try habitat.lie(visit.lie)
+  is_beside = (lie.at - trout.at()).length() < sizing_up
+  is_homeless = habitat.home_of(trout.id) is none
+  if not is_beside or not visit.has_seen_enough(is_homeless) { return none }
+  trout.activity = :resting
+  remember(edit trout, lie)
+  lie
+}
+
+fn remember(edit trout: Trout, lie: Lie) {
+  trout.memories[lie.id] = Memory { food: lie.food, age: trout.age }
+}
+
+// A trout tries to take a lie that it has sized up. If it meets a holder, the news tells who won.
+pub fn contest(
+  edit trout: Trout,
   lie: Lie,
-  habitat: Habitat,
+  edit habitat: Habitat,
+  lengths: Map<Int, Int>,
   edit traces: Traces,
-) {
-  setting = habitat.setting_of(lie.at)
+) -> Outcome {
+  outcome = habitat.tenancy.contest(trout.id, lie.id, id => lengths[id])
   match outcome {
-    :settled => if not is_back { traces.tell(:settled(trout, setting)) }
     :ousted(loser) => {
       traces.splash(lie.at, 64)
-      traces.tell(:ousted(trout, loser, setting))
+      traces.tell(:ousted(trout.id, loser, habitat.setting_of(lie.at)))
     }
     :yielded(holder) => {
+      trout.memories[lie.id].beaten_by = holder
       traces.splash(lie.at, 26)
-      traces.tell(:yielded(trout, holder, setting))
+      traces.tell(:yielded(trout.id, holder, habitat.setting_of(lie.at)))
     }
-    :no_such_lie => {}
+    :settled | :no_such_lie => {}
   }
 
-  if is_back { traces.tell(:returned(trout, setting)) }
+  outcome
 }

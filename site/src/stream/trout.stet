@@ -21,28 +21,26 @@ const shelter_of_bed: F32 = 0.3
 const glances = 4.0
 const alertness = 0.55
 
-// A trip to sample a lie, or a released trout's return to its own. The times are the seconds spent
-// on the way, and watching the food there.
-pub data Visit { lie: Int, is_return: Bool = false, traveled: F32 = 0, watched: F32 = 0 }
+// A swim to a lie. The times are the seconds spent on the way, and watching the food there.
+pub data Visit { lie: Int, traveled: F32 = 0, watched: F32 = 0 }
 
 // A trout with no lie is in a hurry.
 pub fn Visit.has_seen_enough(self, is_homeless: Bool) -> Bool {
   @watched > if is_homeless { 0.9 } else { 2.2 }
 }
 
-// One that's held up for long thinks again, unless it's going back.
-pub fn Visit.is_given_up(self) -> Bool { @traveled > 20 and not @is_return }
-
 // What a trout found at a lie, and its own age at the time.
 pub data Memory { food: F32, age: F32, beaten_by: Int? = none }
 
 pub type Farewell = hungry | crowded_out | spawning
 
-// A trout that's `hooked` is on the line or in the net.
+// A trout that's `visiting` is sampling a lie, and one that's `going_back` has been released. One
+// that's `hooked` is on the line or in the net.
 pub type Activity =
   | resting
   | chasing(Chase)
   | visiting(Visit)
+  | going_back(Visit)
   | leaving(Farewell)
   | hooked(Struggle)
 
@@ -72,7 +70,7 @@ pub fn Trout.at(self) -> Vec2 { @body.snout() }
 
 // The lie that it's on its way back to, after being released.
 pub fn Trout.going_back_to(self) -> Int? {
-  if @activity is :visiting(visit) and visit.is_return { visit.lie } else { none }
+  if @activity is :going_back(visit) { visit.lie } else { none }
 }
 
 pub spec fn Trout.owns_its_chase(self) -> Bool {
@@ -171,7 +169,10 @@ pub fn Trout.step(
   match copy @activity {
     :resting => @rest(habitat, @tempting(rod, hatching), edit ledger, edit rng, seconds)
     :chasing(chase) => @chase(chase, edit ledger, edit rod, edit traces, seconds)
-    :visiting(visit) => @visit(visit, habitat, seconds)
+    :visiting(visit) =>
+      @activity = @approach(visit, habitat, seconds).map(Activity.visiting) else :resting
+    :going_back(visit) =>
+      @activity = @approach(visit, habitat, seconds).map(Activity.going_back) else :resting
     :leaving(farewell) => @leave(farewell, habitat, seconds)
     :hooked(_) => return  // It's moved and charged by `angling.play`.
   }
@@ -239,18 +240,15 @@ fn Trout.chase(
   @activity = if is_done { :resting } else { :chasing(chase) }
 }
 
-// A visitor draws up alongside the lie, where it and the holder can size each other up.
-fn Trout.visit(edit self, take visit: Visit, habitat: Habitat, seconds: F32) {
-  lie = habitat.lie(visit.lie) else {
-    @activity = :resting
-    return
-  }
-
+// It draws up alongside the lie, where it and the holder can size each other up. Returns the visit
+// as it then stands, or none if the lie has gone.
+fn Trout.approach(edit self, take visit: Visit, habitat: Habitat, seconds: F32) -> Visit? {
+  lie = try habitat.lie(visit.lie)
   is_held = habitat.tenancy.holder(lie.id) is not none
   goal = if is_held { lie.at + vec2(4, F32(15).copysign(-lie.at.y)) } else { lie.at }
   @body.swim_to(goal + @sway(), habitat.obstacles, seconds)
   if (goal - @at()).length() < 14 { visit.watched += seconds } else { visit.traveled += seconds }
-  @activity = :visiting(visit)
+  visit
 }
 
 // A trout that's beaten lets the current take it, and one that's thriving swims up against it.
