@@ -37,11 +37,11 @@ claim never uses Drift.eat except [Trout.step]
 // The angler's fly only goes to a trout in that trout's own step, and only a strike hooks it.
 claim never uses Rod.give_to except [Trout.step]
 claim never uses Rod.strike except [Stream.strike]
-claim never uses Rod.play except [angling.play]
+claim never uses Rod.play except [angling.step_captive]
 
 // Nor does anything go around the functions whose claims cover darts, spending and contests.
 claim never uses foraging.start_chase except [Trout.step]
-claim never uses Ledger.spend except [Trout.step, life.mature, angling.play]
+claim never uses Ledger.spend except [Trout.step, life.mature, angling.step_captive]
 claim never uses Tenancy.contest except [rivalry.conclude, going_back.conclude, Stream.stock]
 claim never uses Tenancy.vacate except [life.send_off, angling.strike]
 claim never uses Tenancy.replace_lies except [Habitat.survey]

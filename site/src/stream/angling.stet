@@ -1,7 +1,7 @@
 // What the rod does in the water.
 import random { Rng }
 import shading { Vec2 }
-import ../rules/fight { most_luck }
+import ../rules/fight { Ending, most_luck }
 import ../rules/ledger { Ledger, leaves_others_alone }
 import ../rules/patterns { Pattern }
 import ../rules/rod { Rod, time_in_net }
@@ -75,7 +75,7 @@ pub fn strike(edit rod: Rod, edit trout: Trout, edit habitat: Habitat, edit trac
 }
 
 // One step for this trout, if it's on the line or in the net.
-pub fn play(
+pub fn step_captive(
   edit rod: Rod,
   edit trout: Trout,
   habitat: Habitat,
@@ -115,19 +115,50 @@ pub fn play(
   claim identical(trout.darted_from, old trout.darted_from)
     and trout.hooked_by == old trout.hooked_by
 
-  :hooked(before) = copy trout.activity else return
-  var struggle = before
-  if copy rod.stage is :netted(_, waited) {
-    struggle.lie_in_net(edit trout.body, trout.length, habitat, seconds)
-    if waited >= time_in_net { release(edit rod, edit trout, habitat, ledger, edit traces) }
+  if trout.activity is not :hooked(_) { return }
+  if rod.stage is :netted(_, _) {
+    lie_in_net(edit rod, edit trout, habitat, ledger, edit traces, seconds)
+  } else {
+    fight_line(edit rod, edit trout, habitat, edit ledger, edit traces, edit rng, seconds)
   }
+}
 
-  :playing(_, fight) = copy rod.stage else return
+// It lies there for free, until its time is up.
+fn lie_in_net(
+  edit rod: Rod,
+  edit trout: Trout,
+  habitat: Habitat,
+  ledger: Ledger,
+  edit traces: Traces,
+  seconds: F32,
+) {
+  (:netted(_, waited), :hooked(struggle)) = (copy rod.stage, copy trout.activity) else return
+  struggle.lie_in_net(edit trout.body, trout.length, habitat, seconds)
+  if waited >= time_in_net { release(edit rod, edit trout, habitat, ledger, edit traces) }
+}
+
+// It swims as the fight stands, and pays for that. Then the fight moves on, and may end.
+fn fight_line(
+  edit rod: Rod,
+  edit trout: Trout,
+  habitat: Habitat,
+  edit ledger: Ledger,
+  edit traces: Traces,
+  edit rng: Rng,
+  seconds: F32,
+) {
+  (:playing(_, fight), :hooked(before)) = (copy rod.stage, copy trout.activity) else return
+  var struggle = before
   struggle.fight(edit trout.body, fight, habitat, seconds)
   trout.activity = :hooked(struggle)
   if fight.is_running and fight.steps % 8 == 0 { traces.splash(trout.body.middle(), 34) }
   ledger.spend(trout.id, fight.due(), :fighting)
-  match rod.play(ledger.reserve(trout.id) > 0, rng.between(0, most_luck)) else return {
+  ending = rod.play(ledger.reserve(trout.id) > 0, rng.between(0, most_luck)) else return
+  end_fight(edit trout, struggle, ending, edit traces)
+}
+
+fn end_fight(edit trout: Trout, struggle: Struggle, ending: Ending, edit traces: Traces) {
+  match ending {
     :landed => traces.record(Landing {
       trout: trout.id,
       length: trout.length,
@@ -173,6 +204,16 @@ pub fn release(
   if netted != trout.id { return }
   rod.empty_net()
   going_back.set_out(edit trout, habitat, ledger)
-  traces.landings[0].fate = :released
+  traces.record_fate(:released)
   traces.tell(:released(trout.id))
+}
+
+// Takes the trout that's in the net out of the stream, if there is one.
+pub fn keep(edit rod: Rod, edit school: List<Trout>, edit ledger: Ledger, edit traces: Traces) {
+  :netted(id, _) = copy rod.stage else return
+  rod.empty_net()
+  school.retain(trout => trout.id != id)
+  ledger.keep(id)
+  traces.record_fate(:kept)
+  traces.tell(:kept(id))
 }

@@ -106,7 +106,15 @@ pub fn Stream.step(edit self) {
     invariant brings_none_back(old @ledger.drift, @ledger.drift)
 
     one.step(@habitat, hour.hatch, edit @ledger, edit @rod, edit @traces, edit @rng, step_seconds)
-    angling.play(edit @rod, edit one, @habitat, edit @ledger, edit @traces, edit @rng, step_seconds)
+    angling.step_captive(
+      edit @rod,
+      edit one,
+      @habitat,
+      edit @ledger,
+      edit @traces,
+      edit @rng,
+      step_seconds,
+    )
   }
 
   @traces.fade(@habitat, step_seconds)
@@ -231,10 +239,5 @@ pub fn Stream.keep(edit self) {
     identical(self, old self)
   }
 
-  :netted(id, _) = copy @rod.stage else return
-  @rod.empty_net()
-  @trout.retain(one => one.id != id)
-  @ledger.keep(id)
-  @traces.landings[0].fate = :kept
-  @traces.tell(:kept(id))
+  angling.keep(edit @rod, edit @trout, edit @ledger, edit @traces)
 }

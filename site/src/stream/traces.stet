@@ -60,6 +60,9 @@ pub fn Traces.record(edit self, landing: Landing) {
   if @landings.size > most_landings { _ = @landings.pop() }
 }
 
+// The trout that's in the net is always the latest to have been landed.
+pub fn Traces.record_fate(edit self, fate: Fate) { @landings[0].fate = fate }
+
 pub fn Traces.splash(edit self, at: Vec2, size: F32) { @rings.push(Ring { at, size }) }
 
 pub fn Traces.fade(edit self, habitat: Habitat, seconds: F32) {

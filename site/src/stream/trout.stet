@@ -174,7 +174,7 @@ pub fn Trout.step(
     :going_back(visit) =>
       @activity = @approach(visit, habitat, seconds).map(Activity.going_back) else :resting
     :leaving(farewell) => @leave(farewell, habitat, seconds)
-    :hooked(_) => return  // It's moved and charged by `angling.play`.
+    :hooked(_) => return  // It's moved and charged by `angling.step_captive`.
   }
 
   @body.trail(F32(@length), habitat.current.velocity(@body.middle()), seconds)
