@@ -40,7 +40,7 @@ pub fn Hand.new() -> Hand { Hand {} }
 pub fn Hand.apply(edit self, gesture: Gesture, layout: Layout, edit stream: Stream) -> Reply? {
   if stream.rod.trout() is not none {
     @grip = :empty
-    play(gesture, edit stream)
+    work_line(gesture, edit stream)
     return none
   }
 
@@ -63,7 +63,7 @@ pub fn Hand.apply(edit self, gesture: Gesture, layout: Layout, edit stream: Stre
 }
 
 // While a trout has the fly, a touch anywhere is on the line.
-fn play(gesture: Gesture, edit stream: Stream) {
+fn work_line(gesture: Gesture, edit stream: Stream) {
   // The way to the net relies on the stones staying where they are.
   claim identical(stream.habitat.obstacles, old stream.habitat.obstacles)
 

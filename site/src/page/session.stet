@@ -1,16 +1,15 @@
 // Runs the stream. On each frame it passes on what the visitor has done, moves the stream on, and
 // has it drawn. The stream belongs to this task alone, and the views read a report on it.
 import widgets/toasts
-import ../stream/stream { Stream, steps_a_second }
+import ../stream/stream { Stream }
 import ./bout { Bout, bout_in }
 import ./controls
 import ./easel
 import ./hand { Hand, Reply }
 import ./input
 import ./layout { Corner }
+import ./pacer { Pacer }
 import ./report { Report }
-
-const step_millis = 1000.0 / steps_a_second
 
 // The words on the page change this often, which is slowly enough to read.
 const report_millis = 250.0
@@ -22,36 +21,20 @@ pub var bout: Bout? = none
 
 pub var card_corner = Corner.bottom_left
 
-task play {
+task run_stream {
   run while easel.screen is some(canvas)
 
-  var stream = Stream.opening(), hand = Hand()
-  var last_frame = await Window.next_frame(), unspent = step_millis / 4, next_report = 0.0
+  var stream = Stream.opening(), hand = Hand(), pacer = Pacer()
+  var last_frame = await Window.next_frame(), next_report = 0.0
   loop {
     now = await Window.next_frame()
     obey(edit hand, edit stream)
-    if controls.is_paused { stream.let_fall(F32((now - last_frame) / 1000.0)) }
-
-    // Steps are all the same length. A hidden tab gets no frames, so the gap is limited.
-    unspent += min(now - last_frame, 4 * step_millis) * controls.pace
+    move_on(edit stream, edit pacer, now - last_frame)
     last_frame = now
-    while unspent >= step_millis {
-      was_free = stream.rod.trout() is none
-      stream.step()
-      unspent -= step_millis
-      if was_free and stream.rod.trout() is not none {
-        controls.end_fast_forward()
-        input.make_ready_to_strike()
-        unspent = unspent.floor_mod(step_millis)
-      }
-    }
-
     @bout = bout_in(stream)
-
     if now >= next_report {
-      // A paused stream doesn't find its lies again by itself.
-      stream.habitat.survey()
-      (@report, next_report) = (Report(stream, easel.measure()), now + report_millis)
+      make_report(edit stream)
+      next_report = now + report_millis
     }
 
     place_card(stream)
@@ -65,6 +48,30 @@ fn obey(edit hand: Hand, edit stream: Stream) {
   }
 
   stream.habitat.set_level(F32(controls.river_percent) / 100)
+}
+
+// `millis` is the real time since the last frame.
+fn move_on(edit stream: Stream, edit pacer: Pacer, millis: F64) {
+  if controls.is_paused { stream.let_fall(F32(millis / 1000.0)) }
+  pacer.add_frame(millis, controls.pace)
+  while pacer.take_step() {
+    was_free = stream.rod.trout() is none
+    stream.step()
+    if was_free and stream.rod.trout() is not none { notice_take(edit pacer) }
+  }
+}
+
+// The visitor gets the whole time to strike, so none of it passes before the take has been shown.
+fn notice_take(edit pacer: Pacer) {
+  controls.end_fast_forward()
+  input.make_ready_to_strike()
+  pacer.skip_steps()
+}
+
+fn make_report(edit stream: Stream) {
+  // A paused stream doesn't find its lies again by itself.
+  stream.habitat.survey()
+  @report = Report(stream, easel.measure())
 }
 
 // The card of a trout that has no lie stays where it was.
