@@ -116,6 +116,9 @@ fn Hand.use_tool(edit self, tool: Tool, at: Vec2, layout: Layout, edit stream: S
 fn Hand.drop(edit self, kind: Kind, at: Vec2, layout: Layout, edit stream: Stream) -> Reply? {
   if channel.to_bank(at) < 0 { return none }
   id = stream.habitat.drop_obstacle(kind, at) else return :stream_is_full
+
+  // The habitat chooses its size and keeps it off the banks, but knows nothing of the toolbar. So
+  // it's then moved clear of that, as if it had been dragged there.
   put(id, at, layout, edit stream)
   @grip = :holding(id, Vec2.zero())
   none

@@ -1,10 +1,9 @@
 // Turns the pointer's events and the keys into gestures, which wait here for the next frame.
-import page
 import shading { Vec2, vec2 }
 import ../picture/viewport { Viewport }
 import ./controls
-import ./easel
 import ./hand { Gesture, Tool }
+import ./ruler
 
 type Presser = pointer(id: Int) | keys
 
@@ -24,14 +23,10 @@ pub fn take_gestures() -> List<Gesture> { replace(edit @gestures, []) }
 pub fn press(event: PointerEvent) {
   if event.button != 0 or (event.touch and @pressed is not none) { return }
   at = place_of(event)
-  begin(:pointer(event.id), if is_on_card(event) { :grab(at) } else { :press(controls.tool, at) })
-}
 
-// A trout's card lets the pointer through, but only so that it can pick up what's underneath.
-fn is_on_card(event: PointerEvent) -> Bool {
-  page.rect(".portrait") is some(card)
-    and card.x <= event.client_x < card.x + card.width
-    and card.y <= event.client_y < card.y + card.height
+  // A trout's card lets the pointer through, but only so that it can pick up what's underneath.
+  is_on_card = ruler.measure().is_on_card(pixel_of(event))
+  begin(:pointer(event.id), if is_on_card { :grab(at) } else { :press(controls.tool, at) })
 }
 
 pub fn move(event: PointerEvent) { drag(:pointer(event.id), place_of(event)) }
@@ -103,9 +98,11 @@ fn finish(presser: Presser, gesture: Gesture) {
   @gestures.push(gesture)
 }
 
-fn aim() -> Vec2 { easel.measure().viewport().place_at(@crosshair) }
+fn aim() -> Vec2 { ruler.measure().viewport().place_at(@crosshair) }
+
+fn pixel_of(event: PointerEvent) -> Vec2 { vec2(F32(event.x), F32(event.y)) }
 
 fn place_of(event: PointerEvent) -> Vec2 {
   size = vec2(F32(max(event.width, 1.0)), F32(max(event.height, 1.0)))
-  Viewport(size.x, size.y).place_at(vec2(F32(event.x), F32(event.y)) / size)
+  Viewport(size.x, size.y).place_at(pixel_of(event) / size)
 }

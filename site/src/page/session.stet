@@ -10,6 +10,7 @@ import ./input
 import ./layout { Corner }
 import ./pacer { Pacer }
 import ./report { Report }
+import ./ruler
 
 // The words on the page change this often, which is slowly enough to read.
 const report_millis = 250.0
@@ -44,7 +45,7 @@ task run_stream {
 
 fn obey(edit hand: Hand, edit stream: Stream) {
   for gesture in input.take_gestures() {
-    if hand.apply(gesture, easel.measure(), edit stream) is some(reply) { answer(reply) }
+    if hand.apply(gesture, ruler.measure(), edit stream) is some(reply) { answer(reply) }
   }
 
   stream.habitat.set_level(F32(controls.river_percent) / 100)
@@ -71,7 +72,7 @@ fn notice_take(edit pacer: Pacer) {
 fn make_report(edit stream: Stream) {
   // A paused stream doesn't find its lies again by itself.
   stream.habitat.survey()
-  @report = Report(stream, easel.measure())
+  @report = Report(stream, ruler.measure())
 }
 
 // The card of a trout that has no lie stays where it was.
@@ -82,7 +83,7 @@ fn place_card(stream: Stream) {
   }
 
   home = stream.habitat.home_of(trout) else return
-  @card_corner = easel.measure().corner_for(home.at, @card_corner)
+  @card_corner = ruler.measure().corner_for(home.at, @card_corner)
 }
 
 fn answer(reply: Reply) {

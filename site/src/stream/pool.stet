@@ -1,6 +1,7 @@
 // The water that a hooked trout can reach, and the way from anywhere in it to the net. Stones can't
 // be moved during a fight, so this is worked out once, on a grid.
 import shading { Vec2, vec2 }
+import ./arena
 import ./channel
 import ./obstacles { Obstacle }
 
@@ -10,10 +11,6 @@ const cell_size: F32 = 10
 
 // A cell is open if its center is this far from every stone and bank, so all of it is in the water.
 const elbow_room: F32 = 11
-
-// The net goes as near to this as the stones allow. It's halfway along the far bank, which the
-// controls leave clear in a window of any shape.
-const best_berth = channel.place(385, -0.8)
 
 // `berth` is where the snout of a trout in the net lies, and `entry` is the open water that was
 // nearest to the trout. `swims` has the distance to the berth from each cell that has a way there.
@@ -35,7 +32,7 @@ pub fn Pool.new(standing: [Obstacle], trout: Vec2) -> Pool {
 fn awkwardness(berth: Vec2, standing: [Obstacle]) -> F32 {
   is_cramped = berth.x > channel.length - 70
     or [F32(10), 30, 50].any(behind => obstacles.clearance(standing, berth + vec2(behind, 0)) < 22)
-  (berth - best_berth).length()
+  (berth - arena.best_berth).length()
     + max(channel.to_bank(berth) - 40, 0) * 10
     + if is_cramped { 300 } else { 0 }
 }

@@ -3,6 +3,7 @@
 import shading { Vec2, direction, vec2 }
 import ../rules/fight { Fight, full_line }
 import ../rules/patterns { Pattern }
+import ./arena
 import ./body { Body }
 import ./channel
 import ./habitat { Habitat, Setting }
@@ -10,6 +11,9 @@ import ./pool { Pool }
 
 // In centimeters a second.
 const running_speed: F32 = 125
+
+// In centimeters.
+const near_net: F32 = 70
 
 // `pattern` is what hooked it, and `setting` is where its lie was. `heading` is the way that it
 // runs, and `turn` is 1 or -1, for the side that it turns to when that's barred.
@@ -50,7 +54,7 @@ fn Struggle.velocity(edit self, at: Vec2, fight: Fight, seconds: F32) -> Vec2 {
   // If it was hooked in a crevice, or where it might be hidden, it makes for open water first.
   way = @pool.way_from(at) else return (@pool.entry - at).normalize_or_zero() * running_speed
   inward = (way.toward - at).normalize_or_zero()
-  if not @is_central(at) { return inward * running_speed }
+  if not @is_in_bounds(at) { return inward * running_speed }
 
   // It's drawn in by the same share of its distance as of the line.
   pull = if fight.is_held {
@@ -81,13 +85,13 @@ fn Struggle.run(edit self, at: Vec2, leash: F32, seconds: F32) -> Vec2 {
 }
 
 fn Struggle.may_run_to(self, at: Vec2, leash: F32) -> Bool {
-  @is_central(at)
+  @is_in_bounds(at)
     and @pool.is_open(at)
     and @pool.way_from(at) is some(way)
     and way.distance <= leash
 }
 
-// It runs in the part of the stream that the page's controls don't cover, or else near the net.
-fn Struggle.is_central(self, at: Vec2) -> Bool {
-  (200 < at.x < 600 and at.y < 85) or (at - @pool.berth).length() < 70
+// It runs in the arena, or else near the net, since stones may have kept that out of the arena.
+fn Struggle.is_in_bounds(self, at: Vec2) -> Bool {
+  arena.has(at) or (at - @pool.berth).length() < near_net
 }
