@@ -3,9 +3,9 @@ import icons { Icon }
 import ./controls
 import ./layout { Corner }
 import ./news { Dot }
-import ./report { Portrait }
+import ./report { Profile }
 
-pub view PortraitCard(trout: Portrait, corner: Corner) {
+pub view PortraitCard(trout: Profile, corner: Corner) {
   <section
     class="portrait glass"
     class.at-top={corner.is_top}

@@ -4,7 +4,7 @@ import extra/data_table
 import widgets/dialog
 import ./controls
 import ./news { Dot }
-import ./report { Catch, Entry, Portrait, Report }
+import ./report { Catch, Entry, Profile, Report }
 
 pub view Records(report: Report, on.close) {
   <dialog.Sheet side={:right} class="records" aria-label="The keeper's book" on.close={on.close()}>
@@ -36,7 +36,7 @@ pub view Records(report: Report, on.close) {
   </dialog.Sheet>
 }
 
-view PeckingOrder(school: List<Portrait>, on.pick: Int) {
+view PeckingOrder(school: List<Profile>, on.pick: Int) {
   live columns = [
     data_table.column("name", "Trout"),
     data_table.column("length", "cm", numeric: true),

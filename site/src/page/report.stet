@@ -14,7 +14,8 @@ import ../stream/trout { Trout }
 import ./layout { Layout }
 import ./words { Story }
 
-pub data Portrait {
+// What the page says about one trout, on its card and in its row of the pecking order.
+pub data Profile {
   id: Int,
   name: Text,
   length: Int,
@@ -26,7 +27,7 @@ pub data Portrait {
   refusal: Text?,
 }
 
-pub Portrait is fields.Fields
+pub Profile is fields.Fields
 
 // A trout that was landed. `rank` is 0 for the newest.
 pub data Catch { rank: Int, name: Text, length: Int, pattern: Text, address: Text, fate: Text }
@@ -46,7 +47,7 @@ pub data Handle { key obstacle: Int, kind: Kind, in_window: Vec2 }
 pub data Report {
   hour: Hour,
   stories: List<Story>,
-  trout: List<Portrait>,
+  trout: List<Profile>,
   catches: List<Catch>,
   tags: List<Tag>,
   handles: List<Handle>,
@@ -65,7 +66,7 @@ pub fn Report.new(stream: Stream, layout: Layout) -> Report {
   Report {
     hour: stream.hour(),
     stories: news[max(news.size - 3, 0)..].reversed().map(words.story_of),
-    trout: stream.trout.map(trout => Portrait(trout, stream)),
+    trout: stream.trout.map(trout => Profile(trout, stream)),
     catches: catches_of(stream.traces.landings),
     tags: tags_of(stream.habitat, layout.viewport()),
     handles: handles_of(stream.habitat, layout),
@@ -126,14 +127,14 @@ fn outgoings_of(ledger: Ledger) -> List<Entry> {
   ]
 }
 
-fn Portrait.new(trout: Trout, stream: Stream) -> Portrait {
+fn Profile.new(trout: Trout, stream: Stream) -> Profile {
   refusal = if stream.rod.fly() is some(fly) {
     trout.refusal(fly, stream.hour().hatch)
   } else {
     none
   }
 
-  Portrait {
+  Profile {
     id: trout.id,
     name: words.name_of(trout.id),
     length: trout.length,

@@ -30,7 +30,7 @@ test "each figure in the accounts stands beside its own label" {
 
 test "a trout's card gives the first reason that it has to refuse the fly" {
   var stream = stocked([45])
-  expect Portrait(stream.trout[0], stream).refusal is none
+  expect Profile(stream.trout[0], stream).refusal is none
   get_a_take(edit stream, :olive)
   stream.strike()
   land(edit stream)
@@ -45,10 +45,10 @@ test "a trout's card gives the first reason that it has to refuse the fly" {
     (:mayfly, false, none),
   )
   stream.cast(pattern, if is_close { stream.trout[0].at() } else { vec2(20, 0) })
-  expect Portrait(stream.trout[0], stream).refusal == reason
+  expect Profile(stream.trout[0], stream).refusal == reason
 }
 
-fn card_of(stream: Stream) -> Portrait { Portrait(stream.trout[0], stream) }
+fn card_of(stream: Stream) -> Profile { Profile(stream.trout[0], stream) }
 
 test "a released trout's card says where it's going, all the way there" {
   (lie, place) = each((boot_lie, "behind the boot"), (bank_lie, "by the bank"))

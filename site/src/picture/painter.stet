@@ -7,9 +7,9 @@ import shading { black, transparent, vec2 }
 import ../stream/stream { Stream }
 import ./fireflies
 import ./fish
-import ./flies
 import ./flow { Fleck }
 import ./flowers
+import ./insects
 import ./marks
 import ./scene { Scene }
 import ./scenery { Scenery }
@@ -74,7 +74,7 @@ pub fn Painter.draw(edit self, canvas: HTMLCanvasElement, stream: Stream, follow
     pass.camera = camera
     look_through(edit pass, ripples, below, scene)
     flow.draw(edit pass, @flecks, @current, scene)
-    flies.draw(edit pass, stream.ledger.drift, scene)
+    insects.draw(edit pass, stream.ledger.drift, scene)
     stones.draw(edit pass, stream.habitat.obstacles, scene)
     pass.fill_with_alpha(:premultiplied, pixel => @scenery.banks.sample(pixel.uv))
     fireflies.draw(edit pass, scene)

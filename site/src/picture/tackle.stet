@@ -8,7 +8,7 @@ import ../rules/rod { Fly, time_to_strike }
 import ../stream/channel
 import ../stream/stream { Stream }
 import ../stream/trout { Trout }
-import ./flies
+import ./insects
 import ./scene { Scene }
 import ./shapes { to_stroke }
 
@@ -91,7 +91,7 @@ fn line_to(end: Vec2, is_taut: Bool = true, strain: F32 = 0) -> List<Stroke> {
 
 // A spray of hackle in its insect's color, in a ring that marks it out.
 fn feathers_of(fly: Fly) -> List<Stroke> {
-  (size, color) = (flies.size_of(fly.pattern.imitates), flies.color_of(fly.pattern.imitates))
+  (size, color) = (insects.size_of(fly.pattern.imitates), insects.color_of(fly.pattern.imitates))
   hackle = List.filled_by(8, k => Stroke {
     from: fly.at,
     to: fly.at + direction(F32(k) * tau / 8) * (1.5 + size),

@@ -4,7 +4,8 @@ import shading { Vec2 }
 
 pub type Worth = Int where 1 <= it <= 1000
 
-// `worth` is the energy that a trout gets by eating one. The angler's flies are bluebottles.
+// `worth` is the energy that a trout gets by eating one. Bluebottles never hatch here, and
+// are what the Flies tool scatters.
 pub table Species | worth: Worth {
   midge           | 60
   olive           | 120

@@ -9,7 +9,8 @@ import ./patterns { Pattern }
 pub const time_to_strike = 90
 pub const time_in_net = 1200
 
-// Each cast has its own number. `startled` has the trout that it landed too near.
+// The angler's artificial fly. Each cast has its own number, and `startled` has the trout that it
+// landed too near.
 pub data Fly { cast: Int, pattern: Pattern, at: Vec2, startled: List<Int> }
 
 // `waited` is how long the stage has lasted.

@@ -80,7 +80,7 @@ fn audit_drift(before: Before, stream: Stream) {
       continue
     }
 
-    // It can struggle at 9 cm/s, and is kept 12 cm from the banks.
+    // It can wriggle at 9 cm/s, and is kept 12 cm from the banks.
     astray = insect.at - carried(earlier.at, stream)
     expect insect.species == earlier.species and astray.x.abs() < 0.16
     expect astray.y.abs() < 0.16 or channel.to_bank(insect.at).is_near(12, 0.01)

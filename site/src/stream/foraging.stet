@@ -34,7 +34,7 @@ pub fn foresee(from: Vec2, prey: Prey, insect: Insect, habitat: Habitat) -> List
     at += habitat.current.velocity(at) * (F32(millis - before) / 1000)
     before = millis
     if channel.is_past_the_end(at) { break }
-    if not is_open(from, at, habitat) { continue }
+    if not is_petal_clear(from, at, habitat) { continue }
     chance = Chance {
       prey,
       worth: insect.species.worth,
@@ -58,7 +58,7 @@ fn measure(amount: F32) -> Measure {
 
 // Whether both edges of the petal keep clear of everything. The points that are tried are at most
 // 20 cm apart, and even the smallest stone can't bulge 5 cm between two of them.
-fn is_open(from: Vec2, to: Vec2, habitat: Habitat) -> Bool {
+fn is_petal_clear(from: Vec2, to: Vec2, habitat: Habitat) -> Bool {
   for eighth in 0..16 {
     petal = Petal { trout: 0, root: from, tip: to, progress: F32(eighth) / 8 }
     if obstacles.clearance(habitat.obstacles, petal.snout()) <= 5 { return false }

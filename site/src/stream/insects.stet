@@ -46,12 +46,12 @@ pub fn carry(edit ledger: Ledger, current: Current, time: F64, seconds: F32) {
 
 // Where something that floats will be after this step, or none if it's washed away.
 pub fn carried(at: Vec2, serial: Int, current: Current, time: F64, seconds: F32) -> Vec2? {
-  moved = at + (current.velocity(at) + struggle(serial, time)) * seconds
+  moved = at + (current.velocity(at) + wriggle(serial, time)) * seconds
   if channel.is_past_the_end(moved) { none } else { channel.off_the_bank(moved, 12) }
 }
 
 // An insect's own efforts, which no trout can foresee, and a breeze that clears out the eddies.
-fn struggle(serial: Int, time: F64) -> Vec2 {
+fn wriggle(serial: Int, time: F64) -> Vec2 {
   angle = F64(serial) * 2.4 + time * (0.5 + F64(serial % 7) * 0.2)
   direction(F32(angle.floor_mod(tau))) * 6 + vec2(3, 0)
 }

@@ -9,7 +9,8 @@ const columns = 80
 const rows = 40
 const cell_size: F32 = 10
 
-// A cell is open if its center is this far from every stone and bank, so all of it is in the water.
+// A cell is roomy if its center is this far from every stone and bank, so all of it is in the
+// water.
 const elbow_room: F32 = 11
 
 // `berth` is where the snout of a trout in the net lies, and `entry` is the open water that was
@@ -17,14 +18,14 @@ const elbow_room: F32 = 11
 pub type Pool { pub readonly berth: Vec2, pub readonly entry: Vec2, swims: List<F32?> }
 
 pub fn Pool.new(standing: [Obstacle], trout: Vec2) -> Pool {
-  is_open = List.filled_by(
+  is_roomy = List.filled_by(
     columns * rows,
     cell => obstacles.clearance(standing, center_of(cell)) > elbow_room,
   )
-  entry = best_of(is_open, at => (at - trout).length())
-  is_reached = swims_from(entry, is_open).map(swim => swim is not none)
+  entry = best_of(is_roomy, at => (at - trout).length())
+  is_reached = swims_from(entry, is_roomy).map(swim => swim is not none)
   berth = best_of(is_reached, at => awkwardness(at, standing))
-  Pool { berth: center_of(berth), entry: center_of(entry), swims: swims_from(berth, is_open) }
+  Pool { berth: center_of(berth), entry: center_of(entry), swims: swims_from(berth, is_roomy) }
 }
 
 // The net should be at a bank, with room for the whole trout. If stones shut the trout in, it has
@@ -43,15 +44,15 @@ fn best_of(is_allowed: [Bool], fault: fn(Vec2) -> F32) -> Int {
     else panic("there are too few stones to fill the stream")
 }
 
-fn swims_from(start: Int, is_open: [Bool]) -> List<F32?> {
-  var swims = List<F32?>.filled(is_open.size, none), waiting = Deque<(Int, F32)>()
+fn swims_from(start: Int, is_roomy: [Bool]) -> List<F32?> {
+  var swims = List<F32?>.filled(is_roomy.size, none), waiting = Deque<(Int, F32)>()
   swims[start] = 0
   waiting.push_back((start, 0))
   while waiting.pop_front() is some((cell, so_far)) {
     if swims[cell] != so_far { continue }
     for next in cells_around(center_of(cell)) {
       swim = so_far + (center_of(next) - center_of(cell)).length()
-      if not is_open[next] or (swims[next] is some(known) and known <= swim + 0.01) { continue }
+      if not is_roomy[next] or (swims[next] is some(known) and known <= swim + 0.01) { continue }
       swims[next] = swim
       waiting.push_back((next, swim))
     }
@@ -77,7 +78,8 @@ fn cells_around(at: Vec2) -> List<Int> {
   cells
 }
 
-pub fn Pool.is_open(self, at: Vec2) -> Bool {
+// Whether a place is in the water that the trout can reach.
+pub fn Pool.has(self, at: Vec2) -> Bool {
   cells_around(at).min_by(cell => (center_of(cell) - at).length()) is some(cell)
     and @swims[cell] is not none
 }

@@ -22,7 +22,7 @@ pub fn stocked(lengths: [Length]) -> Stream {
 // Puts in the opening's ten trout, and lets others come.
 pub fn stock_like_opening(edit stream: Stream) {
   stream.stock(opening_lengths)
-  stream.is_open = true
+  stream.welcomes_newcomers = true
 }
 
 // Adds a trout that holds the lie at this place.

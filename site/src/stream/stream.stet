@@ -23,7 +23,7 @@ const steps_a_review = 12
 
 const opening_lengths: [Length; _] = [56, 50, 46, 43, 40, 38, 36, 34, 32, 31]
 
-// New trout only come while it `is_open`.
+// `welcomes_newcomers` is whether new trout arrive by themselves.
 pub type Stream {
   pub readonly steps: Int = 0,
   pub habitat: Habitat,
@@ -31,7 +31,7 @@ pub type Stream {
   pub readonly trout: List<Trout> = [],
   pub readonly traces: Traces = Traces {},
   pub readonly rod: Rod = Rod(),
-  is_open: Bool = false,
+  welcomes_newcomers: Bool = false,
   next_trout: Int = 0,
   rng: Rng,
 }
@@ -51,7 +51,7 @@ pub spec fn is_captive_homeless(rod: Rod, habitat: Habitat) -> Bool {
   if rod.captive() is some(id) { not habitat.tenancy.homes.has(id) } else { true }
 }
 
-// A stream with no trout or insects in it yet, which isn't open.
+// A stream with no trout or insects in it yet, to which no trout come by themselves.
 pub fn Stream.new(take standing: List<Obstacle>, seed: Int = 1) -> Stream {
   Stream { habitat: Habitat(standing), rng: random.new(seed) }
 }
@@ -61,7 +61,7 @@ pub fn Stream.opening() -> Stream {
   var stream = Stream(obstacles.opening())
   stream.stock(opening_lengths)
   stream.run_for(75)
-  stream.is_open = true
+  stream.welcomes_newcomers = true
   stream
 }
 
@@ -147,7 +147,7 @@ fn Stream.review(edit self) {
   }
 
   @trout.retain(one => not one.has_gone())
-  if @is_open { @welcome() }
+  if @welcomes_newcomers { @welcome() }
 }
 
 fn Stream.welcome(edit self) {

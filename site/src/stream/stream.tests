@@ -137,7 +137,7 @@ test "a spate over a bare bed drives every trout away, and they return when it d
 test "a newcomer that finds no room is seen to drop downstream, as the news says" {
   var stream = Stream([]), farthest = Map<Int, F32>()
   stream.habitat.set_level(1.5)
-  stream.is_open = true
+  stream.welcomes_newcomers = true
   for _ in 0..120 * steps_a_second {
     stream.step()
     for one in stream.trout { farthest[one.id] = one.at().x }

@@ -85,10 +85,7 @@ fn Struggle.run(edit self, at: Vec2, leash: F32, seconds: F32) -> Vec2 {
 }
 
 fn Struggle.may_run_to(self, at: Vec2, leash: F32) -> Bool {
-  @is_in_bounds(at)
-    and @pool.is_open(at)
-    and @pool.way_from(at) is some(way)
-    and way.distance <= leash
+  @is_in_bounds(at) and @pool.has(at) and @pool.way_from(at) is some(way) and way.distance <= leash
 }
 
 // It runs in the arena, or else near the net, since stones may have kept that out of the arena.

@@ -23,22 +23,23 @@ pub table color_of(species: Species) -> Rgb {
   :mayfly     => srgb(0xfff2c0)
 }
 
-data Fly { at: Vec2, size: F32, color: Rgb, seed: F32 }
+// One insect, as the GPU draws it.
+data Sprite { at: Vec2, size: F32, color: Rgb, seed: F32 }
 
 pub fn draw(edit pass: RenderPass, drift: Drift, scene: Scene) {
   pass.draw_quads(
-    gpu.Buffer.of(flies_in(drift)),
+    gpu.Buffer.of(sprites_of(drift)),
     :alpha,
-    fly => fly.quad(),
-    (pixel, fly) => fly.color_at(pixel.position_2d(), scene),
+    sprite => sprite.quad(),
+    (pixel, sprite) => sprite.color_at(pixel.position_2d(), scene),
   )
 }
 
-fn flies_in(drift: Drift) -> List<Fly> {
+fn sprites_of(drift: Drift) -> List<Sprite> {
   // There's one for each insect that's adrift, where that is, and none for any that has gone.
-  claim identical(result.map(fly => fly.at), drift.insects.values().map(insect => insect.at))
+  claim identical(result.map(sprite => sprite.at), drift.insects.values().map(insect => insect.at))
 
-  drift.insects.map((serial, insect) => Fly {
+  drift.insects.map((serial, insect) => Sprite {
     at: insect.at,
     size: size_of(insect.species),
     color: color_of(insect.species),
@@ -46,9 +47,9 @@ fn flies_in(drift: Drift) -> List<Fly> {
   })
 }
 
-fn Fly.quad(self) -> Quad { Quad.square(@at, @size * 2.4) }
+fn Sprite.quad(self) -> Quad { Quad.square(@at, @size * 2.4) }
 
-fn Fly.color_at(self, at: Vec2, scene: Scene) -> Rgba {
+fn Sprite.color_at(self, at: Vec2, scene: Scene) -> Rgba {
   turned = (at - @at).rotate(direction(@seed * 60 + sin(scene.time * 0.9 + @seed * 90))) / @size
   half = vec2(turned.x, turned.y.abs())
 
