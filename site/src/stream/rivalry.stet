@@ -30,6 +30,9 @@ pub fn negotiate(edit school: [Trout], edit habitat: Habitat, edit traces: Trace
   claim before conclude(_, _, _, lengths, _) { are_true(lengths, old school) }
   claim before going_back.conclude(_, _, _, lengths, _) { are_true(lengths, old school) }
 
+  // A return is never ended as if it were a visit.
+  claim before conclude(visitor, _, _, _, _) { visitor.going_back_to() is none }
+
   // A trout that's hooked stays so, and only one that's visiting or going back can gain a lie.
   claim school.size == old school.size and every k in 0..school.size {
     school[k].id == old school[k].id
