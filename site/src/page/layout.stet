@@ -1,6 +1,6 @@
 // Where the controls lie on the picture, and how things keep clear of them. Boxes and sizes are in
-// the page's pixels, from the picture's top left corner. ruler.stet does the measuring. A hooked
-// trout keeps clear without it, by stream/arena.stet.
+// the page's pixels, from the picture's top left corner. ruler.stet does the measuring. The stream
+// knows nothing of the page, so a hooked trout keeps to the fixed bounds in stream/arena.stet.
 import shading { Vec2, vec2 }
 import ../picture/viewport { Viewport }
 import ../rules/darts

@@ -1,6 +1,6 @@
 // The part of the stream that's kept for a fight, because the page's controls leave it clear. The
-// stream runs alike in every window, so these figures are fixed, in centimeters. The toolbar's
-// tests check that the real controls keep out of it.
+// stream runs alike in every window, so these figures are fixed, in centimeters. A page test checks
+// that the toolbar and the card keep out of it.
 import shading { Vec2 }
 import ./channel
 
